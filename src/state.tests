@@ -1,0 +1,24 @@
+// These tests break each rule in `State.rules` on purpose. The routes never do, so nothing else
+// would notice if a rule were weakened or removed.
+
+fn small_school() -> State {
+  var state = State {}
+  state.classes.put("oak", Class { name: "Oak", teachers: ["tess"] })
+  state
+}
+
+fn is_allowed(user_id: Str, role: Role, make_edit: fn(edit State)) -> Bool {
+  before = small_school()
+  var after = copy before, tx = saved_state.fake_tx(user_id, Moment.epoch(), role.rank)
+  make_edit(edit after)
+  saved_state.run_rules(before, after, edit tx)
+  tx.broken_rule is none
+}
+
+fn is_for_office_only(make_edit: fn(edit State)) -> Bool {
+  Role.all.filter(role => is_allowed("tess", role, make_edit)) == [:office, :principal]
+}
+
+test "only the office changes classes" {
+  expect is_for_office_only(state => state.classes.remove("oak"))
+}
