@@ -13,10 +13,12 @@ import ./roles { Role }
 import ./routes/classes
 import ./routes/sessions
 import ./state { database }
+import ./routes/people
 
 fn add_routes(edit router: http.Router<Text>) {
   sessions.add_routes(edit router)
   classes.add_routes(edit router)
+  people.add_routes(edit router)
   router.health("/healthz", () => true)
 }
 

@@ -1,6 +1,7 @@
 // Helpers for the tests that run the real server on a simulated network, disk and clock. A scene
 // starts on Monday 2027-03-01, just after 09:00 UTC.
-import server/scenarios { TestClient, anonymous, as_user }
+import json
+import server/scenarios { Reply, TestClient, anonymous, as_user }
 import ./main
 
 pub fn with_server(scene: fn()) {
@@ -11,4 +12,23 @@ pub fn with_server(scene: fn()) {
 pub fn log_in(name: Str) -> TestClient {
   as_user(name)
     .with_login(anonymous().post("/login", "name={name}&password={name}+password", :form))
+}
+
+pub data Person { id: Text, client: TestClient }
+
+pub fn invite(inviter: TestClient, name: Str, role: Str) -> Reply {
+  inviter.post("/people", json.object().put("name", name).put("role", role).finish())
+}
+
+pub fn accept(invitation: Reply) -> Reply {
+  form = json.object()
+    .put("code", invitation.text_at("code"))
+    .put("password", "{invitation.text_at("name")} password")
+  anonymous().post("/join", form.finish())
+}
+
+pub fn add_person(inviter: TestClient, name: Str, role: Str) -> Person {
+  invitation = invite(inviter, name, role)
+  expect accept(invitation).status() == 204
+  Person { id: invitation.text_at("id"), client: log_in(name) }
 }

@@ -22,3 +22,8 @@ fn is_for_office_only(make_edit: fn(edit State)) -> Bool {
 test "only the office changes classes" {
   expect is_for_office_only(state => state.classes.remove("oak"))
 }
+
+test "only the office invites, and in its own name" {
+  expect is_for_office_only(state => state.inviters.put("pat", "tess"))
+  expect not is_allowed("olive", :office, state => state.inviters.put("pat", "tess"))
+}

@@ -1,0 +1,72 @@
+import server/scenarios { anonymous, day, wait }
+import /src/scene { accept, add_person, log_in, with_server }
+
+with scenarios
+
+test "a code works once, and for a week" {
+  with_server(() => {
+    head = log_in("head")
+    (used, unused) = (scene.invite(head, "tess", "teacher"), scene.invite(head, "pat", "parent"))
+    expect accept(used).status() == 204
+    stolen = json.object().put("code", used.text_at("code")).put("password", "a thief's password")
+    expect anonymous().post("/join", stolen.finish()).status() == 403
+
+    wait(day * 8)
+    expect accept(unused).status() == 403
+    people = json.decode<PeopleView>(head.get("/people").body).people
+    expect people.map(person => (person.role, person.joined))
+      == [(:principal, true), (:teacher, true), (:parent, false)]
+  })
+}
+
+test "the office manages parents, and only the principal manages staff" {
+  with_server(() => {
+    head = log_in("head")
+    olive = add_person(head, "olive", "office").client
+    tess = add_person(head, "tess", "teacher")
+    expect scene.invite(olive, "pat", "parent").status() == 201
+    expect scene.invite(tess.client, "paul", "parent").status() == 403
+    for role in ["teacher", "office", "principal"] {
+      expect scene.invite(olive, "friend", role).status() == 403
+    }
+
+    expect olive.delete("/people/{tess.id}").status() == 403
+    expect olive.post("/people/{tess.id}/invitation", "").status() == 403
+
+    // Inviting the same name again mustn't give the office a teacher's open invitation.
+    expect scene.invite(head, "tom", "teacher").status() == 201
+    expect scene.invite(olive, "Tom", "parent").status() == 409
+  })
+}
+
+test "someone who is shut out loses their session and the codes that they made" {
+  with_server(() => {
+    head = log_in("head")
+    olive = add_person(head, "olive", "office")
+    kept = scene.invite(olive.client, "friend", "parent")
+    expect head.delete("/people/{olive.id}").status() == 204
+    expect olive.client.get("/people").status() == 401
+    expect accept(kept).status() == 403
+
+    expect accept(head.post("/people/{olive.id}/invitation", "")).status() == 204
+    expect log_in("olive").get("/people").status() == 200
+  })
+}
+
+test "a principal can shut out another, but not themselves" {
+  with_server(() => {
+    head = log_in("head")
+    deputy = add_person(head, "deputy", "principal")
+    expect deputy.client.delete("/people/{deputy.id}").status() == 403
+    expect head.delete("/people/{deputy.id}").status() == 204
+  })
+}
+
+test "a new password ends the old sessions" {
+  with_server(() => {
+    head = log_in("head")
+    changed = head.post("/password", `{"password":"head password","new_password":"a better one"}`)
+    expect head.get("/people").status() == 401
+    expect anonymous().with_login(changed).get("/people").status() == 200
+  })
+}
