@@ -14,11 +14,13 @@ import ./routes/classes
 import ./routes/sessions
 import ./state { database }
 import ./routes/people
+import ./routes/terms
 
 fn add_routes(edit router: http.Router<Text>) {
   sessions.add_routes(edit router)
   classes.add_routes(edit router)
   people.add_routes(edit router)
+  terms.add_routes(edit router)
   router.health("/healthz", () => true)
 }
 

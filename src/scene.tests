@@ -3,6 +3,7 @@
 import json
 import server/scenarios { Reply, TestClient, anonymous, as_user }
 import ./main
+import ./samples
 
 pub fn with_server(scene: fn()) {
   settings: List<Text> = ["PRINCIPAL_NAME=head", "PRINCIPAL_PASSWORD=head password"]
@@ -32,3 +33,5 @@ pub fn add_person(inviter: TestClient, name: Str, role: Str) -> Person {
   expect accept(invitation).status() == 204
   Person { id: invitation.text_at("id"), client: log_in(name) }
 }
+
+pub fn term_form(first: Str, last: Str) -> Text { json.encode(samples.term_of(first, last)) }

@@ -3,23 +3,31 @@ import server/saved_state { Tx }
 import server/store
 import ./roles { Role }
 import ./roster { Class }
+import ./calendar { Closure, Term }
 
 pub type State {
   // For each invited account, the account that made its latest code.
   pub inviters: store.Table<Text, Text> = store.Table(),
   pub classes: store.Table<Text, Class> = store.Table(),
+  pub terms: store.Table<Text, Term> = store.Table(),
+  pub closures: store.Table<Text, Closure> = store.Table(),
 }
 
 pub State is store.Tables
 
 pub const database = saved_state.Database<State>.new()
 
+pub fn State.overlaps_another_term(self, id: Str, term: Term) -> Bool {
+  @terms.all().to_list().any(((other_id, other)) => other_id != id and other.overlaps(term))
+}
+
 pub State is saved_state.Stored {
   keeps_members = true
 
   // Routes refuse these changes themselves. The rules are for the day that one forgets.
   fn rules(before: State, after: State, edit tx: Tx) {
-    State { inviters, classes } = after  // A new table won't compile until it's listed here.
+    // A new table won't compile until it's listed here.
+    State { inviters, classes, terms, closures } = after
     is_office = Role.of_rank(tx.role).does_office_work()
 
     tx.guard_rule(
@@ -31,5 +39,15 @@ pub State is saved_state.Stored {
       "only the office changes classes",
       classes.all_changes(before.classes, (_, _, _) => is_office),
     )
+
+    tx.guard_rule(
+      "only the office changes the calendar",
+      terms.all_changes(before.terms, (_, _, _) => is_office)
+        and closures.all_changes(before.closures, (_, _, _) => is_office),
+    )
+
+    tx.guard_rule("terms don't overlap", terms.all_changes(before.terms, (id, _, saved) => {
+      not (saved is some(term) and after.overlaps_another_term(id, term))
+    }))
   }
 }

@@ -1,9 +1,11 @@
 // These tests break each rule in `State.rules` on purpose. The routes never do, so nothing else
 // would notice if a rule were weakened or removed.
+import ./samples { on, term_of }
 
 fn small_school() -> State {
   var state = State {}
   state.classes.put("oak", Class { name: "Oak", teachers: ["tess"] })
+  state.terms.put("spring", term_of("2027-01-04", "2027-03-25"))
   state
 }
 
@@ -26,4 +28,15 @@ test "only the office changes classes" {
 test "only the office invites, and in its own name" {
   expect is_for_office_only(state => state.inviters.put("pat", "tess"))
   expect not is_allowed("olive", :office, state => state.inviters.put("pat", "tess"))
+}
+
+test "only the office changes the calendar" {
+  snow = Closure { first: on("2027-01-13"), last: on("2027-01-13"), kind: :unplanned }
+  expect is_for_office_only(state => state.closures.put("snow", snow))
+  expect is_for_office_only(state => state.terms.remove("spring"))
+}
+
+test "terms don't overlap" {
+  summer = term_of("2027-03-25", "2027-07-16")
+  expect not is_allowed("olive", :office, state => state.terms.put("summer", summer))
 }

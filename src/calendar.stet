@@ -1,0 +1,61 @@
+// When the school is open.
+import json { Json }
+import time { Date, TimeOfDay }
+import ./roster { Name }
+
+pub type Session = morning | afternoon
+pub Session is Json
+
+pub data Hours { starts: TimeOfDay, ends: TimeOfDay }
+  where starts < ends, "must start before it ends"
+
+// Each term has its own hours, so that a new timetable doesn't change how past days are settled.
+pub data Term is Json { name: Name, first: Date, last: Date, morning: Hours, afternoon: Hours }
+  where first <= last and morning.ends <= afternoon.starts, "must have its dates and hours in order"
+
+pub fn Term.includes(self, date: Date) -> Bool { @first <= date <= @last }
+
+pub fn Term.overlaps(self, other: Term) -> Bool { @first <= other.last and other.first <= @last }
+
+// Families can plan around a holiday or a training day, but not around snow.
+pub type ClosureKind = holiday | unplanned
+
+// With a `session`, only that half of each day is closed.
+pub data Closure is Json { first: Date, last: Date, session: Session? = none, kind: ClosureKind }
+  where first <= last, "can't end before it starts"
+
+fn Closure.covers(self, date: Date, session: Session) -> Bool {
+  @first <= date <= @last and (@session else session) == session
+}
+
+pub data Calendar { terms: List<Term>, closures: List<Closure> }
+
+// School is open on a term's weekdays, apart from its closures.
+pub spec fn Calendar.was_open(self, date: Date, session: Session) -> Bool {
+  date.weekday() is 1..=5
+    and (any term in @terms { term.first <= date <= term.last })
+    and every closure in @closures {
+      date < closure.first
+        or closure.last < date
+        or (closure.session is some(half) and half != session)
+    }
+}
+
+// Returns none if school is closed for this half day.
+pub fn Calendar.hours(self, date: Date, session: Session) -> Hours? {
+  claim (result is not none) == @was_open(date, session)
+
+  if is_weekend(date) or @closures.any(closure => closure.covers(date, session)) { return none }
+  term = try @terms.first_where(each_term => each_term.includes(date))
+  match session {
+    :morning => term.morning
+    :afternoon => term.afternoon
+  }
+}
+
+// Whether school is open for at least half of the day.
+pub fn Calendar.is_school_day(self, date: Date) -> Bool {
+  Session.all.any(session => @hours(date, session) is not none)
+}
+
+fn is_weekend(date: Date) -> Bool { date.weekday() > 5 }
