@@ -1,11 +1,21 @@
 // Who may do what, beyond the role that a route's first parameter asks for. Handlers don't test the
 // caller themselves.
 import error
+import server/http
+import server/private_rows { Reader }
 import server/saved_state { Tx }
 import ./roles { Role }
+import ./roster { Pupil }
+import ./state { State }
 
 // Who is asking. The fields are private, so that handlers can't test them.
 pub check Viewer { id: Text, role: Role }
+
+pub fn viewer_for(caller: http.SignedIn<Text>) -> Viewer {
+  claim result.id == caller.id and result.role.rank == caller.role
+
+  Viewer { id: caller.id, role: Role.of_rank(caller.role) }
+}
 
 // Who a change is for, which a handler can't set.
 pub fn writer_for(tx: Tx) -> Viewer {
@@ -23,4 +33,38 @@ table manages(manager: Role, account: Role) -> Bool {
 // Fails unless the viewer may invite and shut out people who have this role.
 pub fn Viewer.permit_managing(self, account: Role) {
   if not manages(@role, account) { fail error.forbidden("only the principal manages staff") }
+}
+
+// Parents who live apart may not want each other to know who else is listed.
+pub fn Viewer.sees_families(self) -> Bool { @role.does_office_work() }
+
+// The right to read all that's stored about one child.
+pub check PupilFile { reader: Reader, pub readonly pupil: Pupil }
+
+pub fn PupilFile.id(self) -> Str { @reader.owner }
+
+// Returns none if there's no such child, or the viewer may not see them.
+pub fn open_file(state: State, viewer: Viewer, id: Str) -> PupilFile? {
+  claim if result is some(opened) {
+    opened.reader.owner == id
+      and state.pupils.row(id) is some(stored)
+      and stored.read(opened.reader) == opened.pupil
+      and (viewer.role is :office | :principal or opened.pupil.guardians.has(viewer.id))
+  }
+
+  reader = private_rows.read_as(id)
+  row = try state.pupils.get(id)
+  pupil = try row.read(reader)
+  if not viewer.role.does_office_work() and not pupil.guardians.has(viewer.id) { return none }
+  PupilFile { reader, pupil }
+}
+
+// Someone else's child gets 404, as if they didn't exist.
+pub fn file(state: State, viewer: Viewer, id: Str) -> PupilFile {
+  error.found(open_file(state, viewer, id))
+}
+
+// Every child whom the viewer may see.
+pub fn files(state: State, viewer: Viewer) -> List<PupilFile> {
+  state.pupils.all().keys().filter_map(id => open_file(state, viewer, id))
 }

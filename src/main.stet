@@ -8,6 +8,7 @@ import server/auth
 import server/config
 import server/http
 import server/members
+import server/private_rows
 import server/saved_state
 import ./roles { Role }
 import ./routes/classes
@@ -15,12 +16,19 @@ import ./routes/sessions
 import ./state { database }
 import ./routes/people
 import ./routes/terms
+import ./routes/pupils
+import ./access
+
+// A child's rows can only be read through the functions that are listed here. Each has a claim
+// about whom it lets in.
+claim never uses private_rows.read_as except [access.open_file]
 
 fn add_routes(edit router: http.Router<Text>) {
   sessions.add_routes(edit router)
   classes.add_routes(edit router)
   people.add_routes(edit router)
   terms.add_routes(edit router)
+  pupils.add_routes(edit router)
   router.health("/healthz", () => true)
 }
 

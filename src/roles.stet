@@ -1,5 +1,6 @@
 // The kinds of people who use the service.
 import json { Json }
+import server/verbs
 
 // `rank` is the role as server/members stores it, so it can't change once accounts exist.
 pub table Role | rank: Int {
@@ -19,3 +20,7 @@ pub fn Role.of_rank(rank: Int) -> Role {
 
 // The principal may do all that the office does.
 pub fn Role.does_office_work(self) -> Bool { self is :office | :principal }
+
+// The caller of a route that's for everyone but parents.
+pub type Employee = verbs.HasRole<Text, 1>
+expect Role.teacher.rank == 1

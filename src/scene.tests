@@ -4,6 +4,7 @@ import json
 import server/scenarios { Reply, TestClient, anonymous, as_user }
 import ./main
 import ./samples
+import ./roster { Enrollment }
 
 pub fn with_server(scene: fn()) {
   settings: List<Text> = ["PRINCIPAL_NAME=head", "PRINCIPAL_PASSWORD=head password"]
@@ -35,3 +36,39 @@ pub fn add_person(inviter: TestClient, name: Str, role: Str) -> Person {
 }
 
 pub fn term_form(first: Str, last: Str) -> Text { json.encode(samples.term_of(first, last)) }
+
+pub fn class_form(name: Str, teachers: List<Text>) -> Text {
+  json.object().put("name", name).put("teachers", teachers).finish()
+}
+
+pub fn pupil_form(name: Str, guardians: List<Text>, stays: List<Enrollment>) -> Text {
+  json.object().put("name", name).put("guardians", guardians).put("enrollments", stays).finish()
+}
+
+// Ada and Ben have been in Oak since the term began on January 4. `parent` is Ada's.
+pub data School {
+  head: TestClient,
+  office: TestClient,
+  teacher: Person,
+  parent: Person,
+  oak: Text,
+  ada: Text,
+  ben: Text,
+}
+
+pub fn enroll(office: TestClient, name: Str, guardians: List<Text>, class: Str) -> Text {
+  form = pupil_form(name, guardians, [samples.stay_in(class, "2027-01-04")])
+  office.post("/pupils", form).text_at("id")
+}
+
+pub fn with_school(scene: fn(School)) {
+  with_server(() => {
+    head = log_in("head")
+    office = add_person(head, "olive", "office").client
+    (teacher, parent) = (add_person(head, "tess", "teacher"), add_person(office, "pat", "parent"))
+    expect office.post("/terms", term_form("2027-01-04", "2027-03-25")).status() == 201
+    oak = office.post("/classes", class_form("Oak", [teacher.id])).text_at("id")
+    (ada, ben) = (enroll(office, "Ada", [parent.id], oak), enroll(office, "Ben", [], oak))
+    scene(School { head, office, teacher, parent, oak, ada, ben })
+  })
+}

@@ -1,8 +1,9 @@
 // The stored data, and the rules that every change to it follows.
+import server/private_rows { Private }
 import server/saved_state { Tx }
 import server/store
 import ./roles { Role }
-import ./roster { Class }
+import ./roster { Class, Pupil }
 import ./calendar { Closure, Term }
 
 pub type State {
@@ -11,6 +12,8 @@ pub type State {
   pub classes: store.Table<Text, Class> = store.Table(),
   pub terms: store.Table<Text, Term> = store.Table(),
   pub closures: store.Table<Text, Closure> = store.Table(),
+  // A child's rows are owned by that child's id, and can only be read through access.stet.
+  pub pupils: store.Table<Text, Private<Pupil>> = store.Table(),
 }
 
 pub State is store.Tables
@@ -27,7 +30,7 @@ pub State is saved_state.Stored {
   // Routes refuse these changes themselves. The rules are for the day that one forgets.
   fn rules(before: State, after: State, edit tx: Tx) {
     // A new table won't compile until it's listed here.
-    State { inviters, classes, terms, closures } = after
+    State { inviters, classes, terms, closures, pupils } = after
     is_office = Role.of_rank(tx.role).does_office_work()
 
     tx.guard_rule(
@@ -36,8 +39,9 @@ pub State is saved_state.Stored {
     )
 
     tx.guard_rule(
-      "only the office changes classes",
-      classes.all_changes(before.classes, (_, _, _) => is_office),
+      "only the office changes classes and pupils",
+      classes.all_changes(before.classes, (_, _, _) => is_office)
+        and pupils.all_changes(before.pupils, (_, _, _) => is_office),
     )
 
     tx.guard_rule(

@@ -1,11 +1,19 @@
 // These tests break each rule in `State.rules` on purpose. The routes never do, so nothing else
 // would notice if a rule were weakened or removed.
-import ./samples { on, term_of }
+import ./samples { on, stay_in, term_of }
 
 fn small_school() -> State {
   var state = State {}
   state.classes.put("oak", Class { name: "Oak", teachers: ["tess"] })
   state.terms.put("spring", term_of("2027-01-04", "2027-03-25"))
+  ada = Pupil {
+    name: "Ada",
+    household: none,
+    guardians: ["pat"],
+    enrollments: [stay_in("oak", "2027-01-04")],
+  }
+
+  state.pupils.put("ada", Private("ada", ada))
   state
 }
 
@@ -21,7 +29,8 @@ fn is_for_office_only(make_edit: fn(edit State)) -> Bool {
   Role.all.filter(role => is_allowed("tess", role, make_edit)) == [:office, :principal]
 }
 
-test "only the office changes classes" {
+test "only the office changes classes and pupils" {
+  expect is_for_office_only(state => state.pupils.remove("ada"))
   expect is_for_office_only(state => state.classes.remove("oak"))
 }
 

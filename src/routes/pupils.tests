@@ -1,0 +1,40 @@
+import server/scenarios
+import /src/samples { stay_in }
+import /src/scene { add_person, pupil_form, with_school }
+
+with scenarios
+
+test "parents see their own children, and nobody else's" {
+  with_school(school => {
+    expect school.parent.client.get("/pupils").int_at("pupils.size") == 1
+    ada = school.parent.client.get("/pupils/{school.ada}")
+    expect ada.text_at("name") == "Ada" and not ada.contains("guardians")
+    expect school.parent.client.get("/pupils/{school.ben}").status() == 404
+    expect school.teacher.client.get("/pupils").int_at("pupils.size") == 0
+    expect school.office.get("/pupils").int_at("pupils.size") == 2
+  })
+}
+
+test "access follows the child's guardians, who may be staff" {
+  with_school(school => {
+    path = "/pupils/{school.ada}"
+    form = pupil_form("Ada", [school.teacher.id], [stay_in(school.oak, "2027-01-04")])
+    expect school.teacher.client.put(path, form).status() == 403
+    expect school.office.put(path, form).status() == 200
+    expect school.teacher.client.get(path).status() == 200
+    expect school.parent.client.get(path).status() == 404
+  })
+}
+
+test "a pupil needs real guardians and classes, and one class at a time" {
+  with_school(school => {
+    stay = stay_in(school.oak, "2027-01-04")
+    for form in [
+      pupil_form("Cy", ["nobody"], [stay]),
+      pupil_form("Cy", [], [stay_in("nowhere", "2027-01-04")]),
+      pupil_form("Cy", [], [stay, stay_in(school.oak, "2027-02-01")]),
+    ] {
+      expect school.office.post("/pupils", form).status() == 400
+    }
+  })
+}
