@@ -1,0 +1,120 @@
+// What teachers, the office and parents report, and how it settles one half day for one child.
+import json { Json }
+import time { Date, TimeOfDay }
+import ./calendar { Hours, Session }
+
+pub type Mark = present | absent
+
+// A child's marks for one day.
+pub data Marks { morning: Mark? = none, afternoon: Mark? = none }
+
+pub fn Marks.get(self, session: Session) -> Mark? {
+  match session {
+    :morning => @morning
+    :afternoon => @afternoon
+  }
+}
+
+// A late arrival or a pickup, as the office recorded it.
+pub type Direction = arrival | pickup
+pub data Movement { kind: Direction, time: TimeOfDay }
+
+pub type NoteText = Text where not it.is_blank() and it.size <= 4_000, "must have 1 to 4000 bytes"
+
+// An explanation for any absence from `first` through `last`, or in one half of each of those days.
+pub data Note { author: Text, first: Date, last: Date, session: Session?, text: NoteText }
+
+pub fn Note.covers(self, date: Date, session: Session) -> Bool {
+  @first <= date <= @last and (@session else session) == session
+}
+
+pub type Status = present | excused | unexplained | unmarked
+pub Status is Json
+
+pub fn Status.is_absent(self) -> Bool { self is :excused | :unexplained }
+
+// `conflict` means that the office's record overruled the teacher's mark, so one of them is wrong.
+pub data Outcome { status: Status, late: Bool, conflict: Bool }
+
+// `movements` are all of the child's for that day, in any order.
+pub fn settle(hours: Hours, mark: Mark?, movements: [Movement], has_note: Bool) -> Outcome {
+  // An unmarked register never makes a child absent, and a marked one is never ignored.
+  claim if mark is none {
+    result.status is :present | :unmarked
+  } else {
+    result.status is not :unmarked
+  }
+
+  // A child whom the office saw during the half day is present.
+  claim if any seen in movements { hours.starts < seen.time < hours.ends } {
+    result.status is :present
+  }
+
+  // A child who was marked present is only absent if someone had picked them up.
+  claim if mark is some(:present) and result.status is not :present {
+    any left in movements { left.kind is :pickup and left.time <= hours.starts }
+  }
+
+  // A child who was marked absent stays so, unless the office has a record from those hours.
+  claim if mark is some(:absent) and result.status is :present {
+    any seen in movements { hours.starts <= seen.time <= hours.ends }
+  }
+
+  claim if has_note { result.status is not :unexplained } else { result.status is not :excused }
+
+  settled = settled_mark(hours, mark, movements)
+  Outcome {
+    status: status_of(settled, has_note),
+    late: came_late(hours, movements),
+    conflict: mark is not none and settled != mark,
+  }
+}
+
+pub proof fn a_note_only_excuses(hours: Hours, mark: Mark?, movements: [Movement]) {
+  claim match settle(hours, mark, movements, false).status {
+    :unexplained => settle(hours, mark, movements, true).status is :excused
+    other => settle(hours, mark, movements, true).status == other
+  }
+}
+
+table status_of(settled: Mark?, has_note: Bool) -> Status {
+  some(:present) | _     => :present
+  some(:absent)  | true  => :excused
+  some(:absent)  | false => :unexplained
+  none           | _     => :unmarked
+}
+
+// The office's records have times, so they can overrule a mark. But they can't stand in for a
+// missing one to make a child absent.
+fn settled_mark(hours: Hours, mark: Mark?, movements: [Movement]) -> Mark? {
+  if movements.any(movement => movement.shows_presence(hours)) { return :present }
+  if mark is not none and had_left(hours, movements) { return :absent }
+  mark
+}
+
+// A child who arrives as a half day ends, or leaves as it starts, has had none of it.
+fn Movement.shows_presence(self, hours: Hours) -> Bool {
+  match @kind {
+    :arrival => hours.starts <= @time < hours.ends
+    :pickup => hours.starts < @time <= hours.ends
+  }
+}
+
+// Whether the child was picked up before these hours, and didn't come back for them. If a pickup
+// and an arrival have the same time, the child is taken to be in school.
+fn had_left(hours: Hours, movements: [Movement]) -> Bool {
+  movements.any(left => {
+    left.kind is :pickup
+      and left.time <= hours.starts
+      and not movements.any(back => back.kind is :arrival and left.time <= back.time < hours.ends)
+  })
+}
+
+// Coming back from an appointment in the same half day isn't being late.
+fn came_late(hours: Hours, movements: [Movement]) -> Bool {
+  movements.any(came => {
+    came.kind is :arrival
+      and hours.starts < came.time < hours.ends
+      and not movements.any(earlier => earlier.shows_presence(hours) and earlier.time < came.time)
+  })
+}
