@@ -1,0 +1,75 @@
+// One child's settled attendance over a run of dates. It's never stored, so a late note or a
+// correction to the calendar shows in the next read.
+import json { Json }
+import time { Date }
+import ./calendar { Calendar, Session }
+import ./facts { Marks, Movement, Note, Outcome, Status, settle }
+import ./roster { Pupil }
+
+// All that's been reported about one child.
+pub data Reports {
+  marks: Map<Date, Marks> = Map(),
+  movements: Map<Date, List<Movement>> = Map(),
+  notes: List<Note> = [],
+}
+
+// Returns none if school was closed.
+pub fn Reports.outcome(self, calendar: Calendar, date: Date, session: Session) -> Outcome? {
+  claim (result is not none) == calendar.was_open(date, session)
+  claim if result is some(settled) and settled.status is :excused | :unexplained {
+    @marks.get(date) is some(marks)
+      and (if session is :morning { marks.morning } else { marks.afternoon }) is not none
+  }
+
+  hours = try calendar.hours(date, session)
+  mark = @marks.get(date)?.get(session)
+  has_note = @notes.any(note => note.covers(date, session))
+  settle(hours, mark, @movements.get(date) else [], has_note)
+}
+
+// A day on which the child was enrolled in `class`. A half is none if school was closed for it.
+pub data Day { date: Date, class: Text, morning: Outcome?, afternoon: Outcome? }
+pub Day is Json
+
+pub data Totals { present: Int = 0, excused: Int = 0, unexplained: Int = 0, unmarked: Int = 0 }
+pub Totals is Json
+
+spec fn Totals.sum(self) -> Int { @present + @excused + @unexplained + @unmarked }
+
+fn Totals.add(edit self, outcome: Outcome?) {
+  match outcome?.status {
+    some(:present) => @present += 1
+    some(:excused) => @excused += 1
+    some(:unexplained) => @unexplained += 1
+    some(:unmarked) => @unmarked += 1
+    none => {}
+  }
+}
+
+pub data Record { totals: Totals, days: List<Day> }
+
+spec fn half_days_due(calendar: Calendar, pupil: Pupil, date: Date) -> Int {
+  if not pupil.was_enrolled(date) { return 0 }
+  (if calendar.was_open(date, :morning) { 1 } else { 0 })
+    + (if calendar.was_open(date, :afternoon) { 1 } else { 0 })
+}
+
+pub fn record_of(calendar: Calendar, pupil: Pupil, reports: Reports, dates: [Date]) -> Record {
+  // The four totals add up to the half days for which the child was enrolled and school was open.
+  claim result.totals.sum() == dates.sum(date => half_days_due(calendar, pupil, date))
+
+  var totals = Totals {}, days = List<Day>()
+  for done, date in dates {
+    invariant totals.sum() == dates[..done].sum(past => half_days_due(calendar, pupil, past))
+
+    class = pupil.class_on(date) else continue
+    morning = reports.outcome(calendar, date, :morning)
+    afternoon = reports.outcome(calendar, date, :afternoon)
+    if morning is none and afternoon is none { continue }
+    totals.add(morning)
+    totals.add(afternoon)
+    days.push(Day { date, class, morning, afternoon })
+  }
+
+  Record { totals, days }
+}
