@@ -1,9 +1,13 @@
 // Who may do what, beyond the role that a route's first parameter asks for. Handlers don't test the
 // caller themselves.
 import error
+import time { Date }
 import server/http
-import server/private_rows { Reader }
+import server/private_rows { Private, Reader }
 import server/saved_state { Tx }
+import ./attendance { Reports }
+import ./calendar { Calendar, Session }
+import ./facts { Marks, Outcome }
 import ./roles { Role }
 import ./roster { Pupil }
 import ./state { State }
@@ -43,6 +47,19 @@ pub check PupilFile { reader: Reader, pub readonly pupil: Pupil }
 
 pub fn PupilFile.id(self) -> Str { @reader.owner }
 
+fn PupilFile.read<T: Copy + Owned>(self, row: Private<T>) -> T {
+  row.read(@reader) else panic("a row belongs to the child in its key")
+}
+
+pub fn PupilFile.reports(self, state: State, first: Date, last: Date) -> Reports {
+  var reports = Reports {}
+  for row in state.marks.all().from((@id(), first)).through((@id(), last)) {
+    reports.marks[row.key().1] = @read(row.value())
+  }
+
+  reports
+}
+
 // Returns none if there's no such child, or the viewer may not see them.
 pub fn open_file(state: State, viewer: Viewer, id: Str) -> PupilFile? {
   claim if result is some(opened) {
@@ -67,4 +84,35 @@ pub fn file(state: State, viewer: Viewer, id: Str) -> PupilFile {
 // Every child whom the viewer may see.
 pub fn files(state: State, viewer: Viewer) -> List<PupilFile> {
   state.pupils.all().keys().filter_map(id => open_file(state, viewer, id))
+}
+
+// A child on a class's roll for one day. It lets a teacher see how the day was settled, but not the
+// child's family or the words of a note.
+pub type RollEntry { pub readonly id: Text, pub readonly name: Text, date: Date, reports: Reports }
+
+pub fn RollEntry.marks(self) -> Marks { @reports.marks.get(@date) else Marks {} }
+
+pub fn RollEntry.outcome(self, calendar: Calendar, session: Session) -> Outcome? {
+  @reports.outcome(calendar, @date, session)
+}
+
+// The children who were in this class on this date.
+pub fn roll(state: State, viewer: Viewer, class: Str, date: Date) -> List<RollEntry> {
+  claim if succeeds {
+    viewer.role is :office | :principal
+      or (state.classes.row(class) is some(found) and found.teachers.has(viewer.id))
+  }
+
+  if not state.classes.has(class) { fail error.not_found() }
+  if not viewer.role.does_office_work() and not state.teaches(viewer.id, class) {
+    fail error.forbidden("you don't teach this class")
+  }
+
+  state.pupils.all().to_list().filter_map(((id, row)) => {
+    reader = private_rows.read_as(id)
+    pupil = row.read(reader) else panic("a row belongs to the child in its key")
+    if pupil.class_on(date) != class { return none }
+    reports = PupilFile { reader, pupil }.reports(state, date, date)
+    RollEntry { id, name: pupil.name, date, reports }
+  })
 }

@@ -15,6 +15,13 @@ pub fn Marks.get(self, session: Session) -> Mark? {
   }
 }
 
+pub fn Marks.set(edit self, session: Session, mark: Mark?) {
+  match session {
+    :morning => @morning = mark
+    :afternoon => @afternoon = mark
+  }
+}
+
 // A late arrival or a pickup, as the office recorded it.
 pub type Direction = arrival | pickup
 pub data Movement { kind: Direction, time: TimeOfDay }

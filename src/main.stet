@@ -18,10 +18,12 @@ import ./routes/people
 import ./routes/terms
 import ./routes/pupils
 import ./access
+import ./routes/registers
+import ./school_clock
 
-// A child's rows can only be read through the functions that are listed here. Each has a claim
-// about whom it lets in.
-claim never uses private_rows.read_as except [access.open_file]
+// A child's rows can only be read through the functions that are listed here. The rules show them
+// to nobody, and the other two have claims about whom they let in.
+claim never uses private_rows.read_as except [access.open_file, access.roll, state.State.rules]
 
 fn add_routes(edit router: http.Router<Text>) {
   sessions.add_routes(edit router)
@@ -29,6 +31,7 @@ fn add_routes(edit router: http.Router<Text>) {
   people.add_routes(edit router)
   terms.add_routes(edit router)
   pupils.add_routes(edit router)
+  registers.add_routes(edit router)
   router.health("/healthz", () => true)
 }
 
@@ -50,7 +53,8 @@ pub fn main() {
 
   // Check the settings first, since opening the data may upgrade it, and that can't be undone.
   http_config.validate(host)
-  with saved_state.Store = database.open() {
+  school_zone = school_clock.configured_zone()
+  with saved_state.Store = database.open(), settings.Given = settings.give(school_zone) {
     members.add_admin_from_env(
       "PRINCIPAL_NAME",
       "PRINCIPAL_PASSWORD",

@@ -1,6 +1,6 @@
 // Helpers for the tests that run the real server on a simulated network, disk and clock. A scene
 // starts on Monday 2027-03-01, just after 09:00 UTC.
-import json
+import json { Json }
 import server/scenarios { Reply, TestClient, anonymous, as_user }
 import ./main
 import ./samples
@@ -71,4 +71,21 @@ pub fn with_school(scene: fn(School)) {
     (ada, ben) = (enroll(office, "Ada", [parent.id], oak), enroll(office, "Ben", [], oak))
     scene(School { head, office, teacher, parent, oak, ada, ben })
   })
+}
+
+data MarkLine is Json { pupil: Text, mark: Text }
+
+pub fn marks_form(pupils: [Text], mark: Str) -> Text {
+  json.object().put("marks", pupils.map(pupil => MarkLine { pupil, mark })).finish()
+}
+
+pub fn School.register(self, date: Str, session: Str) -> Text {
+  "/classes/{@oak}/registers/{date}/{session}"
+}
+
+// Gives these children of Oak the same mark for both halves of a day.
+pub fn School.mark(self, pupils: [Text], date: Str, mark: Str) {
+  for session in ["morning", "afternoon"] {
+    expect @teacher.client.post(@register(date, session), marks_form(pupils, mark)).status() == 200
+  }
 }

@@ -1,10 +1,12 @@
 // The stored data, and the rules that every change to it follows.
+import time { Date }
 import server/private_rows { Private }
 import server/saved_state { Tx }
 import server/store
 import ./roles { Role }
 import ./roster { Class, Pupil }
-import ./calendar { Closure, Term }
+import ./calendar { Calendar, Closure, Term }
+import ./facts { Marks }
 
 pub type State {
   // For each invited account, the account that made its latest code.
@@ -14,11 +16,20 @@ pub type State {
   pub closures: store.Table<Text, Closure> = store.Table(),
   // A child's rows are owned by that child's id, and can only be read through access.stet.
   pub pupils: store.Table<Text, Private<Pupil>> = store.Table(),
+  pub marks: store.Table<(Text, Date), Private<Marks>> = store.Table(),  // by child and date
 }
 
 pub State is store.Tables
 
 pub const database = saved_state.Database<State>.new()
+
+pub fn State.calendar(self) -> Calendar {
+  Calendar { terms: @terms.all().values(), closures: @closures.all().values() }
+}
+
+pub fn State.teaches(self, account: Str, class: Str) -> Bool {
+  @classes.get(class) is some(found) and found.teachers.has(account)
+}
 
 pub fn State.overlaps_another_term(self, id: Str, term: Term) -> Bool {
   @terms.all().to_list().any(((other_id, other)) => other_id != id and other.overlaps(term))
@@ -30,7 +41,7 @@ pub State is saved_state.Stored {
   // Routes refuse these changes themselves. The rules are for the day that one forgets.
   fn rules(before: State, after: State, edit tx: Tx) {
     // A new table won't compile until it's listed here.
-    State { inviters, classes, terms, closures, pupils } = after
+    State { inviters, classes, terms, closures, pupils, marks } = after
     is_office = Role.of_rank(tx.role).does_office_work()
 
     tx.guard_rule(
@@ -53,5 +64,13 @@ pub State is saved_state.Stored {
     tx.guard_rule("terms don't overlap", terms.all_changes(before.terms, (id, _, saved) => {
       not (saved is some(term) and after.overlaps_another_term(id, term))
     }))
+
+    by_own_teacher = marks.all_changes(before.marks, ((id, date), _, _) => {
+      row = pupils.get(id) else return false
+      class = row.read(private_rows.read_as(id))?.class_on(date) else return false
+      is_office or after.teaches(tx.user_id, class)
+    })
+
+    tx.guard_rule("only a child's teachers and the office mark them", by_own_teacher)
   }
 }

@@ -49,3 +49,14 @@ test "terms don't overlap" {
   summer = term_of("2027-03-25", "2027-07-16")
   expect not is_allowed("olive", :office, state => state.terms.put("summer", summer))
 }
+
+fn may_mark(user_id: Str, role: Role, date: Str) -> Bool {
+  marks = Private("ada", Marks { morning: :absent })
+  is_allowed(user_id, role, state => state.marks.put(("ada", on(date)), marks))
+}
+
+test "only a child's teachers and the office mark them" {
+  expect may_mark("tess", :teacher, "2027-01-04") and may_mark("olive", :office, "2027-01-04")
+  expect not may_mark("tom", :teacher, "2027-01-04") and not may_mark("pat", :parent, "2027-01-04")
+  expect not may_mark("tess", :teacher, "2027-01-03")
+}
