@@ -20,6 +20,7 @@ import ./routes/pupils
 import ./access
 import ./routes/registers
 import ./school_clock
+import ./routes/records
 
 // A child's rows can only be read through the functions that are listed here. The rules show them
 // to nobody, and the other two have claims about whom they let in.
@@ -32,6 +33,7 @@ fn add_routes(edit router: http.Router<Text>) {
   terms.add_routes(edit router)
   pupils.add_routes(edit router)
   registers.add_routes(edit router)
+  records.add_routes(edit router)
   router.health("/healthz", () => true)
 }
 
