@@ -47,7 +47,7 @@ pub check PupilFile { reader: Reader, pub readonly pupil: Pupil }
 
 pub fn PupilFile.id(self) -> Str { @reader.owner }
 
-fn PupilFile.read<T: Copy + Owned>(self, row: Private<T>) -> T {
+pub fn PupilFile.read<T: Copy + Owned>(self, row: Private<T>) -> T {
   row.read(@reader) else panic("a row belongs to the child in its key")
 }
 
@@ -55,6 +55,10 @@ pub fn PupilFile.reports(self, state: State, first: Date, last: Date) -> Reports
   var reports = Reports {}
   for row in state.marks.all().from((@id(), first)).through((@id(), last)) {
     reports.marks[row.key().1] = @read(row.value())
+  }
+
+  for row in state.movements.all().from((@id(), first)).through((@id(), last)) {
+    reports.movements.get_or_insert(row.key().1, []).push(@read(row.value()))
   }
 
   reports

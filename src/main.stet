@@ -21,6 +21,7 @@ import ./access
 import ./routes/registers
 import ./school_clock
 import ./routes/records
+import ./routes/movements
 
 // A child's rows can only be read through the functions that are listed here. The rules show them
 // to nobody, and the other two have claims about whom they let in.
@@ -34,6 +35,7 @@ fn add_routes(edit router: http.Router<Text>) {
   pupils.add_routes(edit router)
   registers.add_routes(edit router)
   records.add_routes(edit router)
+  movements.add_routes(edit router)
   router.health("/healthz", () => true)
 }
 

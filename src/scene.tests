@@ -89,3 +89,13 @@ pub fn School.mark(self, pupils: [Text], date: Str, mark: Str) {
     expect @teacher.client.post(@register(date, session), marks_form(pupils, mark)).status() == 200
   }
 }
+
+pub fn movement_form(date: Str, kind: Str, time: Str) -> Text {
+  json.object().put("date", date).put("kind", kind).put("time", time).finish()
+}
+
+// The status of Ada's morning and afternoon, as her parent sees them.
+pub fn School.adas_day(self, date: Str) -> Text {
+  record = @parent.client.get("/pupils/{@ada}/attendance?from={date}")
+  "{record.text_at("days.0.morning.status")} {record.text_at("days.0.afternoon.status")}"
+}

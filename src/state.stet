@@ -6,7 +6,7 @@ import server/store
 import ./roles { Role }
 import ./roster { Class, Pupil }
 import ./calendar { Calendar, Closure, Term }
-import ./facts { Marks }
+import ./facts { Marks, Movement }
 
 pub type State {
   // For each invited account, the account that made its latest code.
@@ -14,9 +14,11 @@ pub type State {
   pub classes: store.Table<Text, Class> = store.Table(),
   pub terms: store.Table<Text, Term> = store.Table(),
   pub closures: store.Table<Text, Closure> = store.Table(),
-  // A child's rows are owned by that child's id, and can only be read through access.stet.
+  // A child's rows can only be read through access.stet. The child's id is their owner, and the
+  // first part of their keys.
   pub pupils: store.Table<Text, Private<Pupil>> = store.Table(),
-  pub marks: store.Table<(Text, Date), Private<Marks>> = store.Table(),  // by child and date
+  pub marks: store.Table<(Text, Date), Private<Marks>> = store.Table(),
+  pub movements: store.Table<(Text, Date, Text), Private<Movement>> = store.Table(),
 }
 
 pub State is store.Tables
@@ -41,7 +43,7 @@ pub State is saved_state.Stored {
   // Routes refuse these changes themselves. The rules are for the day that one forgets.
   fn rules(before: State, after: State, edit tx: Tx) {
     // A new table won't compile until it's listed here.
-    State { inviters, classes, terms, closures, pupils, marks } = after
+    State { inviters, classes, terms, closures, pupils, marks, movements } = after
     is_office = Role.of_rank(tx.role).does_office_work()
 
     tx.guard_rule(
@@ -72,5 +74,10 @@ pub State is saved_state.Stored {
     })
 
     tx.guard_rule("only a child's teachers and the office mark them", by_own_teacher)
+
+    tx.guard_rule(
+      "only the office records arrivals and pickups",
+      movements.all_changes(before.movements, (_, _, _) => is_office),
+    )
   }
 }

@@ -60,3 +60,8 @@ test "only a child's teachers and the office mark them" {
   expect not may_mark("tom", :teacher, "2027-01-04") and not may_mark("pat", :parent, "2027-01-04")
   expect not may_mark("tess", :teacher, "2027-01-03")
 }
+
+test "only the office records arrivals and pickups" {
+  pickup = Private("ada", Movement { kind: :pickup, time: samples.at("11:00") })
+  expect is_for_office_only(state => state.movements.put(("ada", on("2027-01-04"), "1"), pickup))
+}

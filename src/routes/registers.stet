@@ -11,6 +11,7 @@ import /src/facts { Mark, Marks, Outcome }
 import /src/roles { Employee }
 import /src/school_clock
 import /src/state { database, State }
+import ./refusals
 
 pub fn add_routes(edit router: http.Router<Text>) {
   router.read("GET /classes/:id/registers/:date/:session", show)
@@ -38,9 +39,7 @@ fn open_roll(
   session: Session,
 ) -> List<RollEntry> {
   roll = access.roll(state, viewer, class, date)
-  if state.calendar().hours(date, session) is none {
-    fail error.conflict("school is closed then", code: "school_closed")
-  }
+  if state.calendar().hours(date, session) is none { fail refusals.school_closed() }
 
   roll
 }
@@ -75,9 +74,7 @@ fn post_marks(
     viewer = access.writer_for(tx)
     var roll =
       Map.of(open_roll(state, viewer, id, date, session), child => (child.id, child.marks()))
-    if date > today {
-      fail error.conflict("that day hasn't come yet", code: "future_date")
-    }
+    if date > today { fail refusals.future_date() }
 
     for entry in form.marks {
       var marks = roll.swap_remove(entry.pupil) else fail error.conflict(

@@ -1,0 +1,52 @@
+import server/scenarios
+import /src/scene { movement_form, pupil_form, with_school }
+
+with scenarios
+
+test "a late arrival overrules an absent mark, until the office removes it" {
+  with_school(school => {
+    path = "/pupils/{school.ada}/movements"
+    id = school.office.post(path, movement_form("2027-02-26", "arrival", "09:40")).text_at("id")
+    school.mark([school.ada, school.ben], "2027-02-26", "absent")
+    register = school.teacher.client.get(school.register("2027-02-26", "morning"))
+    expect register.json_at("pupils.0.settled")
+      == `{"status":"present","late":true,"conflict":true}`
+    expect register.text_at("pupils.1.settled.status") == "unexplained"
+    expect school.parent.client.get(path).text_at("movements.0.id") == id
+
+    expect school.office.delete("/pupils/{school.ben}/movements/{id}").status() == 404
+    expect school.office.delete("{path}/{id}").status() == 204
+    expect school.adas_day("2027-02-26") == "unexplained unexplained"
+  })
+}
+
+test "a pickup costs the afternoon only once it's marked, and doesn't reach the next day" {
+  with_school(school => {
+    pickup = movement_form("2027-02-25", "pickup", "11:00")
+    expect school.office.post("/pupils/{school.ada}/movements", pickup).status() == 201
+    expect school.adas_day("2027-02-25") == "present unmarked"
+    for date in ["2027-02-25", "2027-02-26"] { school.mark([school.ada], date, "present") }
+    expect school.adas_day("2027-02-25") == "present unexplained"
+    expect school.adas_day("2027-02-26") == "present present"
+  })
+}
+
+test "only the office records movements, on the child's school days so far" {
+  with_school(school => {
+    path = "/pupils/{school.ada}/movements"
+    form = movement_form("2027-03-01", "arrival", "09:00")
+    for client in [school.parent.client, school.teacher.client] {
+      expect client.post(path, form).status() == 403
+    }
+
+    for (date, code) in [("2027-03-02", "future_date"), ("2027-02-28", "school_closed")] {
+      expect school.office.post(path, form.replace("2027-03-01", date)).text_at("error") == code
+    }
+
+    cy = school.office.post("/pupils", pupil_form("Cy", [], [])).text_at("id")
+    expect school.office.post("/pupils/{cy}/movements", form).text_at("error") == "not_on_roll"
+
+    for _ in 0..50 { expect school.office.post(path, form).status() == 201 }
+    expect school.office.post(path, form).text_at("error") == "too_many"
+  })
+}
