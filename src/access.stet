@@ -7,7 +7,7 @@ import server/private_rows { Private, Reader }
 import server/saved_state { Tx }
 import ./attendance { Reports }
 import ./calendar { Calendar, Session }
-import ./facts { Marks, Outcome }
+import ./facts { Marks, Note, Outcome }
 import ./roles { Role }
 import ./roster { Pupil }
 import ./state { State }
@@ -39,6 +39,12 @@ pub fn Viewer.permit_managing(self, account: Role) {
   if not manages(@role, account) { fail error.forbidden("only the principal manages staff") }
 }
 
+pub fn Viewer.permit_withdrawing(self, note: Note) {
+  if note.author != @id and not @role.does_office_work() {
+    fail error.forbidden("someone else wrote this note")
+  }
+}
+
 // Parents who live apart may not want each other to know who else is listed.
 pub fn Viewer.sees_families(self) -> Bool { @role.does_office_work() }
 
@@ -51,8 +57,12 @@ pub fn PupilFile.read<T: Copy + Owned>(self, row: Private<T>) -> T {
   row.read(@reader) else panic("a row belongs to the child in its key")
 }
 
+pub fn PupilFile.notes(self, state: State) -> List<Note> {
+  state.notes.all().under(@id()).map(row => @read(row.value()))
+}
+
 pub fn PupilFile.reports(self, state: State, first: Date, last: Date) -> Reports {
-  var reports = Reports {}
+  var reports = Reports { notes: @notes(state) }
   for row in state.marks.all().from((@id(), first)).through((@id(), last)) {
     reports.marks[row.key().1] = @read(row.value())
   }

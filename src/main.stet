@@ -22,6 +22,7 @@ import ./routes/registers
 import ./school_clock
 import ./routes/records
 import ./routes/movements
+import ./routes/notes
 
 // A child's rows can only be read through the functions that are listed here. The rules show them
 // to nobody, and the other two have claims about whom they let in.
@@ -36,6 +37,7 @@ fn add_routes(edit router: http.Router<Text>) {
   registers.add_routes(edit router)
   records.add_routes(edit router)
   movements.add_routes(edit router)
+  notes.add_routes(edit router)
   router.health("/healthz", () => true)
 }
 

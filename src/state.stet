@@ -6,7 +6,7 @@ import server/store
 import ./roles { Role }
 import ./roster { Class, Pupil }
 import ./calendar { Calendar, Closure, Term }
-import ./facts { Marks, Movement }
+import ./facts { Marks, Movement, Note }
 
 pub type State {
   // For each invited account, the account that made its latest code.
@@ -19,6 +19,7 @@ pub type State {
   pub pupils: store.Table<Text, Private<Pupil>> = store.Table(),
   pub marks: store.Table<(Text, Date), Private<Marks>> = store.Table(),
   pub movements: store.Table<(Text, Date, Text), Private<Movement>> = store.Table(),
+  pub notes: store.Table<(Text, Text), Private<Note>> = store.Table(),
 }
 
 pub State is store.Tables
@@ -43,7 +44,7 @@ pub State is saved_state.Stored {
   // Routes refuse these changes themselves. The rules are for the day that one forgets.
   fn rules(before: State, after: State, edit tx: Tx) {
     // A new table won't compile until it's listed here.
-    State { inviters, classes, terms, closures, pupils, marks, movements } = after
+    State { inviters, classes, terms, closures, pupils, marks, movements, notes } = after
     is_office = Role.of_rank(tx.role).does_office_work()
 
     tx.guard_rule(
@@ -79,5 +80,13 @@ pub State is saved_state.Stored {
       "only the office records arrivals and pickups",
       movements.all_changes(before.movements, (_, _, _) => is_office),
     )
+
+    by_own_guardian = notes.all_changes(before.notes, ((id, _), _, _) => {
+      row = pupils.get(id) else return false
+      pupil = row.read(private_rows.read_as(id)) else return false
+      is_office or pupil.guardians.has(tx.user_id)
+    })
+
+    tx.guard_rule("only a child's guardians and the office write their notes", by_own_guardian)
   }
 }

@@ -65,3 +65,14 @@ test "only the office records arrivals and pickups" {
   pickup = Private("ada", Movement { kind: :pickup, time: samples.at("11:00") })
   expect is_for_office_only(state => state.movements.put(("ada", on("2027-01-04"), "1"), pickup))
 }
+
+fn may_write_note(author: Str, role: Role) -> Bool {
+  date = on("2027-01-04")
+  note = Private("ada", Note { author, first: date, last: date, session: none, text: "Flu" })
+  is_allowed(author, role, state => state.notes.put(("ada", "1"), note))
+}
+
+test "only a child's guardians and the office write their notes" {
+  expect may_write_note("pat", :parent) and may_write_note("olive", :office)
+  expect not may_write_note("paul", :parent) and not may_write_note("tess", :teacher)
+}
