@@ -31,6 +31,25 @@ pub fn Reports.outcome(self, calendar: Calendar, date: Date, session: Session) -
 pub data Day { date: Date, class: Text, morning: Outcome?, afternoon: Outcome? }
 pub Day is Json
 
+pub fn Day.status(self, session: Session) -> Status? {
+  match session {
+    :morning => @morning?.status
+    :afternoon => @afternoon?.status
+  }
+}
+
+pub fn Day.is_absent(self, session: Session) -> Bool {
+  @status(session) is some(status) and status.is_absent()
+}
+
+// Whether the child was absent for either half.
+pub fn Day.is_missed(self) -> Bool { @is_absent(:morning) or @is_absent(:afternoon) }
+
+// Whether anything is known about either half.
+pub fn Day.is_marked(self) -> Bool {
+  Session.all.any(session => @status(session) is some(status) and status is not :unmarked)
+}
+
 pub data Totals { present: Int = 0, excused: Int = 0, unexplained: Int = 0, unmarked: Int = 0 }
 pub Totals is Json
 

@@ -2,6 +2,9 @@
 import time { Date, TimeOfDay }
 import ./calendar { Hours, Term }
 import ./roster { Enrollment }
+import ./attendance { Day }
+import ./facts { Outcome, Status }
+import ./history { History }
 
 pub fn on(date: Str) -> Date { Date.parse(date) else panic("the test's date is valid") }
 
@@ -18,4 +21,35 @@ pub fn term_of(first: Str, last: Str) -> Term {
 
 pub fn stay_in(class: Str, first: Str, last: Str? = none) -> Enrollment {
   Enrollment { class, first: on(first), last: last.map(on) }
+}
+
+table halves(letter: u8) -> (Status, Status) {
+  '.'  => (:present, :present)
+  'X'  => (:unexplained, :unexplained)
+  'E'  => (:excused, :excused)
+  'a'  => (:unexplained, :present)
+  'p'  => (:present, :unexplained)
+  '?'  => (:unmarked, :unmarked)
+  else => panic("that letter stands for no day")
+}
+
+// A child in Oak, with a letter from `halves` for each weekday from Monday 2027-01-04. A dash is a
+// day without school, and spaces are skipped.
+pub fn history_of(pupil: Str, letters: Str) -> History {
+  var days = List<Day>()
+  for i, letter in letters.replace(" ", "").bytes {
+    if letter == '-' { continue }
+    days.push(Day {
+      date: weekday_number(i),
+      class: "oak",
+      morning: Outcome { status: halves(letter).0, late: false, conflict: false },
+      afternoon: Outcome { status: halves(letter).1, late: false, conflict: false },
+    })
+  }
+
+  History { pupil, household: none, days }
+}
+
+pub fn weekday_number(i: Int) -> Date {
+  on("2027-01-04").plus_days(i / 5 * 7 + i % 5) else panic("the test's date is valid")
 }

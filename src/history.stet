@@ -1,0 +1,61 @@
+// A child's settled days, and which of them count toward a personal pattern.
+import time { Date }
+import ./attendance { Day }
+import ./calendar { Session }
+
+// `days` are in order of date.
+pub data History { pupil: Text, household: Text?, days: List<Day> }
+
+// A class's id and a date.
+pub type ClassDay = (Text, Date)
+
+// `out` is the children who missed either half of the day, and `households` is how many homes they
+// come from.
+pub data Headcount { enrolled: Size = 0, out: Size = 0, households: Size = 0 }
+
+// The share is of those enrolled, and not of those marked, since a teacher may mark only the few
+// who are missing.
+fn Headcount.is_much_of_class(self) -> Bool { @out * 3 >= @enrolled and @households >= 3 }
+
+// The days when much of a class was out. It needs every child's history, including those who left.
+pub fn class_wide_days(histories: [History]) -> Map<ClassDay, Headcount> {
+  var counts = Map<ClassDay, Headcount>(), counted_homes = Set<(ClassDay, Text)>()
+  for history in histories {
+    for day in history.days {
+      key: ClassDay = (day.class, day.date)
+      edit count = counts.get_or_insert(key, Headcount {})
+      count.enrolled += 1
+      if not day.is_missed() { continue }
+      count.out += 1
+      if history.household is some(home) and not counted_homes.add((key, home)) { continue }
+      count.households += 1
+    }
+  }
+
+  counts.retain((_, count) => count.is_much_of_class())
+  counts
+}
+
+// Keeps the days that say something about this child. The others count neither for nor against.
+pub fn History.without(self, set_aside: Map<ClassDay, Headcount>) -> History {
+  days = @days.filter(day => day.is_marked() and not set_aside.has((day.class, day.date)))
+  History { pupil: @pupil, household: @household, days }
+}
+
+// How many separate absences `missed` belong to. An absence goes on until the child is next
+// present, so that one long illness isn't taken for a habit.
+pub fn History.occasions(self, missed: [Day]) -> Int {
+  dates = Set.of(missed.map(day => day.date))
+  var count = 0, is_counted = false
+  for day in @days {
+    for session in Session.all {
+      if day.status(session) == :present { is_counted = false }
+      if day.is_absent(session) and not is_counted and dates.has(day.date) {
+        count += 1
+        is_counted = true
+      }
+    }
+  }
+
+  count
+}
