@@ -42,6 +42,12 @@ pub fn History.without(self, set_aside: Map<ClassDay, Headcount>) -> History {
   History { pupil: @pupil, household: @household, days }
 }
 
+// Keeps the days from the first of `dates` on.
+pub fn History.within(self, dates: [Date]) -> History {
+  days = @days.filter(day => dates.first() is some(first) and first <= day.date)
+  History { pupil: @pupil, household: @household, days }
+}
+
 // How many separate absences `missed` belong to. An absence goes on until the child is next
 // present, so that one long illness isn't taken for a habit.
 pub fn History.occasions(self, missed: [Day]) -> Int {

@@ -23,6 +23,7 @@ import ./school_clock
 import ./routes/records
 import ./routes/movements
 import ./routes/notes
+import ./routes/report
 
 // A child's rows can only be read through the functions that are listed here. The rules show them
 // to nobody, and the other two have claims about whom they let in.
@@ -38,6 +39,7 @@ fn add_routes(edit router: http.Router<Text>) {
   records.add_routes(edit router)
   movements.add_routes(edit router)
   notes.add_routes(edit router)
+  report.add_routes(edit router)
   router.health("/healthz", () => true)
 }
 

@@ -24,3 +24,7 @@ pub fn Role.does_office_work(self) -> Bool { self is :office | :principal }
 // The caller of a route that's for everyone but parents.
 pub type Employee = verbs.HasRole<Text, 1>
 expect Role.teacher.rank == 1
+
+// The caller of a route that's for the principal alone.
+pub type Principal = verbs.HasRole<Text, 3>
+expect Role.principal.rank == 3

@@ -1,0 +1,70 @@
+// Finds absences that recur. README.md gives these rules in words, so change the two together.
+import time { Date }
+import ./attendance { Day }
+import ./calendar { Calendar }
+import ./history { ClassDay, Headcount, History, class_wide_days }
+
+const min_occasions = 3
+
+// How many school days a search looks back over. A whole year would dilute a new habit.
+const weekday_lookback = 40
+
+pub type Kind = repeated_weekday(Weekday)
+pub type Weekday = monday | tuesday | wednesday | thursday | friday
+
+// The missed days that put one child in a pattern.
+pub data Evidence { pupil: Text, days: List<Day> }
+
+pub data Pattern { kind: Kind, occasions: Int, evidence: List<Evidence> }
+
+pub fn Pattern.dates(self) -> List<Date> {
+  Set.of(@evidence.flat_map(child => child.days.map(day => day.date))).keys().sorted()
+}
+
+pub data Findings { patterns: List<Pattern>, set_aside: Map<ClassDay, Headcount> }
+
+// `histories` are every child's, over the consecutive dates in `year`. Patterns with the most
+// occasions come first, and then the most recent.
+pub fn find(calendar: Calendar, year: [Date], histories: [History]) -> Findings {
+  school_days = year.filter(date => calendar.is_school_day(date))
+  set_aside = class_wide_days(histories)
+  children = histories
+    .filter(child => child.days.last()?.date == school_days.last())  // They haven't left.
+    .map(child => child.without(set_aside))
+
+  var patterns = List<Pattern>()
+  for child in children {
+    recent = child.within(school_days.last_items(weekday_lookback))
+    for weekday in Weekday.all {
+      if repeated_weekday(recent, weekday) is some(found) { patterns.push(found) }
+    }
+  }
+
+  patterns.sort_by(rank)
+  Findings { patterns, set_aside }
+}
+
+fn rank(pattern: Pattern) -> (Int, Int) {
+  latest = pattern.dates().last() else panic("a pattern has dates")
+  (-pattern.occasions, -latest.day_number())
+}
+
+fn repeated_weekday(child: History, weekday: Weekday) -> Pattern? {
+  chances = child.days.filter(day => day.date.weekday() == Int(weekday) + 1)
+  missed = chances.filter(day => day.is_missed())
+  occasions = child.occasions(missed)
+  if occasions < min_occasions or not stands_out(child, chances) { return none }
+  Pattern {
+    kind: :repeated_weekday(weekday),
+    occasions,
+    evidence: [Evidence { pupil: child.pupil, days: missed }],
+  }
+}
+
+// Whether the child misses these of their days at least twice as often as they miss the others.
+fn stands_out(child: History, days: [Day]) -> Bool {
+  missed = days.count(day => day.is_missed())
+  others = child.days.size - days.size
+  others_missed = child.days.count(day => day.is_missed()) - missed
+  others > 0 and missed * others >= 2 * others_missed * days.size
+}

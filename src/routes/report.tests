@@ -1,0 +1,54 @@
+import server/scenarios
+import /src/scene { enroll, movement_form, School, with_school }
+import /src/samples
+
+with scenarios
+
+const mondays = ["2027-02-01", "2027-02-08", "2027-02-22"]
+
+fn miss_mondays(school: School, pupils: [Text]) {
+  school.mark(pupils, "2027-02-02", "present")
+  school.mark(pupils, "2027-02-09", "present")
+  for date in mondays { school.mark(pupils, date, "absent") }
+}
+
+test "the principal alone gets patterns, with the dates behind each" {
+  with_school(school => {
+    miss_mondays(school, [school.ada, school.ben])
+    report = school.head.get("/patterns?limit=1")
+    expect report.int_at("found") == 2 and report.int_at("patterns.size") == 1
+    expect report.text_at("patterns.0.kind") == "repeated_weekday"
+    expect report.text_at("patterns.0.weekday") == "monday"
+    expect report.json_at("patterns.0.dates") == json.encode(mondays)
+    expect report.text_at("patterns.0.pupils.0.name") == "Ada"
+    expect school.head.get("/patterns?as_of=2027-02-21").int_at("found") == 0
+    for client in [school.office, school.teacher.client, school.parent.client] {
+      expect client.get("/patterns").status() == 403
+    }
+  })
+}
+
+test "a late arrival that's entered afterward ends a pattern" {
+  with_school(school => {
+    miss_mondays(school, [school.ada])
+    arrival = movement_form(mondays[0], "arrival", "09:15")
+    expect school.office.post("/pupils/{school.ada}/movements", arrival).status() == 201
+    expect school.head.get("/patterns").int_at("found") == 1  // The afternoon is still absent.
+
+    afternoon = school.register(mondays[0], "afternoon")
+    expect school.office.post(afternoon, scene.marks_form([school.ada], "present")).status() == 200
+    expect school.head.get("/patterns").int_at("found") == 0
+  })
+}
+
+test "a class-wide day is set aside from patterns, but stays in the child's record" {
+  with_school(school => {
+    miss_mondays(school, [school.ada])
+    school.mark([school.ben, enroll(school.office, "Cy", [], school.oak)], mondays[1], "absent")
+    report = json.decode<ReportView>(school.head.get("/patterns").body)
+    expect report.found == 0
+    expect report.set_aside
+      == [SetAsideView { date: samples.on(mondays[1]), class: school.oak, out: 3, enrolled: 3 }]
+    expect school.adas_day(mondays[1]) == "unexplained unexplained"
+  })
+}
