@@ -45,6 +45,9 @@ pub fn Day.is_absent(self, session: Session) -> Bool {
 // Whether the child was absent for either half.
 pub fn Day.is_missed(self) -> Bool { @is_absent(:morning) or @is_absent(:afternoon) }
 
+// The day's statuses in order, leaving out a half for which school was closed.
+pub fn Day.statuses(self) -> List<Status> { Session.all.filter_map(session => @status(session)) }
+
 // Whether anything is known about either half.
 pub fn Day.is_marked(self) -> Bool {
   Session.all.any(session => @status(session) is some(status) and status is not :unmarked)

@@ -59,3 +59,32 @@ pub fn Calendar.is_school_day(self, date: Date) -> Bool {
 }
 
 fn is_weekend(date: Date) -> Bool { date.weekday() > 5 }
+
+// The school days on each side of a holiday. A side is none if it's outside the dates searched.
+pub data Holiday { day_before: Date?, day_after: Date? }
+
+// The holidays among these consecutive dates, in order. A holiday is a run of days without school
+// that includes a planned weekday off.
+pub fn Calendar.holidays(self, dates: [Date]) -> List<Holiday> {
+  var found = List<Holiday>(), day_before: Date? = none, is_on_holiday = false
+  for date in dates {
+    if @is_school_day(date) {
+      if is_on_holiday { found.push(Holiday { day_before, day_after: date }) }
+      day_before = date
+      is_on_holiday = false
+    } else if @is_planned_weekday_off(date) {
+      is_on_holiday = true
+    }
+  }
+
+  if is_on_holiday { found.push(Holiday { day_before, day_after: none }) }
+  found
+}
+
+fn Calendar.is_planned_weekday_off(self, date: Date) -> Bool {
+  if is_weekend(date) { return false }
+  if not @terms.any(term => term.includes(date)) { return true }
+  Session.all.all(session => {
+    @closures.any(closure => closure.kind is :holiday and closure.covers(date, session))
+  })
+}

@@ -41,3 +41,11 @@ test "a half day has the hours of its own term" {
   expect year.hours(on("2027-03-25"), :morning) == samples.morning
   expect year.hours(on("2027-03-25"), :afternoon) == samples.afternoon
 }
+
+test "holidays are the breaks in and around terms, but not weekends, snow days or half days" {
+  expect spring().holidays(on("2026-12-28").through(on("2027-03-31"))) == [
+    Holiday { day_before: none, day_after: on("2027-01-04") },
+    Holiday { day_before: on("2027-02-12"), day_after: on("2027-02-22") },
+    Holiday { day_before: on("2027-03-25"), day_after: none },
+  ]
+}

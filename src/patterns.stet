@@ -1,7 +1,7 @@
 // Finds absences that recur. README.md gives these rules in words, so change the two together.
 import time { Date }
 import ./attendance { Day }
-import ./calendar { Calendar }
+import ./calendar { Calendar, Holiday }
 import ./history { ClassDay, Headcount, History, class_wide_days }
 
 const min_occasions = 3
@@ -9,7 +9,7 @@ const min_occasions = 3
 // How many school days a search looks back over. A whole year would dilute a new habit.
 const weekday_lookback = 40
 
-pub type Kind = repeated_weekday(Weekday)
+pub type Kind = repeated_weekday(Weekday) | stretched_holidays
 pub type Weekday = monday | tuesday | wednesday | thursday | friday
 
 // The missed days that put one child in a pattern.
@@ -32,12 +32,15 @@ pub fn find(calendar: Calendar, year: [Date], histories: [History]) -> Findings 
     .filter(child => child.days.last()?.date == school_days.last())  // They haven't left.
     .map(child => child.without(set_aside))
 
+  holidays = calendar.holidays(year)
   var patterns = List<Pattern>()
   for child in children {
     recent = child.within(school_days.last_items(weekday_lookback))
     for weekday in Weekday.all {
       if repeated_weekday(recent, weekday) is some(found) { patterns.push(found) }
     }
+
+    if stretched_holidays(child, holidays) is some(found) { patterns.push(found) }
   }
 
   patterns.sort_by(rank)
@@ -59,6 +62,37 @@ fn repeated_weekday(child: History, weekday: Weekday) -> Pattern? {
     occasions,
     evidence: [Evidence { pupil: child.pupil, days: missed }],
   }
+}
+
+fn stretched_holidays(child: History, holidays: [Holiday]) -> Pattern? {
+  missed = stretched_days(child, holidays)
+  occasions = child.occasions(missed)
+
+  // Holidays are weeks apart, so waiting for a third would take most of a year.
+  is_new_habit = child.occasions(stretched_days(child, holidays.last_items(3))) >= 2
+  if occasions < min_occasions and not is_new_habit { return none }
+
+  chances = child.days.filter(day => {
+    holidays.any(holiday => holiday.day_before == day.date or holiday.day_after == day.date)
+  })
+
+  if not stands_out(child, chances) { return none }
+  Pattern {
+    kind: :stretched_holidays,
+    occasions,
+    evidence: [Evidence { pupil: child.pupil, days: missed }],
+  }
+}
+
+// The missed days that made one of these holidays longer. A child who is back for the last
+// afternoon, or comes for the first morning, hasn't done that.
+fn stretched_days(child: History, holidays: [Holiday]) -> List<Day> {
+  child.days.filter(day => day.is_missed() and holidays.any(holiday => runs_into(day, holiday)))
+}
+
+fn runs_into(day: Day, holiday: Holiday) -> Bool {
+  (holiday.day_before == day.date and day.statuses().last() != :present)
+    or (holiday.day_after == day.date and day.statuses().first() != :present)
 }
 
 // Whether the child misses these of their days at least twice as often as they miss the others.

@@ -80,3 +80,33 @@ test "the most frequent patterns come first, and then the most recent" {
 test "a school with no children or no school days has no patterns" {
   expect findings(".....", []).patterns.is_empty() and kinds_in(["-----"]).is_empty()
 }
+
+test "stretching two of the last three holidays is a pattern" {
+  found = patterns_in(["..... ....p ----- ..... -.... ..... ----- EE..."])
+  expect found.map(pattern => (pattern.kind, pattern.occasions)) == [(:stretched_holidays, 2)]
+  expect dates_of(found[0]) == "2027-01-15 2027-02-22"
+}
+
+test "further back, it takes three holidays" {
+  since = "..-.. ..-.. ..-.."
+  expect kinds_in([".X-.. ..-X. ..-.. " + since]).is_empty()
+  expect kinds_in([".X-.. ..-X. .X-.. " + since]) == [:stretched_holidays]
+}
+
+test "these don't stretch two holidays" {
+  letters = each(
+    "..... ....X ----- X....",  // both sides of one
+    "..... .-X-. ..... .....",  // one day between two
+    "..... .a-.. ..-p. .X-..",  // in school for the half day that touches the holiday
+    "..... .?-.. ..-?. .X-..",  // unmarked
+    "....X X.... ....X X....",  // only weekends
+    "XX-.X X.-XX ..X.. .X...",  // as often absent on other days
+  )
+
+  expect kinds_in([letters]).is_empty()
+}
+
+test "a holiday that much of the class stretched doesn't count" {
+  others = "..... .X-.. ..-.."
+  expect kinds_in(["..... .X-.. .X-..", others, others]).is_empty()
+}

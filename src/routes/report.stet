@@ -39,6 +39,7 @@ data ReportView is Json {
 fn view(pattern: Pattern, files: [PupilFile]) -> PatternView {
   (kind, weekday) = match pattern.kind {
     :repeated_weekday(day) => ("repeated_weekday", some(day))
+    :stretched_holidays => ("stretched_holidays", none)
   }
 
   pupils = pattern.evidence.map(child => {
