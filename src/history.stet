@@ -48,6 +48,19 @@ pub fn History.within(self, dates: [Date]) -> History {
   History { pupil: @pupil, household: @household, days }
 }
 
+pub fn History.missed_count(self) -> Int { @days.count(day => day.is_missed()) }
+
+// This child's days on which the other was absent for the same half.
+pub fn History.missed_with(self, other: History) -> List<Day> {
+  @days.filter(day => {
+    Session.all.any(session => day.is_absent(session) and other.was_absent(day.date, session))
+  })
+}
+
+fn History.was_absent(self, date: Date, session: Session) -> Bool {
+  @days.any(day => day.date == date and day.is_absent(session))
+}
+
 // How many separate absences `missed` belong to. An absence goes on until the child is next
 // present, so that one long illness isn't taken for a habit.
 pub fn History.occasions(self, missed: [Day]) -> Int {

@@ -8,8 +8,9 @@ const min_occasions = 3
 
 // How many school days a search looks back over. A whole year would dilute a new habit.
 const weekday_lookback = 40
+const sibling_lookback = 60
 
-pub type Kind = repeated_weekday(Weekday) | stretched_holidays
+pub type Kind = repeated_weekday(Weekday) | stretched_holidays | siblings_together
 pub type Weekday = monday | tuesday | wednesday | thursday | friday
 
 // The missed days that put one child in a pattern.
@@ -41,6 +42,12 @@ pub fn find(calendar: Calendar, year: [Date], histories: [History]) -> Findings 
     }
 
     if stretched_holidays(child, holidays) is some(found) { patterns.push(found) }
+  }
+
+  for household, family in children.group_by(child => child.household) {
+    if household is none { continue }
+    siblings = family.map(child => child.within(school_days.last_items(sibling_lookback)))
+    if siblings_together(siblings) is some(found) { patterns.push(found) }
   }
 
   patterns.sort_by(rank)
@@ -95,10 +102,35 @@ fn runs_into(day: Day, holiday: Holiday) -> Bool {
     or (holiday.day_after == day.date and day.statuses().first() != :present)
 }
 
+// A household gets one pattern, however many of its pairs of children are often out together.
+fn siblings_together(family: [History]) -> Pattern? {
+  var evidence = List<Evidence>(), occasions = 0
+  for child in family {
+    var dates = Set<Date>()
+    for sibling in family {
+      if sibling.pupil == child.pupil { continue }
+      shared = child.missed_with(sibling)
+
+      // A child who is out for a month is out with their siblings on just one occasion.
+      times = min(child.occasions(shared), sibling.occasions(shared))
+      is_usual = 2 * shared.size >= min(child.missed_count(), sibling.missed_count())
+      if times < min_occasions or not is_usual { continue }
+      dates.extend(shared.map(day => day.date))
+      occasions = max(occasions, times)
+    }
+
+    days = child.days.filter(day => day.is_missed() and dates.has(day.date))
+    if not days.is_empty() { evidence.push(Evidence { pupil: child.pupil, days }) }
+  }
+
+  if evidence.is_empty() { return none }
+  Pattern { kind: :siblings_together, occasions, evidence }
+}
+
 // Whether the child misses these of their days at least twice as often as they miss the others.
 fn stands_out(child: History, days: [Day]) -> Bool {
   missed = days.count(day => day.is_missed())
   others = child.days.size - days.size
-  others_missed = child.days.count(day => day.is_missed()) - missed
+  others_missed = child.missed_count() - missed
   others > 0 and missed * others >= 2 * others_missed * days.size
 }

@@ -110,3 +110,57 @@ test "a holiday that much of the class stretched doesn't count" {
   others = "..... .X-.. ..-.."
   expect kinds_in(["..... .X-.. .X-..", others, others]).is_empty()
 }
+
+// Siblings, each in a class of their own. The first is in Oak.
+fn family_of(letters: [Str]) -> List<History> {
+  List.filled_by(letters.size, i => {
+    var child = History { ..history_of("sibling {i}", letters[i]), household: "Okafor" }
+    if i > 0 {
+      for edit day in child.days { day.class = "class {i}" }
+    }
+
+    child
+  })
+}
+
+fn family_patterns(letters: [Str]) -> List<Pattern> {
+  findings(letters[0], family_of(letters)).patterns
+}
+
+test "a household has one pattern, with each child who is often out with another" {
+  found = family_patterns(["X.X.. .X..X", "X.a.. .E...", "..X.. .X..X", "X.... ....."])
+  expect found.map(pattern => (pattern.kind, pattern.occasions)) == [(:siblings_together, 3)]
+  expect dates_of(found[0]) == "2027-01-04 2027-01-06 2027-01-12 2027-01-15"
+  expect found[0].evidence.map(child => (child.pupil, child.days.size))
+    == [("sibling 0", 4), ("sibling 1", 3), ("sibling 2", 3)]
+}
+
+test "these siblings aren't a pattern" {
+  (older, younger) = each(
+    ("XXXXX ..... .....", "XXXXX ..... ....."),  // one illness
+    ("XXXXX XXXXX .....", "X.X.. .X... ....."),  // one of them is out throughout
+    ("a.a.. .a... .....", "p.p.. .p... ....."),  // different halves
+    ("X.X.. .X... .....", "X.X.. .?... ....."),  // unmarked
+    ("X.X.X XXXX. .....", "X.X.X ..... .XXXX"),  // mostly out apart
+  )
+
+  expect family_patterns([older, younger]).is_empty()
+}
+
+test "children with different households, or none, aren't siblings" {
+  var children = family_of(["X.X.X", "X.X.X"])
+  children[0].household = each(some("Smith"), none)
+  children[1].household = each(some("Jones"), none)
+  expect findings(".....", children).patterns.is_empty()
+}
+
+test "a day doesn't count for siblings if much of either's class was out" {
+  classmates = [history_of("ben", "X...."), history_of("cy", "X....")]
+  expect findings(".....", family_of(["X.X.X", "X.X.X"]) + classmates).patterns.is_empty()
+}
+
+test "siblings' patterns look back 60 school days" {
+  habit = "X.X.X" + ".".repeat(55)
+  expect family_patterns([habit, habit]).size == 1
+  expect family_patterns([habit + ".", habit + "."]).is_empty()
+}

@@ -40,6 +40,7 @@ fn view(pattern: Pattern, files: [PupilFile]) -> PatternView {
   (kind, weekday) = match pattern.kind {
     :repeated_weekday(day) => ("repeated_weekday", some(day))
     :stretched_holidays => ("stretched_holidays", none)
+    :siblings_together => ("siblings_together", none)
   }
 
   pupils = pattern.evidence.map(child => {

@@ -1,6 +1,7 @@
 import server/scenarios
 import /src/scene { enroll, movement_form, School, with_school }
 import /src/samples
+import /src/roster { Enrollment }
 
 with scenarios
 
@@ -50,5 +51,29 @@ test "a class-wide day is set aside from patterns, but stays in the child's reco
     expect report.set_aside
       == [SetAsideView { date: samples.on(mondays[1]), class: school.oak, out: 3, enrolled: 3 }]
     expect school.adas_day(mondays[1]) == "unexplained unexplained"
+  })
+}
+
+test "the office's households and closures lead to their patterns" {
+  with_school(school => {
+    _ = school.office.post(
+      "/closures",
+      `{"first":"2027-02-15","last":"2027-02-19","kind":"holiday"}`,
+    )
+    stays: List<Enrollment> = [samples.stay_in(school.oak, "2027-01-04")]
+    twins = ["Cy", "Di"].map(name => {
+      form = json.object()
+        .put("name", name)
+        .put("household", "Okafor")
+        .put("guardians", List<Text>())
+        .put("enrollments", stays)
+      school.office.post("/pupils", form.finish()).text_at("id")
+    })
+
+    for date in ["2027-01-04", "2027-01-20", "2027-02-12"] { school.mark(twins, date, "absent") }
+    for date in ["2027-01-05", "2027-01-21"] { school.mark(twins, date, "present") }
+    report = json.decode<ReportView>(school.head.get("/patterns").body)
+    expect report.patterns.map(pattern => (pattern.kind, pattern.pupils.size, pattern.dates.size))
+      == [("siblings_together", 2, 3), ("stretched_holidays", 1, 2), ("stretched_holidays", 1, 2)]
   })
 }
