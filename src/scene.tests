@@ -61,17 +61,17 @@ pub fn enroll(office: TestClient, name: Str, guardians: List<Text>, class: Str) 
   office.post("/pupils", form).text_at("id")
 }
 
-pub fn with_school(scene: fn(School)) {
-  with_server(() => {
-    head = log_in("head")
-    office = add_person(head, "olive", "office").client
-    (teacher, parent) = (add_person(head, "tess", "teacher"), add_person(office, "pat", "parent"))
-    expect office.post("/terms", term_form("2027-01-04", "2027-03-25")).status() == 201
-    oak = office.post("/classes", class_form("Oak", [teacher.id])).text_at("id")
-    (ada, ben) = (enroll(office, "Ada", [parent.id], oak), enroll(office, "Ben", [], oak))
-    scene(School { head, office, teacher, parent, oak, ada, ben })
-  })
+pub fn set_up_school() -> School {
+  head = log_in("head")
+  office = add_person(head, "olive", "office").client
+  (teacher, parent) = (add_person(head, "tess", "teacher"), add_person(office, "pat", "parent"))
+  expect office.post("/terms", term_form("2027-01-04", "2027-03-25")).status() == 201
+  oak = office.post("/classes", class_form("Oak", [teacher.id])).text_at("id")
+  (ada, ben) = (enroll(office, "Ada", [parent.id], oak), enroll(office, "Ben", [], oak))
+  School { head, office, teacher, parent, oak, ada, ben }
 }
+
+pub fn with_school(scene: fn(School)) { with_server(() => scene(set_up_school())) }
 
 data MarkLine is Json { pupil: Text, mark: Text }
 

@@ -70,3 +70,14 @@ test "a new password ends the old sessions" {
     expect anonymous().with_login(changed).get("/people").status() == 200
   })
 }
+
+test "a parent who is shut out loses their child's records" {
+  scene.with_school(school => {
+    expect school.office.delete("/people/{school.parent.id}").status() == 204
+    for page in ["", "/attendance", "/notes", "/movements"] {
+      expect school.parent.client.get("/pupils/{school.ada}{page}").status() == 401
+    }
+
+    expect anonymous().post("/login", "name=pat&password=pat+password", :form).status() == 403
+  })
+}

@@ -1,0 +1,147 @@
+// Tests that cover every route at once. A single route's tests are beside it, in routes/.
+import json
+import tasks
+import server/access_test { Customer }
+import server/request_search
+import server/scenarios { Reply }
+import ./roster { Enrollment }
+import ./samples { stay_in }
+import ./scene { School, add_person, log_in, marks_form, movement_form, with_school, with_server }
+
+const fever = `{"first":"2027-02-26","text":"A fever"}`
+
+// The teacher, the office and a parent each report one thing about Ada's Friday.
+fn report_friday(school: School) -> List<Reply> {
+  calls = [
+    (
+      school.teacher.client,
+      school.register("2027-02-26", "afternoon"),
+      marks_form([school.ada], "present"),
+    ),
+    (
+      school.office,
+      "/pupils/{school.ada}/movements",
+      movement_form("2027-02-26", "pickup", "11:00"),
+    ),
+    (school.parent.client, "/pupils/{school.ada}/notes", "{fever}"),
+  ]
+
+  tasks.map(
+    calls,
+    ((client, path, body)) => client.with_header("idempotency-key", "friday").post(path, body),
+  )
+}
+
+test "whatever fails, what was acknowledged is kept, and a retry doesn't save it twice"
+    with scenarios {
+  set_time_limit(5m)
+  with_school(school => {
+    replies = simulate(() => report_friday(school))
+    (office, ada) = (school.office, "/pupils/{school.ada}")
+    if replies[0].end is :status(200) {
+      expect office.get(school.register("2027-02-26", "afternoon")).text_at("pupils.0.mark")
+        == "present"
+    }
+
+    if replies[1].end is :status(201) { expect office.get("{ada}/movements").contains("pickup") }
+    if replies[2].end is :status(201) { expect office.get("{ada}/notes").contains("A fever") }
+
+    expect report_friday(school).map(reply => reply.status()) == [200, 201, 201]
+    expect office.get("{ada}/movements").int_at("movements.size") == 1
+    expect office.get("{ada}/notes").int_at("notes.size") == 1
+    expect school.adas_day("2027-02-26") == "present excused"
+  })
+}
+
+fn with_calendar(run: fn()) {
+  with_server(() => {
+    head = log_in("head")
+    spring = scene.term_form("2027-01-04", "2027-03-25")
+    expect head.put("/terms/{head.post("/terms", spring).text_at("id")}", spring).status() == 200
+    run()
+  })
+}
+
+// A family with one child, who has every kind of record.
+fn set_up_family(name: Str) -> Customer {
+  head = log_in("head")
+  teacher = add_person(head, "{name}-teacher", "teacher")
+  (parent, spare) =
+    (add_person(head, name, "parent"), add_person(head, "{name}-spare", "principal"))
+  class = head.post("/classes", scene.class_form(name, [teacher.id])).text_at("id")
+  child = scene.enroll(head, name, [parent.id], class)
+  stays: List<Enrollment> = [
+    stay_in(class, "2026-09-01", "2026-12-18"),
+    stay_in(class, "2027-01-04"),
+  ]
+  expect head.put("/pupils/{child}", scene.pupil_form(name, [parent.id], stays)).status() == 200
+  note = json.object().put("first", "2027-02-26").put("text", "{name} has a fever").finish()
+  register = "/classes/{class}/registers/2027-02-26/afternoon"
+  expect teacher.client.post(register, marks_form([child], "absent")).status() == 200
+  expect head.post("/pupils/{child}/movements", movement_form("2027-02-26", "pickup", "11:00"))
+      .status()
+    == 201
+  expect parent.client.post("/pupils/{child}/notes", note).status() == 201
+
+  // Without these, the test would try the two routes on the spare, and end that session early.
+  aunt = scene.invite(head, "{name}-aunt", "parent").text_at("id")
+  expect head.post("/people/{aunt}/invitation", "").status() == 201
+  expect head.delete("/people/{aunt}").status() == 204
+  same_password = "password={name}+password&new_password={name}+password"
+  Customer {
+    people: [
+      scenarios.as_user(name).with_login(parent.client.post("/password", same_password, :form)),
+    ],
+    staff: [head, teacher.client],
+    staff_only: [
+      "/people/*",
+      "/terms/*",
+      "/closures/*",
+      "/classes/*",
+      "/patterns",
+      "POST /pupils",
+      "PUT /pupils/:id",
+      "POST DELETE /pupils/:id/movements/*",
+    ],
+    leavers: [(spare.client, head.new_request("DELETE", "/people/{spare.id}", ""))],
+  }
+}
+
+test "each route keeps families apart" with scenarios {
+  set_time_limit(5m)
+
+  // The test hands the leaver a code that the principal made, which works for whoever holds it.
+  // routes/people.tests shows that a leaver's own codes stop working.
+  access_test.run(with_calendar, set_up_family, [
+    :shared("/calendar"),
+    :shared_input("POST /join", "code"),
+    :outlives_removal("POST /join"),
+  ])
+}
+
+test "no sequence of requests breaks a rule" (seed: request_search.Seed) with scenarios {
+  request_search.run(with_calendar, seed, set_up_family)
+}
+
+test "nothing that a parent reads changes with another child's record" with scenarios {
+  with_school(school => {
+    var paths: List<Text> = [
+      "/pupils",
+      "/calendar",
+      "/patterns",
+      school.register("2027-02-26", "morning"),
+    ]
+    for child in [school.ada, school.ben] {
+      for page in ["", "/attendance", "/notes", "/movements"] {
+        paths.push("/pupils/{child}{page}")
+      }
+    }
+
+    before = paths.map(path => school.parent.client.get(path).body)
+    school.mark([school.ben], "2027-02-26", "absent")
+    pickup = movement_form("2027-02-26", "pickup", "11:00")
+    expect school.office.post("/pupils/{school.ben}/movements", pickup).status() == 201
+    expect school.office.post("/pupils/{school.ben}/notes", fever).status() == 201
+    expect paths.map(path => school.parent.client.get(path).body) == before
+  })
+}
