@@ -1,0 +1,166 @@
+// Runs a large primary school's year through the built server, with one planted pattern of each
+// kind, and reads it back after a kill. Set YEARS to give the school a longer past.
+import exec
+import json { Json }
+import random
+import settings
+import tasks
+import time { Date }
+import web
+
+const class_count = 21
+const class_size = 30
+
+data Created is Json { id: Text }
+data Session is Json { token: Text }
+data Line is Json { pupil: Text, mark: Text }
+data Stay is Json { class: Text, first: Date }
+data Child { name: Text }
+data Pattern { kind: Text, dates: List<Date>, pupils: List<Child> }
+data SetAside { date: Date }
+data Report is Json { found: Int, patterns: List<Pattern>, set_aside: List<SetAside> }
+data Totals { present: Int, excused: Int, unexplained: Int, unmarked: Int }
+data Record is Json { totals: Totals }
+
+fn day_of(year: Int, month: Int, day: Int) -> Date {
+  Date.of(year, month, day) else panic("that's a date")
+}
+
+const last_day = day_of(2026, 7, 17)
+const flu_day = day_of(2026, 6, 22)
+const stretched_days = [day_of(2025, 12, 19), day_of(2026, 4, 13)]
+const sibling_days = [day_of(2026, 5, 12), day_of(2026, 6, 3), day_of(2026, 7, 2)]
+
+// The terms of the school year that ends in `year`.
+fn terms_of(year: Int) -> List<(Date, Date)> {
+  [
+    (day_of(year - 1, 9, 3), day_of(year - 1, 12, 19)),
+    (day_of(year, 1, 6), day_of(year, 3, 27)),
+    (day_of(year, 4, 13), day_of(year, 7, 17)),
+  ]
+}
+
+fn is_planted_absence(class: Int, seat: Int, date: Date) -> Bool {
+  match (class, seat) {
+    (0, 0) => date.weekday() == 1 and date > day_of(2026, 6, 1)
+    (0, 1..=14) => date == flu_day
+    (1, 0) => stretched_days.has(date)
+    (2 | 3, 0) => sibling_days.has(date)
+    else => false
+  }
+}
+
+fn start() -> exec.Child {
+  program = settings.program("PROGRAM") else panic("PROGRAM isn't set")
+  options = exec.Start {
+    output: :pipe,
+    overrides: exec.any_environment(),
+    error: :inherit,
+    settings: [
+      exec.EnvVar { name: "PRINCIPAL_NAME", value: "head" },
+      exec.EnvVar { name: "PRINCIPAL_PASSWORD", value: "head password" },
+    ],
+  }
+
+  :started(server) = exec.start(program, options) else panic("the server didn't start")
+  if Exec.stream(server, :output)?.next() is none { panic("the server didn't start") }
+  server
+}
+
+// Returns the term's school days.
+fn add_term(api: web.Client, first: Date, last: Date) -> List<Date> {
+  form = json.object()
+    .put("name", "Term")
+    .put("first", first)
+    .put("last", last)
+    .object("morning", json.object().put("starts", "09:00").put("ends", "12:00"))
+    .object("afternoon", json.object().put("starts", "13:00").put("ends", "15:30"))
+  _ = api.post_json<Created>("/terms", form.finish())
+  first.through(last).filter(date => date.weekday() <= 5)
+}
+
+// Adds a class and all of its registers, and returns the id of the child in its first seat. The
+// others are also absent at random.
+fn add_class(api: web.Client, number: Int, school_days: [Date]) -> Text {
+  class = api.post_json<Created>("/classes", `{"name":"Class","teachers":[]}`).id
+  pupils = List.filled_by(class_size, seat => {
+    stays: List<Stay> = [Stay { class, first: school_days[0] }]
+    form = json.object()
+      .put("name", "{number}/{seat}")
+      .put("household", "{number / 2}/{seat}")
+      .put("guardians", List<Text>())
+      .put("enrollments", stays)
+    api.post_json<Created>("/pupils", form.finish()).id
+  })
+
+  var rng = random.new(number)
+  for date in school_days {
+    marks = List.filled_by(class_size, seat => {
+      is_absent = is_planted_absence(number, seat, date) or (seat > 0 and rng.below(25) == 0)
+      Line { pupil: pupils[seat], mark: if is_absent { "absent" } else { "present" } }
+    })
+
+    for session in ["morning", "afternoon"] {
+      form = json.object().put("marks", marks).finish()
+      _ = api.post_json<json.RawJson>("/classes/{class}/registers/{date}/{session}", form)
+    }
+  }
+
+  pupils[0]
+}
+
+fn check_report(api: web.Client) {
+  began = Clock.monotonic()
+  report = api.get_json<Report>("/patterns?as_of={last_day}&limit=1000")
+  Log.line("found {report.found} patterns in {Clock.monotonic() - began}")
+
+  planted = report.patterns
+    .filter(pattern => pattern.pupils[0].name.ends_with("/0"))
+    .map(pattern => {
+      names = pattern.pupils.map(child => child.name).sorted().join(" ")
+      "{names} {pattern.kind} {pattern.dates.size}"
+    })
+
+  if planted
+      != ["0/0 repeated_weekday 5", "2/0 3/0 siblings_together 3", "1/0 stretched_holidays 2"] {
+    panic("the planted patterns weren't found")
+  }
+
+  if report.set_aside != [SetAside { date: flu_day }] { panic("the flu wasn't set aside") }
+}
+
+// The child with the missed Mondays gets as many of the longest notes as one author may write.
+fn check_longest_record(api: web.Client, pupil: Str, school_days: [Date]) {
+  _ = tasks.map_index(1_000, max_tasks: 20, _ => {
+    note = json.object().put("first", flu_day).put("text", "a".repeat(4_000))
+    api.post_json<Created>("/pupils/{pupil}/notes", note.finish())
+  })
+
+  if api.get("/pupils/{pupil}/notes").body.size < 4_000_000 { panic("some notes are missing") }
+  earliest = last_day.plus_days(-3_999) else panic("that's a date")
+  record = api.get_json<Record>("/pupils/{pupil}/attendance?from={earliest}&to={last_day}")
+  if record.totals
+      != Totals { present: 2 * school_days.size - 12, excused: 2, unexplained: 10, unmarked: 0 } {
+    panic("the totals are wrong")
+  }
+}
+
+fn main() {
+  url = settings.url("URL") else panic("URL isn't set")
+  years = settings.int("YEARS", 1, 10) else 1
+  var api = web.Client { site: web.site(url) }, server = start()
+  token = api.post_json<Session>("/login", `{"name":"head","password":"head password"}`).token
+  api.auth = web.bearer_from_secret(copy token, url)
+
+  var school_days = List<Date>()
+  for year in 2027 - years..2027 {
+    for (first, last) in terms_of(year) { school_days.append(add_term(api, first, last)) }
+  }
+
+  first_seats = tasks.map_index(class_count, number => add_class(api, number, school_days))
+  _ = exec.stop(server, :kill, 0s)
+  server = start()
+  check_longest_record(api, first_seats[0], school_days)
+  check_report(api)
+  if exec.stop(server, :term, 30s) is not :exited(0) { panic("the server didn't stop cleanly") }
+}
