@@ -24,34 +24,86 @@ pub fn Pattern.dates(self) -> List<Date> {
 
 pub data Findings { patterns: List<Pattern>, set_aside: Map<ClassDay, Headcount> }
 
+spec fn has_absence(day: Day) -> Bool {
+  day.morning?.status is some(:excused | :unexplained)
+    or day.afternoon?.status is some(:excused | :unexplained)
+}
+
+// Each of these days is one of the child's own, and they were absent for some of it.
+spec fn Evidence.comes_from(self, child: History) -> Bool {
+  @pupil == child.pupil and every day in @days { has_absence(day) and child.days.has(day) }
+}
+
+spec fn Pattern.is_about(self, child: History) -> Bool {
+  every part in @evidence { part.comes_from(child) }
+}
+
+spec fn Pattern.rests_on(self, histories: [History]) -> Bool {
+  every part in @evidence {
+    any child in histories { part.comes_from(child) }
+  }
+}
+
 // `histories` are every child's, over the consecutive dates in `year`. Patterns with the most
 // occasions come first, and then the most recent.
 pub fn find(calendar: Calendar, year: [Date], histories: [History]) -> Findings {
+  claim every pattern in result.patterns { pattern.rests_on(histories) }
+
+  // No day behind a pattern was set aside for the class that the child was in.
+  claim every pattern in result.patterns {
+    every part in pattern.evidence {
+      every day in part.days { not result.set_aside.has((day.class, day.date)) }
+    }
+  }
+
   school_days = year.filter(date => calendar.is_school_day(date))
   set_aside = class_wide_days(histories)
   children = histories
     .filter(child => child.days.last()?.date == school_days.last())  // They haven't left.
     .map(child => child.without(set_aside))
 
-  holidays = calendar.holidays(year)
-  var patterns = List<Pattern>()
-  for child in children {
-    recent = child.within(school_days.last_items(weekday_lookback))
-    for weekday in Weekday.all {
-      if repeated_weekday(recent, weekday) is some(found) { patterns.push(found) }
-    }
+  Findings { patterns: search(children, school_days, calendar.holidays(year)), set_aside }
+}
 
+fn search(children: [History], school_days: [Date], holidays: [Holiday]) -> List<Pattern> {
+  claim every pattern in result { pattern.rests_on(children) }
+
+  var patterns = household_patterns(children, school_days.last_items(sibling_lookback))
+  for child in children {
+    patterns.append(weekday_patterns(child, school_days.last_items(weekday_lookback)))
     if stretched_holidays(child, holidays) is some(found) { patterns.push(found) }
   }
 
-  for household, family in children.group_by(child => child.household) {
-    if household is none { continue }
-    siblings = family.map(child => child.within(school_days.last_items(sibling_lookback)))
-    if siblings_together(siblings) is some(found) { patterns.push(found) }
+  patterns.sort_by(rank)
+  patterns
+}
+
+fn weekday_patterns(child: History, lookback: [Date]) -> List<Pattern> {
+  claim every pattern in result { pattern.is_about(child) }
+
+  recent = child.within(lookback)
+  Weekday.all.filter_map(weekday => repeated_weekday(recent, weekday))
+}
+
+fn household_patterns(children: [History], lookback: [Date]) -> List<Pattern> {
+  claim every pattern in result { pattern.rests_on(children) }
+
+  var patterns = List<Pattern>()
+  for household in Set.of(children.filter_map(child => child.household)) {
+    invariant every pattern in patterns { pattern.rests_on(children) }
+
+    family =
+      children.filter(child => child.household == household).map(child => child.within(lookback))
+    prove every sibling in family {
+      any child in children {
+        child.pupil == sibling.pupil and every day in sibling.days { child.days.has(day) }
+      }
+    }
+
+    if siblings_together(family) is some(found) { patterns.push(found) }
   }
 
-  patterns.sort_by(rank)
-  Findings { patterns, set_aside }
+  patterns
 }
 
 fn rank(pattern: Pattern) -> (Int, Int) {
@@ -60,6 +112,8 @@ fn rank(pattern: Pattern) -> (Int, Int) {
 }
 
 fn repeated_weekday(child: History, weekday: Weekday) -> Pattern? {
+  claim if result is some(pattern) { pattern.is_about(child) }
+
   chances = child.days.filter(day => day.date.weekday() == Int(weekday) + 1)
   missed = chances.filter(day => day.is_missed())
   occasions = child.occasions(missed)
@@ -72,6 +126,8 @@ fn repeated_weekday(child: History, weekday: Weekday) -> Pattern? {
 }
 
 fn stretched_holidays(child: History, holidays: [Holiday]) -> Pattern? {
+  claim if result is some(pattern) { pattern.is_about(child) }
+
   missed = stretched_days(child, holidays)
   occasions = child.occasions(missed)
 
@@ -104,6 +160,8 @@ fn runs_into(day: Day, holiday: Holiday) -> Bool {
 
 // A household gets one pattern, however many of its pairs of children are often out together.
 fn siblings_together(family: [History]) -> Pattern? {
+  claim if result is some(pattern) { pattern.rests_on(family) }
+
   var evidence = List<Evidence>(), occasions = 0
   for child in family {
     var dates = Set<Date>()

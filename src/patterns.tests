@@ -164,3 +164,26 @@ test "siblings' patterns look back 60 school days" {
   expect family_patterns([habit, habit]).size == 1
   expect family_patterns([habit + ".", habit + "."]).is_empty()
 }
+
+type Letter = Int where 0 <= it < 8
+
+fn spelled(days: [Letter]) -> Text { days.map(day => "X..aEp?."[day..day + 1]).join("") }
+
+test "what a child did on a class-wide day changes no pattern" (
+  older: [Letter; 18],
+  younger: [Letter; 18],
+  at: Letter,
+) {
+  // There are holidays on two Wednesdays, and the rest of Oak is out on one of the other days.
+  weeks = [older, younger].map(
+    days => "{spelled(days[..2])}-{spelled(days[2..11])}-{spelled(days[11..])}"
+  )
+  bug_day = at + 3
+  classmates = ["ben", "cy", "di"].map(name => history_of(name, "-".repeat(bug_day) + "X"))
+  results = ["X", "a", ".", "?"].map(letter => {
+    changed = weeks[0][..bug_day] + letter + weeks[0][bug_day + 1..]
+    findings(changed, family_of([changed, weeks[1]]) + classmates).patterns
+  })
+
+  expect results.all(found => found == results[0])
+}
