@@ -7,6 +7,9 @@ SPEC.md leaves these open. Each has the answer that the service gives today.
 - **Who wins when the teacher and the office disagree?** The office, whose records have times. A child who was in for any part of a half day is present for it, however late they came.
 - **Is a child absent if they were sent home, or have a note, and nobody marked the register?** No. The half day stays unmarked.
 - **How much is "much of the class"?** A third of those enrolled that day, from at least three households, so that one family in a small class can't hide its own absences.
+- **How often is "recurring"?** README.md has the thresholds, which haven't been tried on a real school's data. One unbroken absence isn't a pattern, however long it is, and nor is lateness.
+- **How do people get accounts, with no mail?** Staff hand over a code. So the office could sign in as a parent, and the principal as anyone, by using a new code themselves. That ends the person's own password.
+- **How long are records kept?** For good. No route erases a pupil, and one who was added by mistake is given no enrollments.
 
 ## Rules that must always hold
 1. My child's present, excused, unexplained and unmarked half days add up exactly to those for which they were enrolled and school was open.
@@ -16,3 +19,20 @@ SPEC.md leaves these open. Each has the answer that the service gives today.
 5. No other parent sees my child's records, and only the principal sees patterns.
 6. Only the class's teachers and the office mark a register, only the office records arrivals and pickups, and only a child's guardians and the office write notes about them.
 7. What the service said it saved is still there after a crash.
+
+## Other rules
+- School is open from Monday to Friday in a term, apart from closures. Terms can't overlap, and nor can a child's enrollments.
+- A holiday is a break that includes a whole weekday out of term or closed as a `holiday`. Weekends and `unplanned` closures alone aren't holidays.
+- Attendance is worked out on each read, so correcting the calendar or an enrollment changes the past. Marks for days that no longer count are kept, and ignored.
+- A `PUT` replaces the whole record, so a pupil who changes class has to be sent with their earlier enrollments too.
+- Records and patterns stop at today. Both of today's halves count from midnight, and a record covers at most 4,000 days.
+- Marks and movements are refused for future dates, closed days and children who weren't enrolled. Notes may be for any dates.
+- A register with one bad line saves nothing. Children whom it leaves out keep their marks.
+- An arrival before a half day begins only cancels an earlier pickup. If an arrival and a pickup have the same time, the child is in school.
+- Siblings are pupils whose `household` is spelled exactly the same, so it should be a code, and not a surname that two families share.
+- Children who weren't enrolled on the latest school day have no patterns, but still count toward their class's past days.
+- A class's current teachers see all of its registers, with each child's status, but no notes. Staff can be guardians too.
+- A child's guardians see each other's notes, and can withdraw only their own. The office can withdraw any. Only the office sees `household` and `guardians`.
+- Someone else's child gets 404, as if they didn't exist.
+- A code works once, for a week, and not while whoever made it is shut out. Nobody can shut out or reinvite themselves.
+- A body has at most 64 KiB, a name 200 bytes and a note 4,000. A child has at most 1,000 notes from each author, and 50 movements a day.
