@@ -10,20 +10,20 @@ import server/http
 import server/members
 import server/private_rows
 import server/saved_state
+import ./access
 import ./roles { Role }
 import ./routes/classes
-import ./routes/sessions
-import ./state { database }
-import ./routes/people
-import ./routes/terms
-import ./routes/pupils
-import ./access
-import ./routes/registers
-import ./school_clock
-import ./routes/records
 import ./routes/movements
 import ./routes/notes
+import ./routes/people
+import ./routes/pupils
+import ./routes/records
+import ./routes/registers
 import ./routes/report
+import ./routes/sessions
+import ./routes/terms
+import ./school_clock
+import ./state { database }
 
 // A child's rows can only be read through the functions that are listed here. The rules show them
 // to nobody, and the other two have claims about whom they let in.

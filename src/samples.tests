@@ -1,10 +1,10 @@
 // Values that the tests of the pure modules share.
 import time { Date, TimeOfDay }
-import ./calendar { Hours, Term }
-import ./roster { Enrollment }
 import ./attendance { Day }
+import ./calendar { Hours, Term }
 import ./facts { Outcome, Status }
 import ./history { History }
+import ./roster { Enrollment }
 
 pub fn on(date: Str) -> Date { Date.parse(date) else panic("the test's date is valid") }
 

@@ -3,8 +3,8 @@
 import json { Json }
 import server/scenarios { Reply, TestClient, anonymous, as_user }
 import ./main
-import ./samples
 import ./roster { Enrollment }
+import ./samples
 
 pub fn with_server(scene: fn()) {
   settings: List<Text> = ["PRINCIPAL_NAME=head", "PRINCIPAL_PASSWORD=head password"]

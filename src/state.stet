@@ -3,10 +3,10 @@ import time { Date }
 import server/private_rows { Private }
 import server/saved_state { Tx }
 import server/store
-import ./roles { Role }
-import ./roster { Class, Pupil }
 import ./calendar { Calendar, Closure, Term }
 import ./facts { Marks, Movement, Note }
+import ./roles { Role }
+import ./roster { Class, Pupil }
 
 pub type State {
   // For each invited account, the account that made its latest code.

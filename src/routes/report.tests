@@ -1,7 +1,7 @@
 import server/scenarios
-import /src/scene { enroll, movement_form, School, with_school }
-import /src/samples
 import /src/roster { Enrollment }
+import /src/samples
+import /src/scene { enroll, movement_form, School, with_school }
 
 with scenarios
 
