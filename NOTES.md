@@ -13,7 +13,7 @@ SPEC.md leaves these open. Each has the answer that the service gives today.
 
 ## Rules that must always hold
 1. My child's present, excused, unexplained and unmarked half days add up exactly to those for which they were enrolled and school was open.
-2. A register that nobody marked never makes my child absent.
+2. A register that nobody marked never makes my child absent, in their record or in a pattern.
 3. My child is never absent for a half day during which the office saw them, and a note never makes their record worse.
 4. A day when much of the class was out is never held against my child, and every date behind a pattern is one that they really missed.
 5. No other parent sees my child's records, and only the principal sees patterns.

@@ -45,8 +45,14 @@ pub fn Day.is_absent(self, session: Session) -> Bool {
 // Whether the child was absent for either half.
 pub fn Day.is_missed(self) -> Bool { @is_absent(:morning) or @is_absent(:afternoon) }
 
-// The day's statuses in order, leaving out a half for which school was closed.
-pub fn Day.statuses(self) -> List<Status> { Session.all.filter_map(session => @status(session)) }
+// The first and last halves for which school was open.
+pub fn Day.first_session(self) -> Session {
+  if @morning is none { :afternoon } else { :morning }
+}
+
+pub fn Day.last_session(self) -> Session {
+  if @afternoon is none { :morning } else { :afternoon }
+}
 
 // Whether anything is known about either half.
 pub fn Day.is_marked(self) -> Bool {

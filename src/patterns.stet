@@ -147,15 +147,16 @@ fn stretched_holidays(child: History, holidays: [Holiday]) -> Pattern? {
   }
 }
 
-// The missed days that made one of these holidays longer. A child who is back for the last
-// afternoon, or comes for the first morning, hasn't done that.
+// The missed days that made one of these holidays longer.
 fn stretched_days(child: History, holidays: [Holiday]) -> List<Day> {
-  child.days.filter(day => day.is_missed() and holidays.any(holiday => runs_into(day, holiday)))
+  child.days.filter(day => holidays.any(holiday => runs_into(day, holiday)))
 }
 
+// The child has to be absent for the half day that touches the holiday. If that one is unmarked,
+// they may well have been in school for it.
 fn runs_into(day: Day, holiday: Holiday) -> Bool {
-  (holiday.day_before == day.date and day.statuses().last() != :present)
-    or (holiday.day_after == day.date and day.statuses().first() != :present)
+  (holiday.day_before == day.date and day.is_absent(day.last_session()))
+    or (holiday.day_after == day.date and day.is_absent(day.first_session()))
 }
 
 // A household gets one pattern, however many of its pairs of children are often out together.

@@ -106,6 +106,15 @@ test "these don't stretch two holidays" {
   expect kinds_in([letters]).is_empty()
 }
 
+test "an unmarked half day doesn't join an absence to a holiday" {
+  expect kinds_in(["..... ..-X. .X-.."]) == [:stretched_holidays]
+  expect kinds_in([each("..... ..-P. ..-P.", "..... .A-.. .A-..", "..... ..-P. .X-..")]).is_empty()
+}
+
+test "an absence that touches a holiday counts, even if its day's other half is unmarked" {
+  expect kinds_in(["..... ..-A. .P-.."]) == [:stretched_holidays]
+}
+
 test "a holiday that much of the class stretched doesn't count" {
   others = "..... .X-.. ..-.."
   expect kinds_in(["..... .X-.. .X-..", others, others]).is_empty()

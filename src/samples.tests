@@ -29,6 +29,8 @@ table halves(letter: u8) -> (Status, Status) {
   'E'  => (:excused, :excused)
   'a'  => (:unexplained, :present)
   'p'  => (:present, :unexplained)
+  'A'  => (:unexplained, :unmarked)
+  'P'  => (:unmarked, :unexplained)
   '?'  => (:unmarked, :unmarked)
   else => panic("that letter stands for no day")
 }

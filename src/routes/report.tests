@@ -77,3 +77,32 @@ test "the office's households and closures lead to their patterns" {
       == [("siblings_together", 2, 3), ("stretched_holidays", 1, 2), ("stretched_holidays", 1, 2)]
   })
 }
+
+test "unmarked mornings after two holidays don't make the afternoons a pattern" {
+  with_school(school => {
+    office = school.office
+    expect office.post("/terms", scene.term_form("2026-09-28", "2026-12-18")).status() == 201
+    for (first, last) in [("2026-10-02", "2026-10-02"), ("2026-10-26", "2026-10-30")] {
+      holiday = json.object().put("first", first).put("last", last).put("kind", "holiday")
+      expect office.post("/closures", holiday.finish()).status() == 201
+    }
+
+    form = scene.pupil_form("Cy", [], [samples.stay_in(school.oak, "2026-09-28")])
+    cy = office.post("/pupils", form).text_at("id")
+    record = office.get("/pupils/{cy}/attendance?to=2026-11-06")
+    for i in 0..record.int_at("days.size") {
+      school.mark([cy], record.text_at("days.{i}.date"), "present")
+    }
+
+    for (morning, found) in [("present", 0), ("unmarked", 0), ("absent", 1)] {
+      for date in ["2026-10-05", "2026-11-02"] {
+        for (session, mark) in [("morning", morning), ("afternoon", "absent")] {
+          posted = office.post(school.register(date, session), scene.marks_form([cy], mark))
+          expect posted.status() == 200
+        }
+      }
+
+      expect school.head.get("/patterns?as_of=2026-11-06").int_at("found") == found
+    }
+  })
+}
