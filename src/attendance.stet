@@ -3,7 +3,7 @@
 import json { Json }
 import time { Date }
 import ./calendar { Calendar, Session }
-import ./facts { Marks, Movement, Note, Outcome, Status, settle }
+import ./facts { Mark, Marks, Movement, Note, Outcome, Status, settle }
 import ./roster { Pupil }
 
 // All that's been reported about one child.
@@ -13,12 +13,39 @@ pub data Reports {
   notes: List<Note> = [],
 }
 
+spec fn Reports.mark_for(self, date: Date, session: Session) -> Mark? {
+  marks = try @marks.get(date)
+  if session is :morning { marks.morning } else { marks.afternoon }
+}
+
+spec fn Reports.has_note_for(self, date: Date, session: Session) -> Bool {
+  any note in @notes {
+    note.first <= date <= note.last and (note.session is none or note.session == session)
+  }
+}
+
 // Returns none if school was closed.
 pub fn Reports.outcome(self, calendar: Calendar, date: Date, session: Session) -> Outcome? {
   claim (result is not none) == calendar.was_open(date, session)
-  claim if result is some(settled) and settled.status is :excused | :unexplained {
-    @marks.get(date) is some(marks)
-      and (if session is :morning { marks.morning } else { marks.afternoon }) is not none
+  claim if result?.status is some(:excused | :unexplained) {
+    @mark_for(date, session) is not none
+      and (result?.status is some(:excused)) == @has_note_for(date, session)
+  }
+
+  // On a day with nothing from the office, the register decides.
+  claim if result is some(settled) and not @movements.has(date) {
+    match @mark_for(date, session) {
+      none => settled.status is :unmarked
+      some(:present) => settled.status is :present
+      some(:absent) => settled.status is :excused | :unexplained
+    }
+  }
+
+  // A child whom the office saw during the half day is present.
+  claim if calendar.hours(date, session) is some(bells) and @movements.get(date) is some(log) {
+    if any seen in log { bells.starts < seen.time < bells.ends } {
+      result?.status is some(:present)
+    }
   }
 
   hours = try calendar.hours(date, session)
@@ -82,13 +109,45 @@ spec fn half_days_due(calendar: Calendar, pupil: Pupil, date: Date) -> Int {
     + (if calendar.was_open(date, :afternoon) { 1 } else { 0 })
 }
 
+spec fn Day.halves_with(self, status: Status) -> Int {
+  (if @morning?.status == status { 1 } else { 0 })
+    + (if @afternoon?.status == status { 1 } else { 0 })
+}
+
+spec fn Totals.agree_with(self, days: [Day]) -> Bool {
+  @present == days.sum(day => day.halves_with(:present))
+    and @excused == days.sum(day => day.halves_with(:excused))
+    and @unexplained == days.sum(day => day.halves_with(:unexplained))
+    and @unmarked == days.sum(day => day.halves_with(:unmarked))
+}
+
 pub fn record_of(calendar: Calendar, pupil: Pupil, reports: Reports, dates: [Date]) -> Record {
   // The four totals add up to the half days for which the child was enrolled and school was open.
   claim result.totals.sum() == dates.sum(date => half_days_due(calendar, pupil, date))
 
+  // Each total counts the half days that are listed with its own status.
+  claim result.totals.agree_with(result.days)
+
+  // The days that are listed are just those that were due, each settled from its own reports.
+  claim result.days.map(day => day.date)
+    == dates.filter(date => half_days_due(calendar, pupil, date) > 0)
+  claim every day in result.days {
+    pupil.class_on(day.date) == day.class
+      and day.morning == reports.outcome(calendar, day.date, :morning)
+      and day.afternoon == reports.outcome(calendar, day.date, :afternoon)
+  }
+
+  // With no register marked, nothing that the office or a parent reports makes an absence.
+  claim if reports.marks.is_empty() {
+    result.totals.excused == 0 and result.totals.unexplained == 0
+  }
+
   var totals = Totals {}, days = List<Day>()
   for done, date in dates {
     invariant totals.sum() == dates[..done].sum(past => half_days_due(calendar, pupil, past))
+    invariant totals.agree_with(days)
+    invariant days.map(day => day.date)
+      == dates[..done].filter(past => half_days_due(calendar, pupil, past) > 0)
 
     class = pupil.class_on(date) else continue
     morning = reports.outcome(calendar, date, :morning)

@@ -44,6 +44,12 @@ pub spec fn Calendar.was_open(self, date: Date, session: Session) -> Bool {
 // Returns none if school is closed for this half day.
 pub fn Calendar.hours(self, date: Date, session: Session) -> Hours? {
   claim (result is not none) == @was_open(date, session)
+  claim if result is some(bells) {
+    any term in @terms {
+      term.first <= date <= term.last
+        and bells == if session is :morning { term.morning } else { term.afternoon }
+    }
+  }
 
   if is_weekend(date) or @closures.any(closure => closure.covers(date, session)) { return none }
   term = try @terms.first_where(each_term => each_term.includes(date))

@@ -33,6 +33,11 @@ pub spec fn Pupil.was_enrolled(self, date: Date) -> Bool {
 // Returns none if the child wasn't enrolled that day.
 pub fn Pupil.class_on(self, date: Date) -> Str? {
   claim (result is not none) == @was_enrolled(date)
+  claim if result is some(class) {
+    any stay in @enrollments {
+      stay.class == class and stay.first <= date and not (stay.last is some(left) and left < date)
+    }
+  }
 
   stay = try @enrollments.first_where(enrollment => enrollment.includes(date))
   stay.class
