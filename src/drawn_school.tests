@@ -1,0 +1,144 @@
+// Small schools drawn from a seed. Their children have habits, so that many of them come close to a
+// pattern's thresholds. Days are numbered as for `weekday_number`.
+import random { Rng }
+import ./attendance { Reports }
+import ./calendar { Calendar, Closure, Session }
+import ./facts { Marks, Note, Status }
+import ./history { History }
+import ./patterns { Findings }
+import ./roster { Enrollment, Pupil }
+import ./samples { term_of, weekday_number }
+
+pub table Opening | open_halves: List<Session> {
+  full_day        | [:morning, :afternoon]
+  morning_only    | [:morning]
+  afternoon_only  | [:afternoon]
+  holiday         | []
+  snow            | []
+}
+
+// `class` is none if the child isn't enrolled. `halves` has a status for each session, open or not.
+pub data Seat { class: Text?, halves: [Status; 2] }
+pub data Child { name: Text, household: Text?, seats: List<Seat> }
+pub data School { openings: List<Opening>, children: List<Child> }
+
+fn chance(edit rng: Rng, percent: Int) -> Bool { rng.below(100) < percent }
+
+fn draw_opening(edit rng: Rng, yesterday: Opening?) -> Opening {
+  if yesterday == :holiday and chance(edit rng, 40) { return :holiday }
+  match rng.below(40) {
+    0..=2 => :holiday
+    3 => :snow
+    4 => :morning_only
+    5 => :afternoon_only
+    else => :full_day
+  }
+}
+
+fn draw_half(edit rng: Rng, is_out: Bool, unmarked_percent: Int) -> Status {
+  if chance(edit rng, unmarked_percent) { return :unmarked }
+  if not is_out or chance(edit rng, 20) { return :present }
+  if chance(edit rng, 30) { :excused } else { :unexplained }
+}
+
+fn draw_child(edit rng: Rng, name: Str, earlier: School) -> Child {
+  size = earlier.openings.size
+  household: Text? = if chance(edit rng, 30) { none } else { "home {rng.below(4)}" }
+  sibling = earlier.children.first_where(other => other.household == household)
+  (weekday, holiday_percent, sibling_percent) = (rng.below(8), 35 * rng.below(3), 40 * rng.below(3))
+  (illness_percent, unmarked_percent) = (6 * rng.below(4), 10 * rng.below(3))
+  (joins, moves, leaves) =
+    (rng.below(2 * size) - 3 * size / 2, rng.below(size), rng.below(8 * size))
+  classes = [["oak", "oak", "elm"][rng.below(3)], ["oak", "oak", "elm"][rng.below(3)]]
+
+  var seats = List<Seat>(), is_out = false
+  for day in 0..size {
+    is_by_holiday = [day - 1, day + 1].any(near => earlier.openings.get(near) == :holiday)
+    is_sibling_out = sibling is some(other) and other.seats[day].halves.has(:unexplained)
+    is_out = chance(edit rng, if is_out { 30 } else { illness_percent })
+      or (day % 5 == weekday and chance(edit rng, 60))
+      or (is_by_holiday and chance(edit rng, holiday_percent))
+      or (is_sibling_out and chance(edit rng, sibling_percent))
+    seats.push(Seat {
+      class: if joins <= day < leaves {
+        classes[if day < moves { 0 } else { 1 }]
+      } else {
+        none
+      },
+      halves: [
+        draw_half(edit rng, is_out, unmarked_percent),
+        draw_half(edit rng, is_out, unmarked_percent),
+      ],
+    })
+  }
+
+  Child { name, household, seats }
+}
+
+pub fn draw(seed: Int) -> School {
+  var rng = random.new(seed), school = School { openings: [], children: [] }
+  for _ in 0..10 + rng.below(80) {
+    school.openings.push(draw_opening(edit rng, school.openings.last()))
+  }
+
+  for i in 0..2 + rng.below(12) {
+    school.children.push(draw_child(edit rng, "child {i}", school))
+  }
+
+  school
+}
+
+fn School.calendar(self) -> Calendar {
+  var closures = List<Closure>()
+  for day, opening in @openings {
+    date = weekday_number(day)
+    for session in Session.all.filter(half => not opening.open_halves.has(half)) {
+      kind: calendar.ClosureKind = if opening is :snow { :unplanned } else { :holiday }
+      closures.push(Closure { first: date, last: date, session, kind })
+    }
+  }
+
+  Calendar { terms: [term_of("2027-01-04", "2027-12-31")], closures }
+}
+
+fn Child.pupil(self) -> Pupil {
+  var stays = List<Enrollment>()
+  for day, seat in @seats {
+    class = seat.class else continue
+    date = weekday_number(day)
+    if @seats.get(day - 1)?.class != class { stays.push(Enrollment { class, first: date }) }
+    if @seats.get(day + 1)?.class != class { stays[stays.size - 1].last = date }
+  }
+
+  Pupil { name: @name, household: @household, guardians: [], enrollments: stays }
+}
+
+// There are marks for closed days too, and for those on which the child wasn't enrolled.
+fn Child.reports(self) -> Reports {
+  var reports = Reports {}
+  for day, seat in @seats {
+    date = weekday_number(day)
+    for session in Session.all {
+      status = seat.halves[Int(session)]
+      if status is :unmarked { continue }
+      edit marks = reports.marks.get_or_insert(date, Marks {})
+      marks.set(session, if status is :present { :present } else { :absent })
+      if status is :excused {
+        reports.notes.push(Note { author: "pat", first: date, last: date, session, text: "Flu" })
+      }
+    }
+  }
+
+  reports
+}
+
+// What the real code finds, from the school's closures, enrollments, marks and notes.
+pub fn School.findings(self) -> Findings {
+  (year, dates) = (@calendar(), weekday_number(0).through(weekday_number(@openings.size - 1)))
+  histories = @children.map(child => {
+    record = attendance.record_of(year, child.pupil(), child.reports(), dates)
+    History { pupil: child.name, household: child.household, days: record.days }
+  })
+
+  patterns.find(year, dates, histories)
+}

@@ -1,0 +1,207 @@
+// README.md's rules for patterns, written out slowly on numbered days. It mustn't share a helper or
+// a constant with the real search, or one slip would change both.
+import ./drawn_school { Child, School }
+import ./facts { Status }
+import ./patterns { Kind, Weekday }
+import ./samples { weekday_number }
+
+// A pattern, with each child's missed days.
+data Found { kind: Kind, occasions: Int, days: List<(Text, List<Int>)> }
+
+fn is_absence(status: Status?) -> Bool { status == :excused or status == :unexplained }
+
+fn School.school_days(self) -> List<Int> {
+  List.filled_by(@openings.size, day => day).filter(day => @openings[day].open_halves.size > 0)
+}
+
+// The child's statuses for the halves of this day on which school was open.
+fn School.halves(self, child: Child, day: Int) -> List<Status> {
+  @openings[day].open_halves.map(session => child.seats[day].halves[Int(session)])
+}
+
+fn School.missed(self, child: Child, days: [Int]) -> List<Int> {
+  days.filter(day => @halves(child, day).any(status => is_absence(status)))
+}
+
+fn School.is_set_aside(self, class: Str, day: Int) -> Bool {
+  enrolled = @children.filter(child => child.seats[day].class == class)
+  out = enrolled.filter(child => @missed(child, [day]) == [day])
+  homes = Set.of(out.map(child => child.household else child.name))
+  homes.size > 2 and out.size >= enrolled.size.ceil_div(3)
+}
+
+// Those of the latest school days that count for or against this child.
+fn School.counted(self, child: Child, lookback: Int) -> List<Int> {
+  @school_days().last_items(lookback).filter(day => {
+    child.seats[day].class is some(class)
+      and @halves(child, day).any(status => status != :unmarked)
+      and not @is_set_aside(class, day)
+  })
+}
+
+// Absences are on the same occasion if the child had been present as many times before each.
+fn School.occasions(self, child: Child, counted: [Int], missed: [Int]) -> Int {
+  halves = counted.flat_map(day => @halves(child, day).map(status => (day, status)))
+  var occasions = Set<Int>()
+  for i, (day, status) in halves {
+    if is_absence(status) and missed.has(day) {
+      occasions.add(halves[..i].count(earlier => earlier.1 == :present))
+    }
+  }
+
+  occasions.size
+}
+
+fn School.is_missed_twice_as_often(self, child: Child, counted: [Int], chances: [Int]) -> Bool {
+  others = counted.filter(day => not chances.has(day))
+  if chances.is_empty() or others.is_empty() { return false }
+  rate = F64(@missed(child, chances).size) / F64(chances.size)
+  rate >= 2.0 * F64(@missed(child, others).size) / F64(others.size)
+}
+
+fn School.weekdays(self, child: Child) -> List<Found> {
+  counted = @counted(child, 40)
+  Weekday.all.filter_map(weekday => {
+    chances = counted.filter(day => day % 5 == Int(weekday))
+    missed = @missed(child, chances)
+    occasions = @occasions(child, counted, missed)
+    if occasions < 3 or not @is_missed_twice_as_often(child, counted, chances) { return none }
+    Found { kind: :repeated_weekday(weekday), occasions, days: [(child.name, missed)] }
+  })
+}
+
+// The days on each side of each holiday, which may be just outside the school's.
+fn School.holidays(self) -> List<(Int, Int)> {
+  edges = [-1] + @school_days() + [@openings.size]
+  List
+    .filled_by(edges.size - 1, i => (edges[i], edges[i + 1]))
+    .filter(((before, after)) => @openings[before + 1..after].has(:holiday))
+}
+
+fn School.stretched(self, child: Child, counted: [Int], holidays: [(Int, Int)]) -> List<Int> {
+  counted.filter(day => {
+    (holidays.any(sides => sides.0 == day) and is_absence(@halves(child, day).last()))
+      or (holidays.any(sides => sides.1 == day) and is_absence(@halves(child, day).first()))
+  })
+}
+
+fn School.stretched_holidays(self, child: Child) -> Found? {
+  (counted, holidays) = (@counted(child, @openings.size), @holidays())
+  missed = @stretched(child, counted, holidays)
+  occasions = @occasions(child, counted, missed)
+  lately = @occasions(child, counted, @stretched(child, counted, holidays.last_items(3)))
+  chances = counted.filter(day => holidays.any(((before, after)) => before == day or after == day))
+  if occasions < 3 and lately < 2 { return none }
+  if not @is_missed_twice_as_often(child, counted, chances) { return none }
+  Found { kind: :stretched_holidays, occasions, days: [(child.name, missed)] }
+}
+
+// The occasions and the days on which these two were out together, if that's often enough.
+fn School.together(self, one: Child, other: Child) -> (Int, List<Int>)? {
+  (ones, others) = (@counted(one, 60), @counted(other, 60))
+  shared = ones.filter(day => {
+    others.has(day) and @openings[day].open_halves.any(session => {
+      [one, other].all(child => is_absence(child.seats[day].halves[Int(session)]))
+    })
+  })
+
+  occasions = min(@occasions(one, ones, shared), @occasions(other, others, shared))
+  is_usual = shared.size >= @missed(one, ones).size.ceil_div(2)
+    or shared.size >= @missed(other, others).size.ceil_div(2)
+  if occasions >= 3 and is_usual { (occasions, shared) } else { none }
+}
+
+fn School.siblings(self, family: [Child]) -> Found? {
+  var found = Found { kind: :siblings_together, occasions: 0, days: [] }
+  for child in family {
+    pairs = family.filter(other => other != child).filter_map(other => @together(child, other))
+    most = pairs.map(pair => pair.0).max() else continue
+    found.occasions = max(found.occasions, most)
+    found.days.push((child.name, Set.of(pairs.flat_map(pair => copy pair.1)).keys().sorted()))
+  }
+
+  if found.days.is_empty() { none } else { found }
+}
+
+fn School.plain_patterns(self) -> List<Found> {
+  latest = @school_days().last() else return []
+  current = @children.filter(child => child.seats[latest].class is not none)
+  homes = Set.of(current.filter_map(child => child.household)).keys()
+  current.flat_map(child => @weekdays(child))
+    + current.filter_map(child => @stretched_holidays(child))
+    + homes.filter_map(home => @siblings(current.filter(child => child.household == home)))
+}
+
+fn School.real_patterns(self) -> List<Found> {
+  numbers = Map.of(@school_days(), day => (weekday_number(day), day))
+  @findings().patterns.map(pattern => Found {
+    kind: pattern.kind,
+    occasions: pattern.occasions,
+    days: pattern.evidence.map(part => (part.pupil, part.days.map(day => numbers[day.date]))),
+  })
+}
+
+// Returns the patterns that both searches found.
+fn compare_searches(school: School) -> List<Found> {
+  (real, plain) = (school.real_patterns(), school.plain_patterns())
+  expect real.map(found => "{found}").sorted() == plain.map(found => "{found}").sorted()
+
+  ranks =
+    real.map(found => (found.occasions, found.days.flat_map(part => copy part.1).max() else 0))
+  expect ranks.reversed().is_sorted()
+  real
+}
+
+test "the search finds just what the plain one does, in order" (seed: Int) {
+  _ = compare_searches(drawn_school.draw(seed))
+}
+
+// Without this, the two could agree on schools in which there's nothing to find.
+test "the searches agree on schools that have every kind of pattern" {
+  set_time_limit(120s)
+  kinds = List
+    .filled_by(200, seed => drawn_school.draw(seed))
+    .flat_map(school => compare_searches(school).map(found => found.kind))
+  for kind in Weekday.all.map(day => Kind.repeated_weekday(day))
+      + [:stretched_holidays, :siblings_together] {
+    expect kinds.count(other => other == kind) >= 20
+  }
+}
+
+// These two are worded from a family's side, and don't use the plain search.
+test "a half day that was left unmarked adds nothing to any pattern" (seed: Int) {
+  school = drawn_school.draw(seed)
+  var marked = copy school
+  for edit child in marked.children {
+    for day in school.school_days() {
+      if school.halves(child, day).all(status => status == :unmarked) { continue }
+      for edit status in child.seats[day].halves {
+        if status == :unmarked { status = :present }
+      }
+    }
+  }
+
+  kept = marked.real_patterns()
+  for found in school.real_patterns() {
+    for (name, days) in found.days {
+      expect kept.any(other => {
+        other.kind == found.kind
+          and other.days.any(part => part.0 == name and days.all(day => part.1.has(day)))
+      })
+    }
+  }
+}
+
+test "a note changes no pattern" (seed: Int) {
+  school = drawn_school.draw(seed)
+  var without_notes = copy school
+  for edit child in without_notes.children {
+    for edit seat in child.seats {
+      for edit status in seat.halves {
+        if status == :excused { status = :unexplained }
+      }
+    }
+  }
+
+  expect without_notes.real_patterns() == school.real_patterns()
+}
