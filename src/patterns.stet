@@ -2,7 +2,7 @@
 import time { Date }
 import ./attendance { Day }
 import ./calendar { Calendar, Holiday }
-import ./history { ClassDay, Headcount, History, class_wide_days }
+import ./history { ClassDay, Headcount, History, class_wide_days, was_much_of_class_out }
 
 const min_occasions = 3
 
@@ -24,14 +24,9 @@ pub fn Pattern.dates(self) -> List<Date> {
 
 pub data Findings { patterns: List<Pattern>, set_aside: Map<ClassDay, Headcount> }
 
-spec fn has_absence(day: Day) -> Bool {
-  day.morning?.status is some(:excused | :unexplained)
-    or day.afternoon?.status is some(:excused | :unexplained)
-}
-
 // Each of these days is one of the child's own, and they were absent for some of it.
 spec fn Evidence.comes_from(self, child: History) -> Bool {
-  @pupil == child.pupil and every day in @days { has_absence(day) and child.days.has(day) }
+  @pupil == child.pupil and every day in @days { day.has_absence() and child.days.has(day) }
 }
 
 spec fn Pattern.is_about(self, child: History) -> Bool {
@@ -49,10 +44,14 @@ spec fn Pattern.rests_on(self, histories: [History]) -> Bool {
 pub fn find(calendar: Calendar, year: [Date], histories: [History]) -> Findings {
   claim every pattern in result.patterns { pattern.rests_on(histories) }
 
-  // No day behind a pattern was set aside for the class that the child was in.
+  // A day is set aside just if much of the class was out, and no such day is behind a pattern.
+  claim every key: ClassDay {
+    result.set_aside.has(key) == was_much_of_class_out(histories, key)
+  }
+
   claim every pattern in result.patterns {
     every part in pattern.evidence {
-      every day in part.days { not result.set_aside.has((day.class, day.date)) }
+      every day in part.days { not was_much_of_class_out(histories, (day.class, day.date)) }
     }
   }
 
