@@ -58,11 +58,10 @@ pub fn Reports.outcome(self, calendar: Calendar, date: Date, session: Session) -
 pub data Day { date: Date, class: Text, morning: Outcome?, afternoon: Outcome? }
 pub Day is Json
 
-// The claims' own word for a missed day, so that they don't share a slip with `is_missed`.
-pub spec fn Day.has_absence(self) -> Bool {
-  @morning?.status is some(:excused | :unexplained)
-    or @afternoon?.status is some(:excused | :unexplained)
-}
+// The claims' own words for an absence, so that they don't share a slip with `is_missed`.
+pub spec fn is_absence(half: Outcome?) -> Bool { half?.status is some(:excused | :unexplained) }
+
+pub spec fn Day.has_absence(self) -> Bool { is_absence(@morning) or is_absence(@afternoon) }
 
 pub fn Day.status(self, session: Session) -> Status? {
   match session {

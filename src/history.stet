@@ -1,6 +1,6 @@
 // A child's settled days, and which of them count toward a personal pattern.
 import time { Date }
-import ./attendance { Day }
+import ./attendance { Day, is_absence }
 import ./calendar { Session }
 
 // `days` are in order of date.
@@ -133,8 +133,20 @@ pub fn History.within(self, dates: [Date]) -> History {
 
 pub fn History.missed_count(self) -> Int { @days.count(day => day.is_missed()) }
 
+spec fn is_same_absence(day: Day, other: Day) -> Bool {
+  both_mornings = is_absence(day.morning) and is_absence(other.morning)
+  both_afternoons = is_absence(day.afternoon) and is_absence(other.afternoon)
+  day.date == other.date and (both_mornings or both_afternoons)
+}
+
+pub spec fn missed_together(days: [Day], others: [Day]) -> [Day] {
+  days.filter(day => any other in others { is_same_absence(day, other) })
+}
+
 // This child's days on which the other was absent for the same half.
 pub fn History.missed_with(self, other: History) -> List<Day> {
+  claim result == missed_together(@days, other.days)
+
   @days.filter(day => {
     Session.all.any(session => day.is_absent(session) and other.was_absent(day.date, session))
   })
@@ -144,12 +156,41 @@ fn History.was_absent(self, date: Date, session: Session) -> Bool {
   @days.any(day => day.date == date and day.is_absent(session))
 }
 
+spec fn is_absence_among(day: Day, missed: [Day]) -> Bool {
+  day.has_absence() and any other in missed { other.date == day.date }
+}
+
+// Whether the child has been absent on one of `missed`, and hasn't been present since.
+spec fn is_still_away(days: [Day], missed: [Day]) -> Bool {
+  day = days.last() else return false
+  if day.afternoon?.status == :present { return false }
+  is_absence_among(day, missed)
+    or (day.morning?.status != :present and is_still_away(days[..days.size - 1], missed))
+}
+
+pub spec fn occasions_in(days: [Day], missed: [Day]) -> Int {
+  claim result >= 0
+  claim if result > 0 {
+    any day in days { is_absence_among(day, missed) }
+  }
+
+  day = days.last() else return 0
+  earlier = days[..days.size - 1]
+  was_back = day.morning?.status == :present or not is_still_away(earlier, missed)
+  occasions_in(earlier, missed) + if is_absence_among(day, missed) and was_back { 1 } else { 0 }
+}
+
 // How many separate absences `missed` belong to. An absence goes on until the child is next
 // present, so that one long illness isn't taken for a habit.
 pub fn History.occasions(self, missed: [Day]) -> Int {
+  claim result == occasions_in(@days, missed)
+
   dates = Set.of(missed.map(day => day.date))
   var count = 0, is_counted = false
-  for day in @days {
+  for done, day in @days {
+    invariant count == occasions_in(@days[..done], missed)
+    invariant is_counted == is_still_away(@days[..done], missed)
+
     for session in Session.all {
       if day.status(session) == :present { is_counted = false }
       if day.is_absent(session) and not is_counted and dates.has(day.date) {

@@ -2,6 +2,7 @@
 import time { Date }
 import ./attendance { Day }
 import ./calendar { Calendar, Holiday }
+import ./habits
 import ./history { ClassDay, Headcount, History, class_wide_days, was_much_of_class_out }
 
 const min_occasions = 3
@@ -111,6 +112,7 @@ fn rank(pattern: Pattern) -> (Int, Int) {
 }
 
 fn repeated_weekday(child: History, weekday: Weekday) -> Pattern? {
+  claim (result is not none) == habits.keeps_missing(child.days, Int(weekday) + 1)
   claim if result is some(pattern) { pattern.is_about(child) }
 
   chances = child.days.filter(day => day.date.weekday() == Int(weekday) + 1)
@@ -125,6 +127,7 @@ fn repeated_weekday(child: History, weekday: Weekday) -> Pattern? {
 }
 
 fn stretched_holidays(child: History, holidays: [Holiday]) -> Pattern? {
+  claim (result is not none) == habits.keeps_stretching(child.days, holidays)
   claim if result is some(pattern) { pattern.is_about(child) }
 
   missed = stretched_days(child, holidays)
@@ -148,6 +151,8 @@ fn stretched_holidays(child: History, holidays: [Holiday]) -> Pattern? {
 
 // The missed days that made one of these holidays longer.
 fn stretched_days(child: History, holidays: [Holiday]) -> List<Day> {
+  claim result == habits.stretching(holidays, child.days)
+
   child.days.filter(day => holidays.any(holiday => runs_into(day, holiday)))
 }
 
@@ -158,22 +163,62 @@ fn runs_into(day: Day, holiday: Holiday) -> Bool {
     or (holiday.day_after == day.date and day.is_absent(day.first_session()))
 }
 
+spec fn Pattern.names(self, pupil: Text) -> Bool {
+  any part in @evidence { part.pupil == pupil }
+}
+
 // A household gets one pattern, however many of its pairs of children are often out together.
 fn siblings_together(family: [History]) -> Pattern? {
+  claim every child in family {
+    if habits.is_often_out_with_one_of(family, child) {
+      result is some(pattern) and pattern.names(child.pupil)
+    }
+  }
+
+  claim if result is some(pattern) {
+    pattern.kind is :siblings_together and every part in pattern.evidence {
+      any child in family {
+        child.pupil == part.pupil and habits.is_often_out_with_one_of(family, child)
+      }
+    }
+  }
+
   claim if result is some(pattern) { pattern.rests_on(family) }
 
   var evidence = List<Evidence>(), occasions = 0
-  for child in family {
+  for done, child in family {
+    invariant every earlier in family[..done] {
+      if habits.is_often_out_with_one_of(family, earlier) {
+        any part in evidence { part.pupil == earlier.pupil }
+      }
+    }
+
+    invariant every part in evidence {
+      any named in family {
+        named.pupil == part.pupil and habits.is_often_out_with_one_of(family, named)
+      }
+    }
+
     var dates = Set<Date>()
-    for sibling in family {
+    for at, sibling in family {
+      invariant dates.is_empty() or habits.is_often_out_with_one_of(family, child)
+      invariant if habits.is_often_out_with_one_of(family[..at], child) {
+        any day in child.days { day.has_absence() and dates.has(day.date) }
+      }
+
       if sibling.pupil == child.pupil { continue }
       shared = child.missed_with(sibling)
 
       // A child who is out for a month is out with their siblings on just one occasion.
       times = min(child.occasions(shared), sibling.occasions(shared))
       is_usual = 2 * shared.size >= min(child.missed_count(), sibling.missed_count())
+      prove (times >= min_occasions and is_usual)
+        == habits.keep_missing_together(child.days, sibling.days)
       if times < min_occasions or not is_usual { continue }
+      prove shared.size > 0
+      prove shared[0].has_absence() and child.days.has(shared[0])
       dates.extend(shared.map(day => day.date))
+      prove dates.has(shared[0].date)
       occasions = max(occasions, times)
     }
 
@@ -187,6 +232,8 @@ fn siblings_together(family: [History]) -> Pattern? {
 
 // Whether the child misses these of their days at least twice as often as they miss the others.
 fn stands_out(child: History, days: [Day]) -> Bool {
+  claim result == habits.are_missed_twice_as_often(days, child.days)
+
   missed = days.count(day => day.is_missed())
   others = child.days.size - days.size
   others_missed = child.missed_count() - missed
