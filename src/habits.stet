@@ -2,13 +2,41 @@
 // mustn't share a helper or a constant with the search, or one slip would change both.
 import time { Date }
 import ./attendance { Day, is_absence }
-import ./calendar { Holiday }
-import ./history { History, missed_together, occasions_in }
+import ./calendar { Calendar, Holiday }
+import ./facts { Outcome }
+import ./history { History, missed_together, occasions_in, was_much_of_class_out }
 
 pub spec fn missed(days: [Day]) -> [Day] { days.filter(day => day.has_absence()) }
 
-pub spec fn since_first_of(lookback: [Date], days: [Day]) -> [Day] {
-  days.filter(day => lookback.size > 0 and lookback[0] <= day.date)
+pub spec fn open_days(calendar: Calendar, year: [Date]) -> [Date] {
+  year.filter(date => calendar.was_open(date, :morning) or calendar.was_open(date, :afternoon))
+}
+
+spec fn is_known(half: Outcome?) -> Bool {
+  half?.status is some(:present | :excused | :unexplained)
+}
+
+pub spec fn with_counted_days(child: History, school: [History]) -> History {
+  days = child.days.filter(day => {
+    (is_known(day.morning) or is_known(day.afternoon))
+      and not was_much_of_class_out(school, (day.class, day.date))
+  })
+
+  History { ..child, days }
+}
+
+// The children who were enrolled on the latest school day, with the days that count.
+pub spec fn counted(school: [History], school_days: [Date]) -> [History] {
+  school
+    .filter(child => child.days.last()?.date == school_days.last())
+    .map(child => with_counted_days(child, school))
+}
+
+// Those of `days` that aren't before the last `count` school days.
+pub spec fn lately(days: [Day], school_days: [Date], count: Int) -> [Day] {
+  days.filter(
+    day => school_days.get(max(school_days.size - count, 0)) is some(first) and first <= day.date
+  )
 }
 
 // `chances` are some of `days`.
@@ -59,5 +87,21 @@ pub spec fn keep_missing_together(days: [Day], others: [Day]) -> Bool {
 pub spec fn is_often_out_with_one_of(family: [History], child: History) -> Bool {
   any sibling in family {
     sibling.pupil != child.pupil and keep_missing_together(child.days, sibling.days)
+  }
+}
+
+pub spec fn is_often_out_with_a_sibling(
+  child: History,
+  children: [History],
+  school_days: [Date],
+) -> Bool {
+  any sibling in children {
+    child.household is not none
+      and sibling.household == child.household
+      and sibling.pupil != child.pupil
+      and keep_missing_together(
+        lately(child.days, school_days, 60),
+        lately(sibling.days, school_days, 60),
+      )
   }
 }

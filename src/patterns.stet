@@ -1,4 +1,6 @@
 // Finds absences that recur. README.md gives these rules in words, so change the two together.
+part pattern_terms
+
 import time { Date }
 import ./attendance { Day }
 import ./calendar { Calendar, Holiday }
@@ -25,21 +27,6 @@ pub fn Pattern.dates(self) -> List<Date> {
 
 pub data Findings { patterns: List<Pattern>, set_aside: Map<ClassDay, Headcount> }
 
-// Each of these days is one of the child's own, and they were absent for some of it.
-spec fn Evidence.comes_from(self, child: History) -> Bool {
-  @pupil == child.pupil and every day in @days { day.has_absence() and child.days.has(day) }
-}
-
-spec fn Pattern.is_about(self, child: History) -> Bool {
-  every part in @evidence { part.comes_from(child) }
-}
-
-spec fn Pattern.rests_on(self, histories: [History]) -> Bool {
-  every part in @evidence {
-    any child in histories { part.comes_from(child) }
-  }
-}
-
 // `histories` are every child's, over the consecutive dates in `year`. Patterns with the most
 // occasions come first, and then the most recent.
 pub fn find(calendar: Calendar, year: [Date], histories: [History]) -> Findings {
@@ -56,21 +43,73 @@ pub fn find(calendar: Calendar, year: [Date], histories: [History]) -> Findings 
     }
   }
 
-  school_days = year.filter(date => calendar.is_school_day(date))
-  set_aside = class_wide_days(histories)
-  children = histories
-    .filter(child => child.days.last()?.date == school_days.last())  // They haven't left.
-    .map(child => child.without(set_aside))
+  // A child is in a pattern just if they meet its rule.
+  spec open_days = habits.open_days(calendar, year)
+  spec counted = habits.counted(histories, open_days)
+  claim misses_no_habit(result.patterns, counted, open_days, calendar.holidays(year))
+  claim every pattern in result.patterns {
+    pattern.is_a_habit(counted, open_days, calendar.holidays(year))
+  }
 
+  school_days = year.filter(date => calendar.is_school_day(date))
+  prove school_days == open_days
+  set_aside = class_wide_days(histories)
+  children = current_children(histories, school_days, set_aside)
   Findings { patterns: search(children, school_days, calendar.holidays(year)), set_aside }
+}
+
+// Leaves out the children who have left, and the days that don't count.
+fn current_children(
+  histories: [History],
+  school_days: [Date],
+  set_aside: Map<ClassDay, Headcount>,
+) -> List<History> {
+  proved require every key: ClassDay { set_aside.has(key) == was_much_of_class_out(histories, key) }
+  claim identical(result, habits.counted(histories, school_days))
+  claim every child in result {
+    any whole in histories {
+      whole.pupil == child.pupil and every day in child.days { whole.days.has(day) }
+    }
+  }
+
+  claim every child in result {
+    every day in child.days { not set_aside.has((day.class, day.date)) }
+  }
+
+  current = histories.filter(child => child.days.last()?.date == school_days.last())
+  children = current.map(child => child.without(set_aside))
+  prove every i in 0..current.size {
+    identical(children[i], habits.with_counted_days(current[i], histories))
+  } by {
+    prove identical(children[i].days, habits.with_counted_days(current[i], histories).days)
+  }
+
+  children
 }
 
 fn search(children: [History], school_days: [Date], holidays: [Holiday]) -> List<Pattern> {
   claim every pattern in result { pattern.rests_on(children) }
+  claim misses_no_habit(result, children, school_days, holidays)
+  claim every pattern in result { pattern.is_a_habit(children, school_days, holidays) }
 
-  var patterns = household_patterns(children, school_days.last_items(sibling_lookback))
-  for child in children {
-    patterns.append(weekday_patterns(child, school_days.last_items(weekday_lookback)))
+  var patterns = household_patterns(children, school_days)
+  for done, child in children {
+    invariant every pattern in patterns { pattern.is_a_habit(children, school_days, holidays) }
+    invariant every other in children {
+      if habits.is_often_out_with_a_sibling(other, children, school_days) {
+        is_reported(patterns, other.pupil, :siblings_together)
+      }
+    }
+
+    invariant every other in children[..done] {
+      every kind: Kind {
+        if has_habit(other, kind, children, school_days, holidays) {
+          is_reported(patterns, other.pupil, kind)
+        }
+      }
+    }
+
+    patterns.append(weekday_patterns(child, school_days))
     if stretched_holidays(child, holidays) is some(found) { patterns.push(found) }
   }
 
@@ -78,32 +117,87 @@ fn search(children: [History], school_days: [Date], holidays: [Holiday]) -> List
   patterns
 }
 
-fn weekday_patterns(child: History, lookback: [Date]) -> List<Pattern> {
+fn weekday_patterns(child: History, school_days: [Date]) -> List<Pattern> {
   claim every pattern in result { pattern.is_about(child) }
+  spec days = habits.lately(child.days, school_days, 40)
+  claim every weekday: Weekday {
+    if habits.keeps_missing(days, Int(weekday) + 1) {
+      is_reported(result, child.pupil, :repeated_weekday(weekday))
+    }
+  }
 
-  recent = child.within(lookback)
+  claim every pattern in result {
+    pattern.kind is :repeated_weekday(weekday) and habits.keeps_missing(days, Int(weekday) + 1)
+  }
+
+  recent = child.within(school_days.last_items(weekday_lookback))
+  prove recent.days == days
   Weekday.all.filter_map(weekday => repeated_weekday(recent, weekday))
 }
 
-fn household_patterns(children: [History], lookback: [Date]) -> List<Pattern> {
+fn household_patterns(children: [History], school_days: [Date]) -> List<Pattern> {
   claim every pattern in result { pattern.rests_on(children) }
+  claim every child in children {
+    if habits.is_often_out_with_a_sibling(child, children, school_days) {
+      is_reported(result, child.pupil, :siblings_together)
+    }
+  }
+
+  claim every pattern in result { pattern.is_of_siblings(children, school_days) }
+
+  households = Set.of(children.filter_map(child => child.household)).keys()
+  prove every child in children {
+    if child.household is some(home) { households.has(home) }
+  }
 
   var patterns = List<Pattern>()
-  for household in Set.of(children.filter_map(child => child.household)) {
+  for done, household in households {
     invariant every pattern in patterns { pattern.rests_on(children) }
-
-    family =
-      children.filter(child => child.household == household).map(child => child.within(lookback))
-    prove every sibling in family {
-      any child in children {
-        child.pupil == sibling.pupil and every day in sibling.days { child.days.has(day) }
+    invariant every pattern in patterns { pattern.is_of_siblings(children, school_days) }
+    invariant every child in children {
+      if child.household is some(home)
+          and households[..done].has(home)
+          and habits.is_often_out_with_a_sibling(child, children, school_days) {
+        is_reported(patterns, child.pupil, :siblings_together)
       }
     }
 
-    if siblings_together(family) is some(found) { patterns.push(found) }
+    if household_pattern(children, household, school_days) is some(found) { patterns.push(found) }
   }
 
   patterns
+}
+
+fn household_pattern(children: [History], household: Text, school_days: [Date]) -> Pattern? {
+  claim if result is some(pattern) { pattern.rests_on(children) }
+  claim if result is some(pattern) { pattern.is_of_siblings(children, school_days) }
+  claim every child in children {
+    if child.household == household
+        and habits.is_often_out_with_a_sibling(child, children, school_days) {
+      result is some(pattern) and pattern.names(child.pupil)
+    }
+  }
+
+  lookback = school_days.last_items(sibling_lookback)
+  family =
+    children.filter(child => child.household == household).map(child => child.within(lookback))
+  prove every sibling in family {
+    any child in children {
+      child.pupil == sibling.pupil
+        and child.household == household
+        and sibling.days == habits.lately(child.days, school_days, 60)
+    }
+  }
+
+  prove every child in children {
+    if child.household == household {
+      any sibling in family {
+        child.pupil == sibling.pupil and sibling.days == habits.lately(child.days, school_days, 60)
+      }
+    }
+  }
+
+  siblings_together(family)
 }
 
 fn rank(pattern: Pattern) -> (Int, Int) {
@@ -113,7 +207,11 @@ fn rank(pattern: Pattern) -> (Int, Int) {
 
 fn repeated_weekday(child: History, weekday: Weekday) -> Pattern? {
   claim (result is not none) == habits.keeps_missing(child.days, Int(weekday) + 1)
-  claim if result is some(pattern) { pattern.is_about(child) }
+  claim if result is some(pattern) {
+    pattern.is_about(child)
+      and pattern.names(child.pupil)
+      and pattern.kind == :repeated_weekday(weekday)
+  }
 
   chances = child.days.filter(day => day.date.weekday() == Int(weekday) + 1)
   missed = chances.filter(day => day.is_missed())
@@ -128,7 +226,9 @@ fn repeated_weekday(child: History, weekday: Weekday) -> Pattern? {
 
 fn stretched_holidays(child: History, holidays: [Holiday]) -> Pattern? {
   claim (result is not none) == habits.keeps_stretching(child.days, holidays)
-  claim if result is some(pattern) { pattern.is_about(child) }
+  claim if result is some(pattern) {
+    pattern.is_about(child) and pattern.names(child.pupil) and pattern.kind is :stretched_holidays
+  }
 
   missed = stretched_days(child, holidays)
   occasions = child.occasions(missed)
@@ -161,10 +261,6 @@ fn stretched_days(child: History, holidays: [Holiday]) -> List<Day> {
 fn runs_into(day: Day, holiday: Holiday) -> Bool {
   (holiday.day_before == day.date and day.is_absent(day.last_session()))
     or (holiday.day_after == day.date and day.is_absent(day.first_session()))
-}
-
-spec fn Pattern.names(self, pupil: Text) -> Bool {
-  any part in @evidence { part.pupil == pupil }
 }
 
 // A household gets one pattern, however many of its pairs of children are often out together.

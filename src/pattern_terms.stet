@@ -1,0 +1,76 @@
+// What the claims in patterns.stet say of a list of patterns. None of this runs.
+part of patterns
+
+// Each of these days is one of the child's own, and they were absent for some of it.
+spec fn Evidence.comes_from(self, child: History) -> Bool {
+  @pupil == child.pupil and every day in @days { day.has_absence() and child.days.has(day) }
+}
+
+spec fn Pattern.is_about(self, child: History) -> Bool {
+  every part in @evidence { part.comes_from(child) }
+}
+
+spec fn Pattern.rests_on(self, histories: [History]) -> Bool {
+  every part in @evidence {
+    any child in histories { part.comes_from(child) }
+  }
+}
+
+spec fn Pattern.names(self, pupil: Text) -> Bool {
+  any part in @evidence { part.pupil == pupil }
+}
+
+spec fn is_reported(patterns: [Pattern], pupil: Text, kind: Kind) -> Bool {
+  any pattern in patterns { pattern.kind == kind and pattern.names(pupil) }
+}
+
+spec fn has_habit(
+  child: History,
+  kind: Kind,
+  children: [History],
+  school_days: [Date],
+  holidays: [Holiday],
+) -> Bool {
+  match kind {
+    :repeated_weekday(weekday) =>
+      habits.keeps_missing(habits.lately(child.days, school_days, 40), Int(weekday) + 1)
+    :stretched_holidays => habits.keeps_stretching(child.days, holidays)
+    :siblings_together => habits.is_often_out_with_a_sibling(child, children, school_days)
+  }
+}
+
+spec fn misses_no_habit(
+  patterns: [Pattern],
+  children: [History],
+  school_days: [Date],
+  holidays: [Holiday],
+) -> Bool {
+  every child in children {
+    every kind: Kind {
+      if has_habit(child, kind, children, school_days, holidays) {
+        is_reported(patterns, child.pupil, kind)
+      }
+    }
+  }
+}
+
+spec fn Pattern.is_a_habit(
+  self,
+  children: [History],
+  school_days: [Date],
+  holidays: [Holiday],
+) -> Bool {
+  every part in @evidence {
+    any child in children {
+      child.pupil == part.pupil and has_habit(child, @kind, children, school_days, holidays)
+    }
+  }
+}
+
+spec fn Pattern.is_of_siblings(self, children: [History], school_days: [Date]) -> Bool {
+  @kind is :siblings_together and every part in @evidence {
+    any child in children {
+      child.pupil == part.pupil and habits.is_often_out_with_a_sibling(child, children, school_days)
+    }
+  }
+}
