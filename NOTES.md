@@ -18,7 +18,8 @@ SPEC.md leaves these open. Each has the answer that the service gives today.
 4. A day when much of the class was out is never held against my child, and every date behind a pattern is one that they really missed.
 5. No other parent sees my child's records, and only the principal sees patterns.
 6. Only the class's teachers and the office mark a register, only the office records arrivals and pickups, and only a child's guardians and the office write notes about them.
-7. What the service said it saved is still there after a crash.
+7. Nobody writes a note in my name or changes my words, and only I and the office withdraw my notes.
+8. What the service said it saved is still there after a crash.
 
 ## Other rules
 - School is open from Monday to Friday in a term, apart from closures. Terms can't overlap, and nor can a child's enrollments.
@@ -32,7 +33,7 @@ SPEC.md leaves these open. Each has the answer that the service gives today.
 - Siblings are pupils whose `household` is spelled exactly the same, so it should be a code, and not a surname that two families share.
 - Children who weren't enrolled on the latest school day have no patterns, but still count toward their class's past days.
 - A class's current teachers see all of its registers, with each child's status, but no notes. Staff can be guardians too.
-- A child's guardians see each other's notes, and can withdraw only their own. The office can withdraw any. Only the office sees `household` and `guardians`.
+- A child's guardians see each other's notes. Someone who is taken off a child can no longer withdraw theirs. Only the office sees `household` and `guardians`.
 - Someone else's child gets 404, as if they didn't exist.
 - A code works once, for a week, and not while whoever made it is shut out. Nobody can shut out or reinvite themselves.
 - A body has at most 64 KiB, a name 200 bytes and a note 4,000. A child has at most 1,000 notes from each author, and 50 movements a day.

@@ -88,5 +88,33 @@ pub State is saved_state.Stored {
     })
 
     tx.guard_rule("only a child's guardians and the office write their notes", by_own_guardian)
+
+    in_own_name = notes.all_changes(before.notes, ((id, _), _, saved) => {
+      row = saved else return true
+      row.read(private_rows.read_as(id))?.author == tx.user_id
+    })
+
+    tx.guard_rule("a note is saved in its writer's own name", in_own_name)
+
+    by_author = notes.all_changes(before.notes, ((id, _), earlier, _) => {
+      row = earlier else return true
+      is_office or row.read(private_rows.read_as(id))?.author == tx.user_id
+    })
+
+    tx.guard_rule("only its author and the office replace or withdraw a note", by_author)
+
+    // A misfiled row would make every later read of that child panic.
+    are_filed = pupils.all_changes(
+      before.pupils,
+      (id, _, saved) => saved is none or saved?.owner == id,
+    )
+      and marks.all_changes(before.marks, (key, _, saved) => saved is none or saved?.owner == key.0)
+      and movements.all_changes(
+        before.movements,
+        (key, _, saved) => saved is none or saved?.owner == key.0,
+      )
+      and notes.all_changes(before.notes, (key, _, saved) => saved is none or saved?.owner == key.0)
+
+    tx.guard_rule("each row belongs to the child in its key", are_filed)
   }
 }

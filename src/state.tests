@@ -1,6 +1,12 @@
 // These tests break each rule in `State.rules` on purpose. The routes never do, so nothing else
 // would notice if a rule were weakened or removed.
+import ./facts { NoteText }
 import ./samples { on, stay_in, term_of }
+
+fn note_by(author: Str, text: NoteText) -> Private<Note> {
+  date = on("2027-01-04")
+  Private("ada", Note { author, first: date, last: date, session: none, text })
+}
 
 fn small_school() -> State {
   var state = State {}
@@ -9,11 +15,13 @@ fn small_school() -> State {
   ada = Pupil {
     name: "Ada",
     household: none,
-    guardians: ["pat"],
+    guardians: ["pat", "sam"],
     enrollments: [stay_in("oak", "2027-01-04")],
   }
 
   state.pupils.put("ada", Private("ada", ada))
+  state.notes.put(("ada", "sam's"), note_by("sam", "A cold"))
+  state.notes.put(("ada", "a former guardian's"), note_by("paul", "A cough"))
   state
 }
 
@@ -67,12 +75,50 @@ test "only the office records arrivals and pickups" {
 }
 
 fn may_write_note(author: Str, role: Role) -> Bool {
-  date = on("2027-01-04")
-  note = Private("ada", Note { author, first: date, last: date, session: none, text: "Flu" })
-  is_allowed(author, role, state => state.notes.put(("ada", "1"), note))
+  is_allowed(author, role, state => state.notes.put(("ada", "1"), note_by(author, "Flu")))
 }
 
 test "only a child's guardians and the office write their notes" {
   expect may_write_note("pat", :parent) and may_write_note("olive", :office)
   expect not may_write_note("paul", :parent) and not may_write_note("tess", :teacher)
+}
+
+test "nobody writes a note in another's name, or changes another's words" {
+  (user, role) = each(("pat", Role.parent), ("olive", :office), ("head", :principal))
+  id = each("1", "sam's")
+  expect not is_allowed(user, role, state => state.notes.put(("ada", id), note_by("sam", "Flu")))
+}
+
+test "only its author and the office take a note away" {
+  for (user, role, may) in [
+    ("sam", Role.parent, true),
+    ("olive", Role.office, true),
+    ("pat", Role.parent, false),
+    ("tess", Role.teacher, false),
+  ] {
+    expect is_allowed(user, role, state => state.notes.remove(("ada", "sam's"))) == may
+    expect is_allowed(user, role, state => state.notes.put(("ada", "sam's"), note_by(user, "Flu")))
+      == may
+  }
+
+  expect not is_allowed(
+    "paul",
+    :parent,
+    state => state.notes.remove(("ada", "a former guardian's")),
+  )
+}
+
+test "each row belongs to the child in its key" {
+  (date, pickup) = (on("2027-01-04"), Movement { kind: :pickup, time: samples.at("11:00") })
+  ben = Pupil { name: "Ben", household: none, guardians: [], enrollments: [] }
+  note = Note { author: "olive", first: date, last: date, session: none, text: "Flu" }
+  (owner, table_name) = (each("ada", "ben"), each("pupils", "marks", "movements", "notes"))
+  allowed = is_allowed("olive", :office, state => match table_name {
+    "pupils" => state.pupils.put("ada", Private(owner, ben))
+    "marks" => state.marks.put(("ada", date), Private(owner, Marks {}))
+    "movements" => state.movements.put(("ada", date, "1"), Private(owner, pickup))
+    else => state.notes.put(("ada", "1"), Private(owner, note))
+  })
+
+  expect allowed == (owner == "ada")
 }
