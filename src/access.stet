@@ -28,6 +28,11 @@ pub fn writer_for(tx: Tx) -> Viewer {
   Viewer { id: tx.user_id, role: Role.of_rank(tx.role) }
 }
 
+// A `Staff` caller has passed this already, but the proofs of `State.rules` can't see that.
+pub fn permit_office_work(tx: Tx) {
+  if not Role.of_rank(tx.role).does_office_work() { fail error.forbidden() }
+}
+
 table manages(manager: Role, account: Role) -> Bool {
   :principal | _       => true
   :office    | :parent => true
@@ -115,6 +120,13 @@ pub fn roll(state: State, viewer: Viewer, class: Str, date: Date) -> List<RollEn
   claim if succeeds {
     viewer.role is :office | :principal
       or (state.classes.row(class) is some(found) and found.teachers.has(viewer.id))
+  }
+
+  claim if succeeds {
+    every child in result {
+      state.pupils.row(child.id) is some(stored)
+        and stored.read(private_rows.read_as(child.id))?.class_on(date) == class
+    }
   }
 
   if not state.classes.has(class) { fail error.not_found() }

@@ -41,32 +41,32 @@ pub fn State.overlaps_another_term(self, id: Str, term: Term) -> Bool {
 pub State is saved_state.Stored {
   keeps_members = true
 
-  // Routes refuse these changes themselves. The rules are for the day that one forgets.
+  // Each rule is proved for every route, and checked on every change as well.
   fn rules(before: State, after: State, edit tx: Tx) {
     // A new table won't compile until it's listed here.
     State { inviters, classes, terms, closures, pupils, marks, movements, notes } = after
     is_office = Role.of_rank(tx.role).does_office_work()
 
-    tx.guard_rule(
-      "only the office invites, and in its own name",
-      inviters.all_changes(before.inviters, (_, _, inviter) => is_office and inviter == tx.user_id),
-    )
+    invites = inviters.all_changes(before.inviters, (_, _, by) => is_office and by == tx.user_id)
+    kept_invites = tx.keeps_rule("only the office invites, and in its own name", invites)
+    proved require kept_invites
 
-    tx.guard_rule(
-      "only the office changes classes and pupils",
-      classes.all_changes(before.classes, (_, _, _) => is_office)
-        and pupils.all_changes(before.pupils, (_, _, _) => is_office),
-    )
+    roster_by_office = classes.all_changes(before.classes, (_, _, _) => is_office)
+      and pupils.all_changes(before.pupils, (_, _, _) => is_office)
+    kept_roster = tx.keeps_rule("only the office changes classes and pupils", roster_by_office)
+    proved require kept_roster
 
-    tx.guard_rule(
-      "only the office changes the calendar",
-      terms.all_changes(before.terms, (_, _, _) => is_office)
-        and closures.all_changes(before.closures, (_, _, _) => is_office),
-    )
+    calendar_by_office = terms.all_changes(before.terms, (_, _, _) => is_office)
+      and closures.all_changes(before.closures, (_, _, _) => is_office)
+    kept_calendar = tx.keeps_rule("only the office changes the calendar", calendar_by_office)
+    proved require kept_calendar
 
-    tx.guard_rule("terms don't overlap", terms.all_changes(before.terms, (id, _, saved) => {
+    terms_are_apart = terms.all_changes(before.terms, (id, _, saved) => {
       not (saved is some(term) and after.overlaps_another_term(id, term))
-    }))
+    })
+
+    kept_terms = tx.keeps_rule("terms don't overlap", terms_are_apart)
+    proved require kept_terms
 
     by_own_teacher = marks.all_changes(before.marks, ((id, date), _, _) => {
       row = pupils.get(id) else return false
@@ -74,12 +74,12 @@ pub State is saved_state.Stored {
       is_office or after.teaches(tx.user_id, class)
     })
 
-    tx.guard_rule("only a child's teachers and the office mark them", by_own_teacher)
+    kept_marks = tx.keeps_rule("only a child's teachers and the office mark them", by_own_teacher)
+    proved require kept_marks
 
-    tx.guard_rule(
-      "only the office records arrivals and pickups",
-      movements.all_changes(before.movements, (_, _, _) => is_office),
-    )
+    by_office = movements.all_changes(before.movements, (_, _, _) => is_office)
+    kept_movements = tx.keeps_rule("only the office records arrivals and pickups", by_office)
+    proved require kept_movements
 
     by_own_guardian = notes.all_changes(before.notes, ((id, _), _, _) => {
       row = pupils.get(id) else return false
@@ -87,34 +87,36 @@ pub State is saved_state.Stored {
       is_office or pupil.guardians.has(tx.user_id)
     })
 
-    tx.guard_rule("only a child's guardians and the office write their notes", by_own_guardian)
+    kept_notes =
+      tx.keeps_rule("only a child's guardians and the office write their notes", by_own_guardian)
+    proved require kept_notes
 
     in_own_name = notes.all_changes(before.notes, ((id, _), _, saved) => {
       row = saved else return true
       row.read(private_rows.read_as(id))?.author == tx.user_id
     })
 
-    tx.guard_rule("a note is saved in its writer's own name", in_own_name)
+    kept_in_own_name = tx.keeps_rule("a note is saved in its writer's own name", in_own_name)
+    proved require kept_in_own_name
 
     by_author = notes.all_changes(before.notes, ((id, _), earlier, _) => {
       row = earlier else return true
       is_office or row.read(private_rows.read_as(id))?.author == tx.user_id
     })
 
-    tx.guard_rule("only its author and the office replace or withdraw a note", by_author)
+    kept_by_author =
+      tx.keeps_rule("only its author and the office replace or withdraw a note", by_author)
+    proved require kept_by_author
 
     // A misfiled row would make every later read of that child panic.
-    are_filed = pupils.all_changes(
-      before.pupils,
-      (id, _, saved) => saved is none or saved?.owner == id,
-    )
-      and marks.all_changes(before.marks, (key, _, saved) => saved is none or saved?.owner == key.0)
+    are_filed = pupils.all_changes(before.pupils, (id, _, row) => (row?.owner else id) == id)
+      and marks.all_changes(before.marks, ((id, _), _, row) => (row?.owner else id) == id)
       and movements.all_changes(
         before.movements,
-        (key, _, saved) => saved is none or saved?.owner == key.0,
+        ((id, _, _), _, row) => (row?.owner else id) == id,
       )
-      and notes.all_changes(before.notes, (key, _, saved) => saved is none or saved?.owner == key.0)
-
-    tx.guard_rule("each row belongs to the child in its key", are_filed)
+      and notes.all_changes(before.notes, ((id, _), _, row) => (row?.owner else id) == id)
+    kept_filed = tx.keeps_rule("each row belongs to the child in its key", are_filed)
+    proved require kept_filed
   }
 }

@@ -4,6 +4,7 @@ import json { Json }
 import server/http { Created, Reply, Request, Response, Staff }
 import server/saved_state { Tx }
 import server/verbs { Verbs }
+import /src/access
 import /src/roles { Employee, Role }
 import /src/roster { Class, Name }
 import /src/state { database, State }
@@ -41,6 +42,7 @@ fn save(edit state: State, tx: Tx, id: Str, form: ClassForm) -> ClassView {
 
 fn create(caller: Staff<Text>, request: Request, form: ClassForm) -> Response {
   database.write(request, caller, (state, tx) => {
+    access.permit_office_work(tx)
     id = tx.new_id()
     Created(save(edit state, tx, id, form)).respond()
   })
@@ -48,6 +50,7 @@ fn create(caller: Staff<Text>, request: Request, form: ClassForm) -> Response {
 
 fn update(caller: Staff<Text>, request: Request, id: Str, form: ClassForm) -> Response {
   database.write(request, caller, (state, tx) => {
+    access.permit_office_work(tx)
     if not state.classes.has(id) { fail error.not_found() }
     http.json_of(200, save(edit state, tx, id, form))
   })

@@ -42,6 +42,7 @@ fn list(caller: SignedIn<Text>, request: Request, id: Str) -> MovementsView {
 fn create(caller: Staff<Text>, request: Request, id: Str, form: MovementForm) -> Response {
   today = school_clock.today()
   database.write(request, caller, (state, tx) => {
+    access.permit_office_work(tx)
     pupil = access.file(state, access.writer_for(tx), id).pupil
     if form.date > today { fail refusals.future_date() }
     if not state.calendar().is_school_day(form.date) { fail refusals.school_closed() }
@@ -60,7 +61,8 @@ fn create(caller: Staff<Text>, request: Request, id: Str, form: MovementForm) ->
 }
 
 fn remove(caller: Staff<Text>, request: Request, id: Str, movement: Str) -> Response {
-  database.write(request, caller, (state, _) => {
+  database.write(request, caller, (state, tx) => {
+    access.permit_office_work(tx)
     keys = state.movements.all().under(id).keys()
     state.movements.remove(keys.first_where(key => key.2 == movement) else fail error.not_found())
     http.empty(204)

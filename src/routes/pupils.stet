@@ -75,6 +75,7 @@ fn save(edit state: State, tx: Tx, id: Str, form: PupilForm) -> PupilView {
 
 fn create(caller: Staff<Text>, request: Request, form: PupilForm) -> Response {
   database.write(request, caller, (state, tx) => {
+    access.permit_office_work(tx)
     id = tx.new_id()
     Created(save(edit state, tx, id, form)).respond()
   })
@@ -82,6 +83,7 @@ fn create(caller: Staff<Text>, request: Request, form: PupilForm) -> Response {
 
 fn update(caller: Staff<Text>, request: Request, id: Str, form: PupilForm) -> Response {
   database.write(request, caller, (state, tx) => {
+    access.permit_office_work(tx)
     if not state.pupils.has(id) { fail error.not_found() }
     http.json_of(200, save(edit state, tx, id, form))
   })

@@ -60,6 +60,40 @@ fn show(by: Employee, request: Request, id: Str, date: Date, session: Session) -
   database.read(request, state => view(state, access.viewer_for(by.caller), id, date, session))
 }
 
+// Each listed child's marks for the whole day, with this half replaced.
+fn new_marks(roll: [RollEntry], session: Session, form: RegisterForm) -> List<(Text, Marks)> {
+  claim if succeeds {
+    every line in result {
+      any child in roll { child.id == line.0 }
+    }
+  }
+
+  var waiting = Map.of(roll, child => (child.id, child.marks())), lines = List<(Text, Marks)>()
+  for entry in form.marks {
+    var marks = waiting.swap_remove(entry.pupil) else fail error.conflict(
+      "a pupil is listed twice, or wasn't in this class that day",
+      code: "not_on_roll",
+    )
+    marks.set(session, entry.mark.mark)
+    lines.push((entry.pupil, marks))
+  }
+
+  lines
+}
+
+// The proofs of `State.rules` rest on these claims.
+fn save_marks(edit state: State, date: Date, lines: [(Text, Marks)]) {
+  claim identical(state, State { ..old state, marks: state.marks })
+  claim every key: (Text, Date) {
+    state.marks.row(key) == (old state).marks.row(key)
+      or (key.1 == date
+        and state.marks.row(key)?.owner == key.0
+        and any line in lines { line.0 == key.0 })
+  }
+
+  for (pupil, marks) in lines { state.marks.put((pupil, date), Private(pupil, marks)) }
+}
+
 // Children who aren't listed keep the mark that they had, or stay unmarked.
 fn post_marks(
   by: Employee,
@@ -72,19 +106,10 @@ fn post_marks(
   today = school_clock.today()
   database.write(request, by.caller, (state, tx) => {
     viewer = access.writer_for(tx)
-    var roll =
-      Map.of(open_roll(state, viewer, id, date, session), child => (child.id, child.marks()))
+    roll = open_roll(state, viewer, id, date, session)
     if date > today { fail refusals.future_date() }
 
-    for entry in form.marks {
-      var marks = roll.swap_remove(entry.pupil) else fail error.conflict(
-        "a pupil is listed twice, or wasn't in this class that day",
-        code: "not_on_roll",
-      )
-      marks.set(session, entry.mark.mark)
-      state.marks.put((entry.pupil, date), Private(entry.pupil, marks))
-    }
-
+    save_marks(edit state, date, new_marks(roll, session, form))
     http.json_of(200, view(state, viewer, id, date, session))
   })
 }

@@ -4,6 +4,7 @@ import format { Flat }
 import json { Json }
 import server/http { Created, Reply, Request, Response, SignedIn, Staff }
 import server/verbs { Verbs }
+import /src/access
 import /src/calendar { Closure, Term }
 import /src/state { database, State }
 
@@ -48,19 +49,22 @@ fn save_term(edit state: State, id: Str, term: Term) -> TermView {
 
 fn add_term(caller: Staff<Text>, request: Request, term: Term) -> Response {
   database.write(request, caller, (state, tx) => {
+    access.permit_office_work(tx)
     Created(save_term(edit state, tx.new_id(), term)).respond()
   })
 }
 
 fn replace_term(caller: Staff<Text>, request: Request, id: Str, term: Term) -> Response {
-  database.write(request, caller, (state, _) => {
+  database.write(request, caller, (state, tx) => {
+    access.permit_office_work(tx)
     if not state.terms.has(id) { fail error.not_found() }
     http.json_of(200, save_term(edit state, id, term))
   })
 }
 
 fn remove_term(caller: Staff<Text>, request: Request, id: Str) -> Response {
-  database.write(request, caller, (state, _) => {
+  database.write(request, caller, (state, tx) => {
+    access.permit_office_work(tx)
     if not state.terms.has(id) { fail error.not_found() }
     state.terms.remove(id)
     http.empty(204)
@@ -69,6 +73,7 @@ fn remove_term(caller: Staff<Text>, request: Request, id: Str) -> Response {
 
 fn add_closure(caller: Staff<Text>, request: Request, closure: Closure) -> Response {
   database.write(request, caller, (state, tx) => {
+    access.permit_office_work(tx)
     id = tx.new_id()
     state.closures.insert(id, closure)
     Created(ClosureView { id, closure: Flat(closure) }).respond()
@@ -76,7 +81,8 @@ fn add_closure(caller: Staff<Text>, request: Request, closure: Closure) -> Respo
 }
 
 fn remove_closure(caller: Staff<Text>, request: Request, id: Str) -> Response {
-  database.write(request, caller, (state, _) => {
+  database.write(request, caller, (state, tx) => {
+    access.permit_office_work(tx)
     if not state.closures.has(id) { fail error.not_found() }
     state.closures.remove(id)
     http.empty(204)
