@@ -1,0 +1,189 @@
+// Crashes, power cuts and disk faults during the changes that take something away, or that alter
+// which days count. main.tests has the same for new marks, movements and notes.
+import server/scenarios { Call, anonymous, power_loss, start }
+import ./samples { stay_in }
+import ./scene { School, class_form, marks_form, movement_form, pupil_form, with_school }
+
+with scenarios
+
+const friday = "2027-02-26"
+const fever = `{"first":"2027-02-26","text":"A fever"}`
+const snow = `{"first":"2027-02-26","last":"2027-02-26","kind":"unplanned"}`
+
+// `look` gives `before` until the change is made, and `after` from then on. A change that wasn't
+// acknowledged may have been made or not, but never in part.
+fn expect_kept(change: Call, status: Int, before: Str, after: Str, look: fn() -> Text) {
+  expect look() == before
+  reply = simulate(() => change.send())
+  seen = look()
+  expect seen == after or (seen == before and reply.end != :status(status))
+
+  // A failed sync only shows once something has been written after it.
+  expect scene.invite(scene.log_in("head"), "newcomer", "parent").status() == 201
+  power_loss()
+  start([])
+  expect look() == seen
+
+  expect change.send().status() == status
+  expect look() == after
+}
+
+fn School.office_call(self, method: Str, path: Str, body: Str = "") -> Call {
+  @office.with_header("idempotency-key", "change").new_request(method, path, body)
+}
+
+// The status of each page about Ada, for her parent.
+fn School.parents_access(self) -> Text {
+  ["", "/attendance", "/notes", "/movements"]
+    .map(page => "{@parent.client.get("/pupils/{@ada}{page}").status()}")
+    .join(" ")
+}
+
+// Ada's present, excused, unexplained and unmarked half days on that Friday.
+fn School.fridays_totals(self) -> Text {
+  record = @parent.client.get("/pupils/{@ada}/attendance?from={friday}&to={friday}")
+  ["present", "excused", "unexplained", "unmarked"]
+    .map(status => "{record.int_at("totals.{status}")}")
+    .join(" ")
+}
+
+fn with_absence(scene: fn(School)) {
+  with_school(school => {
+    school.mark([school.ada], friday, "absent")
+    scene(school)
+  })
+}
+
+test "whatever fails, a guardian who was taken off a child stays off" {
+  set_time_limit(5m)
+  with_absence(school => {
+    form = pupil_form("Ada", [], [stay_in(school.oak, "2027-01-04")])
+    change = school.office_call("PUT", "/pupils/{school.ada}", form)
+    expect_kept(change, 200, "200 200 200 200", "404 404 404 404", () => school.parents_access())
+  })
+}
+
+test "whatever fails, an account that was shut out stays out" {
+  set_time_limit(5m)
+  with_absence(school => {
+    change = school.office_call("DELETE", "/people/{school.parent.id}")
+    expect_kept(change, 204, "200 200 200 200 200", "401 401 401 401 403", () => {
+      login = anonymous().post("/login", "name=pat&password=pat+password", :form)
+      "{school.parents_access()} {login.status()}"
+    })
+  })
+}
+
+test "whatever fails, a teacher who was taken off a class stays off" {
+  set_time_limit(5m)
+  with_absence(school => {
+    change = school.office_call("PUT", "/classes/{school.oak}", class_form("Oak", []))
+    expect_kept(change, 200, "200", "403", () => {
+      "{school.teacher.client.get(school.register(friday, "morning")).status()}"
+    })
+  })
+}
+
+test "whatever fails, a note that was withdrawn stays withdrawn" {
+  set_time_limit(5m)
+  with_absence(school => {
+    (pat, path) = (school.parent.client, "/pupils/{school.ada}/notes")
+    id = pat.post(path, fever).text_at("id")
+    change = pat.with_header("idempotency-key", "change").new_request("DELETE", "{path}/{id}", "")
+    expect_kept(change, 204, "1 note, 0 2 0 0", "0 note, 0 0 2 0", () => {
+      "{pat.get(path).int_at("notes.size")} note, {school.fridays_totals()}"
+    })
+  })
+}
+
+test "whatever fails, a mark that was taken back stays so" {
+  set_time_limit(5m)
+  with_absence(school => {
+    form = marks_form([school.ada], "unmarked")
+    change = school.office_call("POST", school.register(friday, "morning"), form)
+    expect_kept(change, 200, "0 0 2 0", "0 0 1 1", () => school.fridays_totals())
+  })
+}
+
+test "whatever fails, an arrival that was removed stays removed" {
+  set_time_limit(5m)
+  with_absence(school => {
+    path = "/pupils/{school.ada}/movements"
+    id = school.office.post(path, movement_form(friday, "arrival", "09:30")).text_at("id")
+    change = school.office_call("DELETE", "{path}/{id}")
+    expect_kept(change, 204, "1 0 1 0", "0 0 2 0", () => school.fridays_totals())
+  })
+}
+
+test "whatever fails, a new pupil is enrolled once" {
+  set_time_limit(5m)
+  with_absence(school => {
+    form = pupil_form("Cy", [school.parent.id], [stay_in(school.oak, friday)])
+    expect_kept(school.office_call("POST", "/pupils", form), 201, "1 of 2", "2 of 3", () => {
+      own = school.parent.client.get("/pupils").int_at("pupils.size")
+      "{own} of {school.office.get(school.register(friday, "morning")).int_at("pupils.size")}"
+    })
+  })
+}
+
+test "whatever fails, a child who changes class is in just one" {
+  set_time_limit(5m)
+  with_absence(school => {
+    elm = school.office.post("/classes", class_form("Elm", [])).text_at("id")
+    form = pupil_form(
+      "Ada",
+      [school.parent.id],
+      [stay_in(school.oak, "2027-01-04", "2027-02-25"), stay_in(elm, friday)],
+    )
+    change = school.office_call("PUT", "/pupils/{school.ada}", form)
+    expect_kept(change, 200, "[2, 0] 0 0 2 0", "[1, 1] 0 0 2 0", () => {
+      rolls = [school.oak, elm].map(class => {
+        school.office.get("/classes/{class}/registers/{friday}/morning").int_at("pupils.size")
+      })
+
+      "{rolls} {school.fridays_totals()}"
+    })
+  })
+}
+
+fn School.closures_and_totals(self) -> Text {
+  "{@office.get("/calendar").int_at("closures.size")} closure, {@fridays_totals()}"
+}
+
+test "whatever fails, a closure is saved once" {
+  set_time_limit(5m)
+  with_absence(school => {
+    change = school.office_call("POST", "/closures", snow)
+    expect_kept(
+      change,
+      201,
+      "0 closure, 0 0 2 0",
+      "1 closure, 0 0 0 0",
+      () => school.closures_and_totals(),
+    )
+  })
+}
+
+test "whatever fails, a closure that was removed stays removed" {
+  set_time_limit(5m)
+  with_absence(school => {
+    id = school.office.post("/closures", snow).text_at("id")
+    change = school.office_call("DELETE", "/closures/{id}")
+    expect_kept(
+      change,
+      204,
+      "1 closure, 0 0 0 0",
+      "0 closure, 0 0 2 0",
+      () => school.closures_and_totals(),
+    )
+  })
+}
+
+test "whatever fails, a term that was cut short stays so" {
+  set_time_limit(5m)
+  with_absence(school => {
+    id = school.office.get("/calendar").text_at("terms.0.id")
+    change = school.office_call("PUT", "/terms/{id}", scene.term_form("2027-01-04", "2027-02-25"))
+    expect_kept(change, 200, "0 0 2 0", "0 0 0 0", () => school.fridays_totals())
+  })
+}
