@@ -1,0 +1,176 @@
+// Whatever happens to other children, Ada's parent gets the same reply from every route.
+// server/two_worlds can't do this here, since its search outgrows the test runner's limits.
+import json
+import server/scenarios { Reply, TestClient }
+import ./roster { Enrollment }
+import ./samples { stay_in }
+import ./scene { Person, School, add_person, marks_form, movement_form, with_school }
+
+with scenarios
+
+// Three Mondays, so that patterns and class-wide days come and go.
+const dates = ["2027-02-01", "2027-02-08", "2027-02-22"]
+const cold = `{"first":"2027-02-01","last":"2027-02-22","text":"A cold"}`
+
+// The ids that Pat mustn't be able to tell from one that was never used.
+data Hidden { child: Text = "unused", note: Text = "unused", movement: Text = "unused" }
+
+fn family_form(name: Str, household: Str, guardians: List<Text>, stay: Enrollment) -> Text {
+  stays: List<Enrollment> = [stay]
+  json.object()
+    .put("name", name)
+    .put("household", household)
+    .put("guardians", guardians)
+    .put("enrollments", stays)
+    .finish()
+}
+
+// A body that this route would accept from someone who may use it.
+fn School.body_for(self, route: Str, hidden: Hidden) -> Text {
+  if route.ends_with("/notes") { return cold }
+  if route.ends_with("/movements") { return movement_form(dates[0], "arrival", "09:30") }
+  if route.contains("/registers/") { return marks_form([hidden.child], "present") }
+  if route.starts_with("/pupils") {
+    return family_form("Cy", "Okafor", [@parent.id], stay_in(@oak, "2027-01-04"))
+  }
+
+  "\{}"
+}
+
+fn summary(reply: Reply) -> Text {
+  headers = reply.header_text.lines().filter(line => {
+    not ["date:", "x-request-id:"].any(name => line.lower_ascii().starts_with(name))
+  })
+
+  "{reply.status()} {headers} {reply.body}"
+}
+
+// Pat's reply from each route, for Ada, her class and the hidden ids. Routes that are added later
+// are tried too. Pat also writes a note, which is withdrawn at the end.
+fn School.all_that_pat_sees(self, hidden: Hidden, key: Str) -> List<Text> {
+  (pat, notes) = (@parent.client, "/pupils/{@ada}/notes")
+  written = pat.with_header("idempotency-key", key).post(notes, cold)
+  expect written.status() == 201
+  var seen: List<Text> = [summary(written)]
+  for (method, route) in scenarios.served_routes() {
+    if route == "/logout" { continue }
+    for id in [@ada, @oak, hidden.child].first_items(if route.contains(":id") { 3 } else { 1 }) {
+      if method == "POST" and route == "/pupils/:id/notes" and id == @ada { continue }
+      path = route
+        .replace(":id", id)
+        .replace(":note", hidden.note)
+        .replace(":movement", hidden.movement)
+        .replace(":date", dates[0])
+        .replace(":session", "morning")
+      body = if method == "GET" or method == "DELETE" { "" } else { @body_for(route, hidden) }
+      seen.push("{method} {route}: {summary(pat.call(method, path, body))}")
+    }
+  }
+
+  note = written.text_at("id")
+  seen.push(summary(pat.delete("{notes}/{note}")))
+  seen.map(line => line.replace(note, "the new note"))
+}
+
+// Cy is Ada's half brother. Sam is a guardian of both, and Pat only of Ada.
+type Other = cy | ben | di
+type Monday = Int where 0 <= it < 3
+
+type Change =
+  | mark(Other, Monday, is_absent: Bool)
+  | everyone_is_out(Monday)
+  | pickup(Other, Monday)
+  | note(Other)
+  | withdraw_note
+  | rewrite(Other, is_sibling: Bool, has_left: Bool)
+  | new_sibling
+
+type Changes = List<Change> where it.size <= 6
+
+data Others { sam: Person, ids: List<Text>, hidden: Hidden = Hidden {}, last_note: Text? = none }
+
+fn School.add_sibling(self, sam: Person) -> Text {
+  form = family_form("Cy", "Okafor", [sam.id], stay_in(@oak, "2027-01-04"))
+  @office.post("/pupils", form).text_at("id")
+}
+
+fn Others.make(edit self, school: School, change: Change, key: Str) {
+  office = school.office
+  match change {
+    :mark(other, monday, is_absent) => {
+      @hidden.child = @ids[Int(other)]
+      school.mark([@hidden.child], dates[monday], if is_absent { "absent" } else { "present" })
+    }
+    :everyone_is_out(monday) => school.mark(@ids, dates[monday], "absent")
+    :pickup(other, monday) => {
+      @hidden.child = @ids[Int(other)]
+      form = movement_form(dates[monday], "pickup", "11:00")
+      @hidden.movement = office.post("/pupils/{@hidden.child}/movements", form).text_at("id")
+    }
+    :note(other) => {
+      // Pat's next write has the same key.
+      author = (if other is :cy { @sam.client } else { office }).with_header("idempotency-key", key)
+      @hidden.child = @ids[Int(other)]
+      @hidden.note = author.post("/pupils/{@hidden.child}/notes", cold).text_at("id")
+      @last_note = "/pupils/{@hidden.child}/notes/{@hidden.note}"
+    }
+    :withdraw_note => if @last_note.take() is some(path) {
+      expect office.delete(path).status() == 204
+    }
+    :rewrite(other, is_sibling, has_left) => {
+      @hidden.child = @ids[Int(other)]
+      stay = stay_in(school.oak, "2027-01-04", if has_left { dates[2] } else { none })
+      form = family_form("Renamed", if is_sibling { "Okafor" } else { "Smith" }, [@sam.id], stay)
+      expect office.put("/pupils/{@hidden.child}", form).status() == 200
+    }
+    :new_sibling => @hidden.child = school.add_sibling(@sam)
+  }
+}
+
+fn expect_nothing_shows(changes: [Change]) {
+  with_school(school => {
+    sam = add_person(school.office, "sam", "parent")
+    ada = family_form(
+      "Ada",
+      "Okafor",
+      [school.parent.id, sam.id],
+      stay_in(school.oak, "2027-01-04"),
+    )
+    expect school.office.put("/pupils/{school.ada}", ada).status() == 200
+    for date in dates { school.mark([school.ada], date, "absent") }
+    for date in ["2027-02-02", "2027-02-09"] { school.mark([school.ada], date, "present") }
+    expect sam.client.post("/pupils/{school.ada}/notes", cold).status() == 201
+
+    // This is before Cy and Di exist.
+    at_first = school.all_that_pat_sees(Hidden {}, "first")
+    expect at_first.any(line => line.contains(`"excused":6`))
+
+    di = scene.enroll(school.office, "Di", [], school.oak)
+    var others = Others { sam, ids: [school.add_sibling(sam), school.ben, di] }
+    for i, change in changes {
+      others.make(school, change, "step {i}")
+      seen = school.all_that_pat_sees(others.hidden, "step {i}")
+      expect seen.size == at_first.size
+      for at, line in seen { expect line == at_first[at] }
+    }
+  })
+}
+
+test "no reply to a parent depends on other children" (changes: Changes) {
+  set_time_limit(5m)
+  expect_nothing_shows(changes)
+}
+
+test "a parent learns nothing of their child's sibling, who has another guardian" {
+  expect_nothing_shows([
+    :mark(:cy, 0, true),
+    :mark(:cy, 1, true),
+    :mark(:cy, 2, true),
+    :pickup(:cy, 0),
+    :note(:cy),
+    :everyone_is_out(1),
+    :withdraw_note,
+    :rewrite(:cy, false, true),
+    :new_sibling,
+  ])
+}
