@@ -59,6 +59,8 @@ pub check PupilFile { reader: Reader, pub readonly pupil: Pupil }
 pub fn PupilFile.id(self) -> Str { @reader.owner }
 
 pub fn PupilFile.read<T: Copy + Owned>(self, row: Private<T>) -> T {
+  claim row.owner == @reader.owner
+
   row.read(@reader) else panic("a row belongs to the child in its key")
 }
 
@@ -88,6 +90,11 @@ pub fn open_file(state: State, viewer: Viewer, id: Str) -> PupilFile? {
       and (viewer.role is :office | :principal or opened.pupil.guardians.has(viewer.id))
   }
 
+  // Those people do get in.
+  claim if state.pupils.row(id)?.read(private_rows.read_as(id)) is some(stored) {
+    if viewer.role is :office | :principal or stored.guardians.has(viewer.id) { result is not none }
+  }
+
   reader = private_rows.read_as(id)
   row = try state.pupils.get(id)
   pupil = try row.read(reader)
@@ -102,7 +109,43 @@ pub fn file(state: State, viewer: Viewer, id: Str) -> PupilFile {
 
 // Every child whom the viewer may see.
 pub fn files(state: State, viewer: Viewer) -> List<PupilFile> {
+  claim every opened in result {
+    viewer.role is :office | :principal or opened.pupil.guardians.has(viewer.id)
+  }
+
   state.pupils.all().keys().filter_map(id => open_file(state, viewer, id))
+}
+
+type Opening = opened(PupilFile) | refused(error.Error)
+
+fn try_opening(state: State, viewer: Viewer, id: Str) -> Opening {
+  :opened(file(state, viewer, id) catch refusal { return :refused(refusal) })
+}
+
+// Adding, changing or removing someone else's child makes no difference to the file, or the
+// refusal, that a parent or a teacher gets for any id. Nothing calls this, since it's only a proof.
+pub fn other_children_change_no_file(
+  edit state: State,
+  viewer: Viewer,
+  asked: Str,
+  other: Str,
+  replacement: Pupil?,
+) -> ProofOnly<Bool> fails nothing {
+  claim result
+
+  if viewer.role is :office | :principal { return proof_only(true) }
+  spec was_theirs = state.pupils.row(other)?.read(private_rows.read_as(other)) is some(pupil)
+    and pupil.guardians.has(viewer.id)
+  if replacement is some(pupil) and pupil.guardians.has(viewer.id) { return proof_only(true) }
+
+  before = try_opening(state, viewer, asked)
+  match replacement {
+    some(pupil) => state.pupils.put(other, Private(other, pupil))
+    none => state.pupils.remove(other)
+  }
+
+  after = try_opening(state, viewer, asked)
+  proof_only(was_theirs or identical(before, after))
 }
 
 // A child on a class's roll for one day. It lets a teacher see how the day was settled, but not the
