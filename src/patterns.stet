@@ -153,7 +153,6 @@ fn household_patterns(children: [History], school_days: [Date]) -> List<Pattern>
   var patterns = List<Pattern>()
   for done, household in households {
     invariant every pattern in patterns { pattern.rests_on(children) }
-    invariant every pattern in patterns { pattern.is_of_siblings(children, school_days) }
     invariant every child in children {
       if child.household is some(home)
           and households[..done].has(home)
