@@ -6,6 +6,7 @@ SPEC.md leaves these open. Each has the answer that the service gives today.
 - **Does a parent's note excuse an absence by itself?** Yes, unless it's withdrawn. Excused absences still count toward patterns, since a child who is "ill" every Monday is the case to notice.
 - **Who wins when the teacher and the office disagree?** The office, whose records have times. A child who was in for any part of a half day is present for it, however late they came.
 - **Is a child absent if they were sent home, or have a note, and nobody marked the register?** No. The half day stays unmarked.
+- **Does a day that nobody marked count as a day in school?** No, it's left out. So a child who missed three Mondays, and whose other Mondays are wholly unmarked, can have a pattern that marking those present would end. Each date behind it is still a marked absence.
 - **How much is "much of the class"?** A third of those enrolled that day, from at least three households, so that one family in a small class can't hide its own absences.
 - **How often is "recurring"?** README.md has the thresholds, which haven't been tried on a real school's data. One unbroken absence isn't a pattern, however long it is, and nor is lateness.
 - **How do people get accounts, with no mail?** Staff hand over a code. So the office could sign in as a parent, and the principal as anyone, by using a new code themselves. That ends the person's own password.

@@ -169,7 +169,7 @@ test "the searches agree on schools that have every kind of pattern" {
 }
 
 // These two are worded from a family's side, and don't use the plain search.
-test "a half day that was left unmarked adds nothing to any pattern" (seed: Int) {
+test "leaving one half of a day unmarked adds nothing to any pattern" (seed: Int) {
   school = drawn_school.draw(seed)
   var marked = copy school
   for edit child in marked.children {
