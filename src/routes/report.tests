@@ -106,3 +106,35 @@ test "unmarked mornings after two holidays don't make the afternoons a pattern" 
     }
   })
 }
+
+test "missing a holiday's eve counts from that day on, and not just once the weekend is over" {
+  with_school(school => {
+    half_term = `{"first":"2027-02-15","last":"2027-02-19","kind":"holiday"}`
+    expect school.office.post("/closures", half_term).status() == 201
+    school.mark([school.ada], "2027-01-05", "present")
+    for date in ["2027-01-04", "2027-02-12"] { school.mark([school.ada], date, "absent") }
+
+    found = [11, 12, 13, 14, 15].map(day => {
+      school.head.get("/patterns?as_of=2027-02-{day}").int_at("found")
+    })
+
+    expect found == [0, 1, 1, 1, 1]
+  })
+}
+
+test "missing the day after a holiday counts for as long as that day is in the report's year" {
+  with_school(school => {
+    expect school.office.post("/terms", scene.term_form("2026-02-23", "2026-07-17")).status() == 201
+    form = scene.pupil_form("Cy", [], [samples.stay_in(school.oak, "2026-02-23")])
+    cy = school.office.post("/pupils", form).text_at("id")
+    school.mark([cy], "2026-02-24", "present")
+    for date in ["2026-02-23", "2026-07-17"] { school.mark([cy], date, "absent") }
+
+    // The year that ends on the 22nd begins on 2026-02-23.
+    found = [19, 20, 21, 22, 23].map(day => {
+      school.head.get("/patterns?as_of=2027-02-{day}").int_at("found")
+    })
+
+    expect found == [1, 1, 1, 1, 0]
+  })
+}
