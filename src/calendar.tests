@@ -49,3 +49,27 @@ test "holidays are the breaks in and around terms, but not weekends, snow days o
     Holiday { day_before: on("2027-03-25"), day_after: none },
   ]
 }
+
+// Each of three weeks' days is open, or closed in one of the two ways.
+test "which days are beside a holiday doesn't depend on the dates that are searched" (
+  closed_days: [ClosureKind?; 15],
+) {
+  var school = Calendar { terms: [term_of("2027-01-04", "2027-01-22")], closures: [] }
+  for i, closed_as in closed_days {
+    date = samples.weekday_number(i)
+    school.closures.push(Closure { first: date, last: date, kind: closed_as else continue })
+  }
+
+  month = on("2027-01-01").through(on("2027-01-25"))
+  whole = school.holidays(month)
+  for start in 0..month.size {
+    for end in start..=month.size {
+      dates = month[start..end]
+      found = school.holidays(dates)
+      expect found.filter_map(holiday => holiday.day_before)
+        == whole.filter_map(holiday => holiday.day_before).filter(date => dates.has(date))
+      expect found.filter_map(holiday => holiday.day_after)
+        == whole.filter_map(holiday => holiday.day_after).filter(date => dates.has(date))
+    }
+  }
+}

@@ -1,6 +1,7 @@
 // Small schools drawn from a seed. Their children have habits, so that many of them come close to a
 // pattern's thresholds. Days are numbered as for `weekday_number`.
 import random { Rng }
+import time { Date }
 import ./attendance { Reports }
 import ./calendar { Calendar, Closure, Session }
 import ./facts { Marks, Note, Status }
@@ -20,7 +21,9 @@ pub table Opening | open_halves: List<Session> {
 // `class` is none if the child isn't enrolled. `halves` has a status for each session, open or not.
 pub data Seat { class: Text?, halves: [Status; 2] }
 pub data Child { name: Text, household: Text?, seats: List<Seat> }
-pub data School { openings: List<Opening>, children: List<Child> }
+
+// `openings` are the days of the school's only term. `year` is the dates that the report covers.
+pub data School { openings: List<Opening>, children: List<Child>, year: List<Date> = [] }
 
 fn chance(edit rng: Rng, percent: Int) -> Bool { rng.below(100) < percent }
 
@@ -85,6 +88,9 @@ pub fn draw(seed: Int) -> School {
     school.children.push(draw_child(edit rng, "child {i}", school))
   }
 
+  // The report may begin and end on any day of the week, in the term or out of it.
+  dates = weekday_number(0).through(weekday_number(school.openings.size + 1))
+  school.year = copy dates[rng.below(8)..dates.size - rng.below(8)]
   school
 }
 
@@ -98,7 +104,7 @@ fn School.calendar(self) -> Calendar {
     }
   }
 
-  Calendar { terms: [term_of("2027-01-04", "2027-12-31")], closures }
+  Calendar { terms: [term_of("2027-01-04", "{weekday_number(@openings.size - 1)}")], closures }
 }
 
 fn Child.pupil(self) -> Pupil {
@@ -134,11 +140,11 @@ fn Child.reports(self) -> Reports {
 
 // What the real code finds, from the school's closures, enrollments, marks and notes.
 pub fn School.findings(self) -> Findings {
-  (year, dates) = (@calendar(), weekday_number(0).through(weekday_number(@openings.size - 1)))
+  schedule = @calendar()
   histories = @children.map(child => {
-    record = attendance.record_of(year, child.pupil(), child.reports(), dates)
+    record = attendance.record_of(schedule, child.pupil(), child.reports(), @year)
     History { pupil: child.name, household: child.household, days: record.days }
   })
 
-  patterns.find(year, dates, histories)
+  patterns.find(schedule, @year, histories)
 }

@@ -10,8 +10,13 @@ data Found { kind: Kind, occasions: Int, days: List<(Text, List<Int>)> }
 
 fn is_absence(status: Status?) -> Bool { status == :excused or status == :unexplained }
 
-fn School.school_days(self) -> List<Int> {
+fn School.open_days(self) -> List<Int> {
   List.filled_by(@openings.size, day => day).filter(day => @openings[day].open_halves.size > 0)
+}
+
+// Those that the report covers.
+fn School.school_days(self) -> List<Int> {
+  @open_days().filter(day => @year.has(weekday_number(day)))
 }
 
 // The child's statuses for the halves of this day on which school was open.
@@ -70,12 +75,16 @@ fn School.weekdays(self, child: Child) -> List<Found> {
   })
 }
 
-// The days on each side of each holiday, which may be just outside the school's.
+// The days on each side of each holiday that one of the report's days could stretch. They come from
+// the whole calendar, in which there's a holiday on each side of the term.
 fn School.holidays(self) -> List<(Int, Int)> {
-  edges = [-1] + @school_days() + [@openings.size]
+  (edges, covered) = ([-1] + @open_days() + [@openings.size], @school_days())
   List
     .filled_by(edges.size - 1, i => (edges[i], edges[i + 1]))
-    .filter(((before, after)) => @openings[before + 1..after].has(:holiday))
+    .filter(((before, after)) => covered.has(before) or covered.has(after))
+    .filter(((before, after)) => {
+      before == -1 or after == @openings.size or @openings[before + 1..after].has(:holiday)
+    })
 }
 
 fn School.stretched(self, child: Child, counted: [Int], holidays: [(Int, Int)]) -> List<Int> {
