@@ -24,7 +24,7 @@ SPEC.md leaves these open. Each has the answer that the service gives today.
 
 ## Other rules
 - School is open from Monday to Friday in a term, apart from closures. Terms can't overlap, and nor can a child's enrollments.
-- A holiday is a break that includes a whole weekday out of term or closed as a `holiday`. Weekends and `unplanned` closures alone aren't holidays.
+- A holiday is a break that includes a whole weekday out of term or closed as a `holiday`. Weekends and `unplanned` closures alone aren't holidays. A holiday counts, and is one of the "last three", from the last school day before it.
 - Attendance is worked out on each read, so correcting the calendar or an enrollment changes the past. Marks for days that no longer count are kept, and ignored.
 - A `PUT` replaces the whole record, so a pupil who changes class has to be sent with their earlier enrollments too.
 - Records and patterns stop at today. Both of today's halves count from midnight, and a record covers at most 4,000 days.

@@ -69,10 +69,12 @@ fn is_weekend(date: Date) -> Bool { date.weekday() > 5 }
 // The school days on each side of a holiday. A side is none if it's outside the dates searched.
 pub data Holiday { day_before: Date?, day_after: Date? }
 
-// The holidays among these consecutive dates, in order. A holiday is a run of days without school
-// that includes a planned weekday off.
+// The holidays among or right beside these consecutive dates, in order. A holiday is a run of days
+// without school that includes a planned weekday off, which may be outside the dates.
 pub fn Calendar.holidays(self, dates: [Date]) -> List<Holiday> {
-  var found = List<Holiday>(), day_before: Date? = none, is_on_holiday = false
+  if dates.is_empty() { return [] }
+  var found = List<Holiday>(), day_before: Date? = none
+  var is_on_holiday = @reaches_planned_day_off(dates[0], step: -1)
   for date in dates {
     if @is_school_day(date) {
       if is_on_holiday { found.push(Holiday { day_before, day_after: date }) }
@@ -83,8 +85,21 @@ pub fn Calendar.holidays(self, dates: [Date]) -> List<Holiday> {
     }
   }
 
-  if is_on_holiday { found.push(Holiday { day_before, day_after: none }) }
+  if is_on_holiday or @reaches_planned_day_off(dates[dates.size - 1], step: 1) {
+    found.push(Holiday { day_before, day_after: none })
+  }
+
   found
+}
+
+// Whether the first planned weekday off in this direction from `start` comes before any school day.
+fn Calendar.reaches_planned_day_off(self, start: Date, step: Int) -> Bool {
+  var date = start
+  loop {
+    date = date.plus_days(step) else return false
+    if @is_school_day(date) { return false }
+    if @is_planned_weekday_off(date) { return true }
+  }
 }
 
 fn Calendar.is_planned_weekday_off(self, date: Date) -> Bool {

@@ -1,10 +1,11 @@
 import ./calendar { Closure }
 import ./samples { history_of, term_of, weekday_number }
 
-// A school whose days are written as for `history_of`, in which a dash is a holiday.
+// A school whose days are written as for `history_of`, in which a dash is a holiday. They're in the
+// middle of its term, so no other holiday is beside them.
 fn findings(letters: Str, histories: [History]) -> Findings {
   days = letters.replace(" ", "")
-  var school = Calendar { terms: [term_of("2027-01-04", "2027-12-31")], closures: [] }
+  var school = Calendar { terms: [term_of("2026-12-28", "2027-12-31")], closures: [] }
   for i, letter in days.bytes {
     date = weekday_number(i)
     if letter == '-' {
