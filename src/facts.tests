@@ -54,6 +54,11 @@ test "times on the bell, and ties" {
     == Outcome { status: :present, late: false, conflict: false }
 }
 
+test "a child who is fetched, but signed back in at once, wasn't late" {
+  expect settle(morning, :present, [pickup("10:00"), arrival("10:00")], false)
+    == Outcome { status: :present, late: false, conflict: false }
+}
+
 type Hour = Int where 8 <= it <= 16
 
 test "the order in which the office posted doesn't matter" (
