@@ -72,3 +72,47 @@ test "the order in which the office posted doesn't matter" (
     expect settle(hours, mark, movements.sorted_by(movement => movement.time), false) == outcome
   }
 }
+
+// README.md's rules, by going through the office's log in order. In a tie, the pickup comes first.
+// It mustn't share a helper with `settle`, or one slip would change both.
+fn replay(hours: Hours, mark: Mark?, movements: [Movement]) -> Outcome {
+  var was_seen = false, is_out = false, late = false
+  for movement in movements.sorted_by(other => (other.time, other.kind is :arrival)) {
+    Movement { kind, time } = movement
+    if kind is :pickup and time <= hours.ends {
+      is_out = true
+      if time > hours.starts { was_seen = true }
+    } else if kind is :arrival and time < hours.ends {
+      is_out = false
+      if time > hours.starts and not was_seen { late = true }
+      if time >= hours.starts { was_seen = true }
+    }
+  }
+
+  if was_seen {
+    return Outcome { status: :present, late, conflict: mark == :absent }
+  }
+
+  match mark {
+    none => Outcome { status: :unmarked, late, conflict: false }
+    some(:absent) => Outcome { status: :unexplained, late, conflict: false }
+    some(:present) => Outcome {
+      status: if is_out { :unexplained } else { :present },
+      late,
+      conflict: is_out,
+    }
+  }
+}
+
+test "every log of up to four movements settles as it does when it's replayed in order" {
+  clocks = ["08:00", "09:00", "10:00", "11:00", "12:00", "12:30"]
+  choices = clocks.map(arrival) + clocks.map(pickup)
+  for length in 0..=4 {
+    for number in 0..choices.size.pow(length) {
+      log = List.filled_by(length, i => choices[number / choices.size.pow(i) % choices.size])
+      for mark in [none, some(Mark.present), some(Mark.absent)] {
+        expect (log, settle(morning, mark, log, false)) == (log, replay(morning, mark, log))
+      }
+    }
+  }
+}
