@@ -30,7 +30,7 @@ SPEC.md leaves these open. Each has the answer that the service gives today.
 - Records and patterns stop at today. Both of today's halves count from midnight, and a record covers at most 4,000 days.
 - Marks and movements are refused for future dates, closed days and children who weren't enrolled. Notes may be for any dates.
 - A register with one bad line saves nothing. Children whom it leaves out keep their marks.
-- An arrival before a half day begins only cancels an earlier pickup. If an arrival and a pickup have the same time, the child is in school.
+- An arrival before a half day begins only cancels an earlier pickup. If an arrival and a pickup have the same time, the pickup came first, so the child is in school.
 - Siblings are pupils whose `household` is spelled exactly the same, so it should be a code, and not a surname that two families share.
 - Children who weren't enrolled on the latest school day have no patterns, but still count toward their class's past days.
 - A class's current teachers see all of its registers, with each child's status, but no notes. Staff can be guardians too.

@@ -107,13 +107,19 @@ fn Movement.shows_presence(self, hours: Hours) -> Bool {
   }
 }
 
-// Whether the child was picked up before these hours, and didn't come back for them. If a pickup
-// and an arrival have the same time, the child is taken to be in school.
+// If a pickup and an arrival have the same time, the pickup came first, so the child is in school.
+fn Movement.is_before(self, other: Movement) -> Bool {
+  @time < other.time or (@time == other.time and @kind is :pickup and other.kind is :arrival)
+}
+
+// Whether the child was picked up before these hours, and didn't come back for them.
 fn had_left(hours: Hours, movements: [Movement]) -> Bool {
   movements.any(left => {
     left.kind is :pickup
       and left.time <= hours.starts
-      and not movements.any(back => back.kind is :arrival and left.time <= back.time < hours.ends)
+      and not movements.any(
+        back => back.kind is :arrival and left.is_before(back) and back.time < hours.ends
+      )
   })
 }
 
@@ -122,6 +128,6 @@ fn came_late(hours: Hours, movements: [Movement]) -> Bool {
   movements.any(came => {
     came.kind is :arrival
       and hours.starts < came.time < hours.ends
-      and not movements.any(earlier => earlier.shows_presence(hours) and earlier.time < came.time)
+      and not movements.any(earlier => earlier.shows_presence(hours) and earlier.is_before(came))
   })
 }
