@@ -94,8 +94,12 @@ pub fn Calendar.holidays(self, dates: [Date]) -> List<Holiday> {
 
 // Whether the first planned weekday off in this direction from `start` comes before any school day.
 fn Calendar.reaches_planned_day_off(self, start: Date, step: Int) -> Bool {
+  require step == 1 or step == -1
+
   var date = start
   loop {
+    decreases 3_000_000 - step * date.day_number()  // No Date is that many days from 1970.
+
     date = date.plus_days(step) else return false
     if @is_school_day(date) { return false }
     if @is_planned_weekday_off(date) { return true }
