@@ -35,6 +35,18 @@ pub fn State.teaches(self, account: Str, class: Str) -> Bool {
 }
 
 pub fn State.overlaps_another_term(self, id: Str, term: Term) -> Bool {
+  // The routes and the rule below both rely on this, so the rule's proof alone wouldn't see a slip.
+  claim every other_id: Text {
+    every date: Date {
+      if other_id != id
+          and @terms.row(other_id) is some(other)
+          and other.first <= date <= other.last
+          and term.first <= date <= term.last {
+        result
+      }
+    }
+  }
+
   @terms.all().to_list().any(((other_id, other)) => other_id != id and other.overlaps(term))
 }
 
