@@ -4,12 +4,16 @@
 SPEC.md leaves these open. Each has the answer that the service gives today.
 
 - **Does a parent's note excuse an absence by itself?** Yes, unless it's withdrawn. Excused absences still count toward patterns, since a child who is "ill" every Monday is the case to notice.
-- **Who wins when the teacher and the office disagree?** The office, whose records have times. A child who was in for any part of a half day is present for it, however late they came.
+- **Who wins when the teacher and the office disagree?** The office, whose records have times. A child who arrived or was picked up during a half day is present for it, however late they came.
+- **Do the office's records from outside a half day count for it?** Only an earlier pickup does. So a child who was signed in at 08:55 and out at 12:30, but marked absent, is absent that morning. One who was marked present, but first arrived at 13:30, is present for it. Neither shows a `conflict`.
 - **Is a child absent if they were sent home, or have a note, and nobody marked the register?** No. The half day stays unmarked.
 - **Does a day that nobody marked count as a day in school?** No, it's left out. So a child who missed three Mondays, and whose other Mondays are wholly unmarked, can have a pattern that marking those present would end. Each date behind it is still a marked absence.
+- **What if a teacher marks only the absences?** Then the class has no patterns, with no warning. An occasion ends only when the child is present on a day that counts, so seven missed Mondays are one occasion.
 - **How much is "much of the class"?** A third of those enrolled that day, from at least three households, so that one family in a small class can't hide its own absences.
-- **How often is "recurring"?** README.md has the thresholds, which haven't been tried on a real school's data. One unbroken absence isn't a pattern, however long it is, and nor is lateness.
+- **How often is "recurring"?** README.md has the thresholds, which haven't been tried on a real school's data. One unbroken absence isn't a pattern, however long it is, and nor is lateness. A child who misses the same four days of every week has no weekday that stands out.
 - **How do people get accounts, with no mail?** Staff hand over a code. So the office could sign in as a parent, and the principal as anyone, by using a new code themselves. That ends the person's own password.
+- **Should a new code for a member of staff cancel the codes that they made?** It doesn't, so a forgotten password doesn't void the letters that they sent. But a thief's unused codes work again once the stolen account is let back in, for the rest of their week.
+- **How much may one account make the service remember?** The reply to a write with an `idempotency-key` is kept for a day, even if its note is withdrawn, and an account may have 100,000. So one parent can take up to 70% of the memory limit, or over 2 GB. Others can still write, but once it's half full, a retried register may get 409 `already_done` in place of its first reply.
 - **How long are records kept?** For good. No route erases a pupil, and one who was added by mistake is given no enrollments.
 
 ## Rules that must always hold
