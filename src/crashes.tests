@@ -1,6 +1,6 @@
 // Crashes, power cuts and disk faults during the changes that take something away, or that alter
 // which days count. main.tests has the same for new marks, movements and notes.
-import server/scenarios { Call, anonymous, power_loss, start }
+import server/scenarios { Call, anonymous, power_loss, start, wait }
 import ./samples { stay_in }
 import ./scene { School, class_form, marks_form, movement_form, pupil_form, with_school }
 
@@ -15,6 +15,9 @@ const snow = `{"first":"2027-02-26","last":"2027-02-26","kind":"unplanned"}`
 fn expect_kept(change: Call, status: Int, before: Str, after: Str, look: fn() -> Text) {
   expect look() == before
   reply = simulate(() => change.send())
+
+  // A write whose connection was cut may still be on its way to a slow disk.
+  if reply.end != :status(status) { wait(1m) }
   seen = look()
   expect seen == after or (seen == before and reply.end != :status(status))
 
