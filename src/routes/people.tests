@@ -1,4 +1,4 @@
-import server/scenarios { anonymous, day, wait }
+import server/scenarios { anonymous, day, power_loss, start, wait }
 import /src/scene { accept, add_person, log_in, with_server }
 
 with scenarios
@@ -79,5 +79,36 @@ test "a parent who is shut out loses their child's records" {
     }
 
     expect anonymous().post("/login", "name=pat&password=pat+password", :form).status() == 403
+  })
+}
+
+fn expect_bad_code(invitation: scenarios.Reply) {
+  refusal = accept(invitation)
+  expect refusal.status() == 403 and refusal.text_at("error") == "bad_code"
+}
+
+test "a thief's code stays canceled once the stolen account is let back in" {
+  with_server(() => {
+    head = log_in("head")
+    (olive, pat) = (add_person(head, "olive", "office"), add_person(head, "pat", "parent"))
+    stolen = olive.client.post("/people/{pat.id}/invitation", "")
+    expect head.delete("/people/{olive.id}").status() == 204
+    expect accept(head.post("/people/{olive.id}/invitation", "")).status() == 204
+    expect_bad_code(stolen)
+
+    power_loss()
+    start([])
+    expect_bad_code(stolen)
+    expect accept(log_in("olive").post("/people/{pat.id}/invitation", "")).status() == 204
+  })
+}
+
+test "a new code for a forgotten password cancels none of that person's own" {
+  with_server(() => {
+    head = log_in("head")
+    olive = add_person(head, "olive", "office")
+    letter = scene.invite(olive.client, "pat", "parent")
+    expect head.post("/people/{olive.id}/invitation", "").status() == 201
+    expect accept(letter).status() == 204
   })
 }
