@@ -12,7 +12,6 @@ SPEC.md leaves these open. Each has the answer that the service gives today.
 - **How much is "much of the class"?** A third of those enrolled that day, from at least three households, so that one family in a small class can't hide its own absences.
 - **How often is "recurring"?** README.md has the thresholds, which haven't been tried on a real school's data. One unbroken absence isn't a pattern, however long it is, and nor is lateness. A child who misses the same four days of every week has no weekday that stands out.
 - **How do people get accounts, with no mail?** Staff hand over a code. So the office could sign in as a parent, and the principal as anyone, by using a new code themselves. That ends the person's own password.
-- **Should a new code for a member of staff cancel the codes that they made?** It doesn't, so a forgotten password doesn't void the letters that they sent. But a thief's unused codes work again once the stolen account is let back in, for the rest of their week.
 - **How much may one account make the service remember?** The reply to a write with an `idempotency-key` is kept for a day, even if its note is withdrawn, and an account may have 100,000. So one parent can take up to 70% of the memory limit, or over 2 GB. Others can still write, but once it's half full, a retried register may get 409 `already_done` in place of its first reply.
 - **How long are records kept?** For good. No route erases a pupil, and one who was added by mistake is given no enrollments.
 
@@ -25,6 +24,7 @@ SPEC.md leaves these open. Each has the answer that the service gives today.
 6. Only the class's teachers and the office mark a register, only the office records arrivals and pickups, and only a child's guardians and the office write notes about them.
 7. Nobody writes a note in my name or changes my words, and only I and the office withdraw my notes.
 8. What the service said it saved is still there after a crash.
+9. Once an account is shut out, no code that it made before then ever works.
 
 ## Other rules
 - School is open from Monday to Friday in a term, apart from closures. Terms can't overlap, and nor can a child's enrollments.
@@ -40,5 +40,5 @@ SPEC.md leaves these open. Each has the answer that the service gives today.
 - A class's current teachers see all of its registers, with each child's status, but no notes. Staff can be guardians too.
 - A child's guardians see each other's notes. Someone who is taken off a child can no longer withdraw theirs. Only the office sees `household` and `guardians`.
 - Someone else's child gets 404, as if they didn't exist.
-- A code works once, for a week, and not while whoever made it is shut out. Nobody can shut out or reinvite themselves.
+- A code works once, and for a week. Giving staff a new code without shutting them out, as for a forgotten password, cancels none of theirs. Nobody can shut out or reinvite themselves.
 - A body has at most 64 KiB, a name 200 bytes and a note 4,000. A child has at most 1,000 notes from each author, and 50 movements a day.

@@ -9,7 +9,7 @@ import ./roles { Role }
 import ./roster { Class, Pupil }
 
 pub type State {
-  // For each invited account, the account that made its latest code.
+  // For each invited account, the account that made its latest code. A code needs its row to work.
   pub inviters: store.Table<Text, Text> = store.Table(),
   pub classes: store.Table<Text, Class> = store.Table(),
   pub terms: store.Table<Text, Term> = store.Table(),
@@ -28,6 +28,12 @@ pub const database = saved_state.Database<State>.new()
 
 pub fn State.calendar(self) -> Calendar {
   Calendar { terms: @terms.all().values(), closures: @closures.all().values() }
+}
+
+pub fn State.cancel_codes_from(edit self, inviter: Str) {
+  for (account, by) in @inviters.all().to_list() {
+    if by == inviter { @inviters.remove(account) }
+  }
 }
 
 pub fn State.teaches(self, account: Str, class: Str) -> Bool {
@@ -59,7 +65,10 @@ pub State is saved_state.Stored {
     State { inviters, classes, terms, closures, pupils, marks, movements, notes } = after
     is_office = Role.of_rank(tx.role).does_office_work()
 
-    invites = inviters.all_changes(before.inviters, (_, _, by) => is_office and by == tx.user_id)
+    invites = inviters.all_changes(before.inviters, (_, _, by) => {
+      is_office and (by is none or by == tx.user_id)
+    })
+
     kept_invites = tx.keeps_rule("only the office invites, and in its own name", invites)
     proved require kept_invites
 

@@ -12,6 +12,7 @@ fn small_school() -> State {
   var state = State {}
   state.classes.put("oak", Class { name: "Oak", teachers: ["tess"] })
   state.terms.put("spring", term_of("2027-01-04", "2027-03-25"))
+  state.inviters.put("sam", "olive")
   ada = Pupil {
     name: "Ada",
     household: none,
@@ -45,6 +46,10 @@ test "only the office changes classes and pupils" {
 test "only the office invites, and in its own name" {
   expect is_for_office_only(state => state.inviters.put("pat", "tess"))
   expect not is_allowed("olive", :office, state => state.inviters.put("pat", "tess"))
+}
+
+test "only the office cancels codes" {
+  expect is_for_office_only(state => state.cancel_codes_from("olive"))
 }
 
 test "only the office changes the calendar" {

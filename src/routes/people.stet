@@ -69,7 +69,8 @@ fn managed_member(tx: Tx, id: Str) -> Member {
 fn invite_again(caller: Staff<Text>, request: Request, id: Str) -> Response {
   code = auth.new_token()
   response = database.write(request, caller, (state, tx) => {
-    name = managed_member(tx, id).name
+    Member { name, disabled, .. } = managed_member(tx, id)
+    if disabled { state.cancel_codes_from(id) }
     permission = members.allowed_by_app()
     members.enable(edit tx, id, permission, database)
     members.set_password(edit tx, id, members.no_password(), permission, database)
@@ -81,7 +82,9 @@ fn invite_again(caller: Staff<Text>, request: Request, id: Str) -> Response {
   response.with_token("code", code)
 }
 
-// The account stays, since classes, pupils and notes refer to it.
+// The account stays, since classes, pupils and notes refer to it. `join` refuses its codes from now
+// on, and they're struck off before it's let back in. Doing that here would let a thief make so
+// many that this change ran out of time.
 fn shut_out(caller: Staff<Text>, request: Request, id: Str) -> Response {
   database.write(request, caller, (_, tx) => {
     _ = managed_member(tx, id)
@@ -94,7 +97,7 @@ fn join(_: Anyone<NoLimit>, request: Request) -> Response {
   (code, password) = (account.text_in(request, "code"), account.password_in(request))
   password_reset.finish(request, code, password, database, (Draft { state, tx }, member) => {
     // Otherwise someone who was shut out could come back by a code that they had kept.
-    inviter = state.inviters.get(member.id) else panic("every code has an inviter")
+    inviter = state.inviters.get(member.id) else fail error.forbidden(code: "bad_code")
     if tx.members.get(inviter)?.disabled != false { fail error.forbidden(code: "bad_code") }
     http.empty(204)
   })
