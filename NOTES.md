@@ -25,6 +25,7 @@ SPEC.md leaves these open. Each has the answer that the service gives today.
 7. Nobody writes a note in my name or changes my words, and only I and the office withdraw my notes.
 8. What the service said it saved is still there after a crash.
 9. Once an account is shut out, no code that it made before then ever works.
+10. Only the office gets a parent's code, and only the principal a member of staff's.
 
 ## Other rules
 - School is open from Monday to Friday in a term, apart from closures. Terms can't overlap, and nor can a child's enrollments.

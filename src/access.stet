@@ -39,6 +39,11 @@ table manages(manager: Role, account: Role) -> Bool {
   _          | _       => false
 }
 
+// The claims' own words for `manages`, by the ranks that are stored with accounts.
+pub spec fn may_manage(manager: Int, account: Int) -> Bool {
+  manager == Role.principal.rank or (manager == Role.office.rank and account == Role.parent.rank)
+}
+
 // Fails unless the viewer may invite and shut out people who have this role.
 pub fn Viewer.permit_managing(self, account: Role) {
   if not manages(@role, account) { fail error.forbidden("only the principal manages staff") }

@@ -8,6 +8,7 @@ import server/auth
 import server/config
 import server/http
 import server/members
+import server/password_reset
 import server/private_rows
 import server/saved_state
 import ./access
@@ -28,6 +29,13 @@ import ./state { database }
 // A child's rows can only be read through the functions that are listed here. The rules show them
 // to nobody, and the other two have claims about whom they let in.
 claim never uses private_rows.read_as except [access.open_file, access.roll, state.State.rules]
+
+// Whoever gets an account's code can sign in as that person. So only these two make codes, set
+// passwords and roles or let someone back in, and each has a claim about who may call it.
+claim never uses password_reset.invite_by_hand except [people.invite_newcomer, people.renew_code]
+claim never uses members.set_role except [people.invite_newcomer]
+claim never uses members.set_password except [people.renew_code]
+claim never uses members.enable except [people.renew_code]
 
 fn add_routes(edit router: http.Router<Text>) {
   sessions.add_routes(edit router)

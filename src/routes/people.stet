@@ -2,6 +2,7 @@
 // their password.
 import error
 import json { Json }
+import client/new_token { NewToken }
 import server/account
 import server/auth
 import server/http { Anyone, Created, NoLimit, Reply, Request, Response, Staff }
@@ -11,7 +12,7 @@ import server/saved_state { Draft, Tx }
 import server/verbs { Verbs }
 import /src/access
 import /src/roles { Role }
-import /src/state { database }
+import /src/state { database, State }
 
 pub fn add_routes(edit router: http.Router<Text>) {
   router.read("GET /people", list)
@@ -40,17 +41,29 @@ fn list(_: Staff<Text>) -> PeopleView {
 
 data Invitation is Json { name: Text, role: Role }
 
+fn invite_newcomer(
+  edit state: State,
+  edit tx: Tx,
+  form: Invitation,
+  code: NewToken,
+  permission: members.Permission,
+) -> Member {
+  claim if succeeds { access.may_manage(old tx.role, form.role.rank) }
+
+  access.writer_for(tx).permit_managing(form.role)
+
+  // The library would renew an open invitation to this name, whatever role that was for.
+  if tx.members.by_name(form.name) is not none { fail error.conflict(code: "taken") }
+  member = password_reset.invite_by_hand(edit tx, form.name, code, permission, database)
+  members.set_role(edit tx, member.id, form.role.rank, permission, database)
+  state.inviters.put(member.id, tx.user_id)
+  member
+}
+
 fn invite(caller: Staff<Text>, request: Request, form: Invitation) -> Response {
   code = auth.new_token()
   response = database.write(request, caller, (state, tx) => {
-    access.writer_for(tx).permit_managing(form.role)
-
-    // The library would renew an open invitation to this name, whatever role that was for.
-    if tx.members.by_name(form.name) is not none { fail error.conflict(code: "taken") }
-    permission = members.as_staff(caller)
-    member = password_reset.invite_by_hand(edit tx, form.name, code, permission, database)
-    members.set_role(edit tx, member.id, form.role.rank, permission, database)
-    state.inviters.put(member.id, tx.user_id)
+    member = invite_newcomer(edit state, edit tx, form, code, members.as_staff(caller))
     Created(PersonView { ..view(member), role: form.role }).respond()
   })
 
@@ -66,17 +79,25 @@ fn managed_member(tx: Tx, id: Str) -> Member {
 }
 
 // For someone who has lost their code or their password, or is let back in.
+fn renew_code(edit state: State, edit tx: Tx, id: Str, code: NewToken) -> Member {
+  claim if succeeds {
+    (old tx).members.get(id) is some(holder) and access.may_manage(old tx.role, holder.role)
+  }
+
+  Member { name, disabled, .. } = managed_member(tx, id)
+  if disabled { state.cancel_codes_from(id) }
+  permission = members.allowed_by_app()
+  members.enable(edit tx, id, permission, database)
+  members.set_password(edit tx, id, members.no_password(), permission, database)
+  member = password_reset.invite_by_hand(edit tx, name, code, permission, database)
+  state.inviters.put(id, tx.user_id)
+  member
+}
+
 fn invite_again(caller: Staff<Text>, request: Request, id: Str) -> Response {
   code = auth.new_token()
   response = database.write(request, caller, (state, tx) => {
-    Member { name, disabled, .. } = managed_member(tx, id)
-    if disabled { state.cancel_codes_from(id) }
-    permission = members.allowed_by_app()
-    members.enable(edit tx, id, permission, database)
-    members.set_password(edit tx, id, members.no_password(), permission, database)
-    member = password_reset.invite_by_hand(edit tx, name, code, permission, database)
-    state.inviters.put(id, tx.user_id)
-    Created(view(member)).respond()
+    Created(view(renew_code(edit state, edit tx, id, code))).respond()
   })
 
   response.with_token("code", code)

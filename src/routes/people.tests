@@ -112,3 +112,14 @@ test "a new code for a forgotten password cancels none of that person's own" {
     expect accept(letter).status() == 204
   })
 }
+
+test "nobody but a principal gets the principal's code" {
+  scene.with_school(school => {
+    path = "/people/{school.head.get("/people").text_at("people.0.id")}/invitation"
+    for client in [school.parent.client, school.teacher.client, school.office] {
+      expect client.post(path, "").status() == 403
+    }
+
+    expect school.head.get("/patterns").status() == 200
+  })
+}
