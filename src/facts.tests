@@ -29,6 +29,11 @@ test "a late arrival overrules an absent mark, for that half day alone" {
   expect day_with(none, [arrival("09:20")]) == (:present, :unmarked)
 }
 
+test "an arrival doesn't overrule an earlier present mark" {
+  expect settle(morning, :present, [arrival("13:30")], false)
+    == Outcome { status: :present, late: false, conflict: false }
+}
+
 test "a pickup overrules a later present mark, but leaves an unmarked register alone" {
   expect day_with(:present, [pickup("10:30")]) == (:present, :unexplained)
   expect day_with(none, [pickup("10:30")]) == (:present, :unmarked)

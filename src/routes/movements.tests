@@ -1,5 +1,5 @@
 import server/scenarios
-import /src/scene { movement_form, pupil_form, with_school }
+import /src/scene { movement_form, pupil_form, School, with_school }
 
 with scenarios
 
@@ -48,5 +48,50 @@ test "only the office records movements, on the child's school days so far" {
 
     for _ in 0..50 { expect school.office.post(path, form).status() == 201 }
     expect school.office.post(path, form).text_at("error") == "too_many"
+  })
+}
+
+// Ben's morning and afternoon after these movements, as in "present late conflict, unexplained".
+fn School.bens_day(self, date: Str, mark: Str, log: [(Str, Str)]) -> Text {
+  @mark([@ben], date, mark)
+  for (kind, time) in log {
+    expect @office.post("/pupils/{@ben}/movements", movement_form(date, kind, time)).status() == 201
+  }
+
+  record = @office.get("/pupils/{@ben}/attendance?from={date}&to={date}")
+  halves = ["morning", "afternoon"].map(session => {
+    half = "days.0.{session}"
+    register = @teacher.client.get(@register(date, session))
+    expect register.json_at("pupils.1.settled") == record.json_at(half)
+    flags = ["late", "conflict"].filter(flag => record.json_at("{half}.{flag}") == "true")
+    record.text_at("{half}.status") + flags.map(flag => " {flag}").join("")
+  })
+
+  halves.join(", ")
+}
+
+test "a child who was signed in from bell to bell is present, marked or not" {
+  with_school(school => {
+    expect school.bens_day("2027-02-22", "absent", [("arrival", "08:55"), ("pickup", "12:30")])
+      == "present conflict, unexplained"
+    expect school.bens_day("2027-02-23", "absent", [("arrival", "10:00"), ("pickup", "15:45")])
+      == "present late conflict, present conflict"
+    expect school.bens_day("2027-02-24", "unmarked", [("arrival", "08:55"), ("pickup", "15:45")])
+      == "present, present"
+    record = school.office.get("/pupils/{school.ben}/attendance?from=2027-02-22&to=2027-02-24")
+    expect record.json_at("totals") == `{"present":5,"excused":0,"unexplained":1,"unmarked":0}`
+  })
+}
+
+test "a stay takes an arrival and the very next pickup" {
+  with_school(school => {
+    twice_in = [("arrival", "08:55"), ("arrival", "12:10"), ("pickup", "12:30")]
+    days = [
+      school.bens_day("2027-02-22", "absent", [("arrival", "08:55")]),
+      school.bens_day("2027-02-23", "absent", [("pickup", "15:45")]),
+      school.bens_day("2027-02-24", "absent", twice_in),
+    ]
+
+    expect days.all(halves => halves == "unexplained, unexplained")
   })
 }

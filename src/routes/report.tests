@@ -42,6 +42,17 @@ test "a late arrival that's entered afterward ends a pattern" {
   })
 }
 
+test "a whole day's stay that's entered afterward ends a pattern" {
+  with_school(school => {
+    miss_mondays(school, [school.ada])
+    for (kind, time, found) in [("arrival", "08:55", 1), ("pickup", "15:45", 0)] {
+      form = movement_form(mondays[0], kind, time)
+      expect school.office.post("/pupils/{school.ada}/movements", form).status() == 201
+      expect school.head.get("/patterns").int_at("found") == found
+    }
+  })
+}
+
 test "a class-wide day is set aside from patterns, but stays in the child's record" {
   with_school(school => {
     miss_mondays(school, [school.ada])
