@@ -41,9 +41,10 @@ pub fn Reports.outcome(self, calendar: Calendar, date: Date, session: Session) -
     }
   }
 
-  // A child whom the office saw during the half day is present.
+  // A child whom the office saw during the half day, or whose stay covers it, is present.
   claim if calendar.hours(date, session) is some(bells) and @movements.get(date) is some(log) {
-    if any seen in log { bells.starts < seen.time < bells.ends } {
+    if facts.has_stay_over(bells, log)
+        or any seen in log { bells.starts < seen.time < bells.ends } {
       result?.status is some(:present)
     }
   }

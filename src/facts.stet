@@ -43,6 +43,18 @@ pub fn Status.is_absent(self) -> Bool { self is :excused | :unexplained }
 // `conflict` means that the office's record overruled the teacher's mark, so one of them is wrong.
 pub data Outcome { status: Status, late: Bool, conflict: Bool }
 
+// A stay is an arrival and the very next movement, if that's a pickup. A pickup comes before an
+// arrival at the same time, so a movement that ties with either end isn't between them.
+pub spec fn has_stay_over(hours: Hours, movements: [Movement]) -> Bool {
+  any came in movements {
+    came.kind is :arrival and came.time <= hours.starts and any left in movements {
+      left.kind is :pickup
+        and hours.ends <= left.time
+        and every other in movements { other.time <= came.time or left.time <= other.time }
+    }
+  }
+}
+
 // `movements` are all of the child's for that day, in any order.
 pub fn settle(hours: Hours, mark: Mark?, movements: [Movement], has_note: Bool) -> Outcome {
   // An unmarked register never makes a child absent, and a marked one is never ignored.
@@ -57,14 +69,20 @@ pub fn settle(hours: Hours, mark: Mark?, movements: [Movement], has_note: Bool) 
     result.status is :present
   }
 
+  // So is one whose stay covers it, whatever the register says.
+  claim if has_stay_over(hours, movements) {
+    result.status is :present and result.conflict == (mark is some(:absent))
+  }
+
   // A child who was marked present is only absent if someone had picked them up.
   claim if mark is some(:present) and result.status is not :present {
     any left in movements { left.kind is :pickup and left.time <= hours.starts }
   }
 
-  // A child who was marked absent stays so, unless the office has a record from those hours.
-  claim if mark is some(:absent) and result.status is :present {
-    any seen in movements { hours.starts <= seen.time <= hours.ends }
+  // A child who wasn't marked present is only so by a stay, or by a record from those hours.
+  claim if mark is not some(:present) and result.status is :present {
+    has_stay_over(hours, movements)
+      or any seen in movements { hours.starts <= seen.time <= hours.ends }
   }
 
   claim if has_note { result.status is not :unexplained } else { result.status is not :excused }

@@ -81,9 +81,14 @@ test "the order in which the office posted doesn't matter" (
 // README.md's rules, by going through the office's log in order. In a tie, the pickup comes first.
 // It mustn't share a helper with `settle`, or one slip would change both.
 fn replay(hours: Hours, mark: Mark?, movements: [Movement]) -> Outcome {
-  var was_seen = false, is_out = false, late = false
+  var was_seen = false, is_out = false, late = false, previous: Movement? = none
   for movement in movements.sorted_by(other => (other.time, other.kind is :arrival)) {
     Movement { kind, time } = movement
+    if previous is some(came) and came.kind is :arrival and kind is :pickup {
+      if came.time <= hours.starts and time >= hours.ends { was_seen = true }
+    }
+
+    previous = movement
     if kind is :pickup and time <= hours.ends {
       is_out = true
       if time > hours.starts { was_seen = true }
@@ -110,7 +115,7 @@ fn replay(hours: Hours, mark: Mark?, movements: [Movement]) -> Outcome {
 }
 
 test "every log of up to four movements settles as it does when it's replayed in order" {
-  clocks = ["08:00", "09:00", "10:00", "11:00", "12:00", "12:30"]
+  clocks = ["08:00", "08:30", "09:00", "10:00", "11:00", "12:00", "12:30", "12:45"]
   choices = clocks.map(arrival) + clocks.map(pickup)
   for length in 0..=4 {
     for number in 0..choices.size.pow(length) {
