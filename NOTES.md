@@ -5,7 +5,7 @@ SPEC.md leaves these open. Each has the answer that the service gives today.
 
 - **Does a parent's note excuse an absence by itself?** Yes, unless it's withdrawn. Excused absences still count toward patterns, since a child who is "ill" every Monday is the case to notice.
 - **Who wins when the teacher and the office disagree?** The office, whose records have times. A child who arrived or was picked up during a half day is present for it, however late they came.
-- **Do the office's records from outside a half day count for it?** Only an earlier pickup does. So a child who was signed in at 08:55 and out at 12:30, but marked absent, is absent that morning. One who was marked present, but first arrived at 13:30, is present for it. Neither shows a `conflict`.
+- **Do the office's records from outside a half day count for it?** Only a stay that covers it and an earlier pickup do. A child who was marked present, but first arrived at 13:30, is present that morning, with no `conflict`.
 - **Is a child absent if they were sent home, or have a note, and nobody marked the register?** No. The half day stays unmarked.
 - **Does a day that nobody marked count as a day in school?** No, it's left out. So a child who missed three Mondays, and whose other Mondays are wholly unmarked, can have a pattern that marking those present would end. Each date behind it is still a marked absence.
 - **What if a teacher marks only the absences?** Then the class has no patterns, with no warning. An occasion ends only when the child is present on a day that counts, so seven missed Mondays are one occasion.
@@ -18,7 +18,7 @@ SPEC.md leaves these open. Each has the answer that the service gives today.
 ## Rules that must always hold
 1. My child's present, excused, unexplained and unmarked half days add up exactly to those for which they were enrolled and school was open.
 2. A register that nobody marked never makes my child absent, in their record or in a pattern.
-3. My child is never absent for a half day during which the office saw them, and a note never makes their record worse.
+3. My child is never absent for a half day during which the office saw them, or that one of their stays covers, and a note never makes their record worse.
 4. A day when much of the class was out is never held against my child, and every date behind a pattern is one that they really missed.
 5. No other parent sees my child's records, and only the principal sees patterns.
 6. Only the class's teachers and the office mark a register, only the office records arrivals and pickups, and only a child's guardians and the office write notes about them.
@@ -35,7 +35,7 @@ SPEC.md leaves these open. Each has the answer that the service gives today.
 - Records and patterns stop at today. Both of today's halves count from midnight, and a record covers at most 4,000 days.
 - Marks and movements are refused for future dates, closed days and children who weren't enrolled. Notes may be for any dates.
 - A register with one bad line saves nothing. Children whom it leaves out keep their marks.
-- An arrival before a half day begins only cancels an earlier pickup. If an arrival and a pickup have the same time, the pickup came first, so the child is in school.
+- An arrival before a half day begins only cancels an earlier pickup, unless it starts a stay.
 - Siblings are pupils whose `household` is spelled exactly the same, so it should be a code, and not a surname that two families share.
 - Children who weren't enrolled on the latest school day have no patterns, but still count toward their class's past days.
 - A class's current teachers see all of its registers, with each child's status, but no notes. Staff can be guardians too.

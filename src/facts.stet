@@ -113,6 +113,7 @@ table status_of(settled: Mark?, has_note: Bool) -> Status {
 // missing one to make a child absent.
 fn settled_mark(hours: Hours, mark: Mark?, movements: [Movement]) -> Mark? {
   if movements.any(movement => movement.shows_presence(hours)) { return :present }
+  if stayed_throughout(hours, movements) { return :present }
   if mark is not none and had_left(hours, movements) { return :absent }
   mark
 }
@@ -126,8 +127,20 @@ fn Movement.shows_presence(self, hours: Hours) -> Bool {
 }
 
 // If a pickup and an arrival have the same time, the pickup came first, so the child is in school.
-fn Movement.is_before(self, other: Movement) -> Bool {
-  @time < other.time or (@time == other.time and @kind is :pickup and other.kind is :arrival)
+fn Movement.order(self) -> (TimeOfDay, Bool) { (@time, @kind is :arrival) }
+
+fn Movement.is_before(self, other: Movement) -> Bool { @order() < other.order() }
+
+// Whether the child was signed in by the first bell, and their next movement was a pickup that came
+// no earlier than the second.
+fn stayed_throughout(hours: Hours, movements: [Movement]) -> Bool {
+  claim result == has_stay_over(hours, movements)
+
+  earlier = movements.filter(movement => movement.time <= hours.starts)
+  later = movements.filter(movement => movement.time > hours.starts)
+  came = earlier.max_by(movement => movement.order()) else return false
+  left = later.min_by(movement => movement.order()) else return false
+  came.kind is :arrival and left.kind is :pickup and left.time >= hours.ends
 }
 
 // Whether the child was picked up before these hours, and didn't come back for them.
