@@ -149,3 +149,70 @@ test "missing the day after a holiday counts for as long as that day is in the r
     expect found == [1, 1, 1, 1, 0]
   })
 }
+
+// A class whose children are all enrolled from the first day of the autumn term.
+data AutumnClass { head: scenarios.TestClient, id: Text, pupils: List<Text> }
+
+fn with_autumn_class(names: [Str], test_class: fn(AutumnClass)) {
+  scene.with_server(() => {
+    head = scene.log_in("head")
+    expect head.post("/terms", scene.term_form("2026-09-02", "2026-12-18")).status() == 201
+    id = head.post("/classes", scene.class_form("Class", [])).text_at("id")
+    pupils = names.map(name => {
+      head.post("/pupils", scene.pupil_form(name, [], [samples.stay_in(id, "2026-09-02")]))
+        .text_at("id")
+    })
+
+    test_class(AutumnClass { head, id, pupils })
+  })
+}
+
+fn AutumnClass.mark_first_child(self, date: Str, sessions: [Str], mark: Str) {
+  for session in sessions {
+    form = scene.marks_form(@pupils[..1], mark)
+    expect @head.post("/classes/{@id}/registers/{date}/{session}", form).status() == 200
+  }
+}
+
+fn AutumnClass.unmarked(self, as_of: Str) -> Text {
+  @head.get("/patterns?as_of={as_of}").json_at("unmarked").replace(@id, "it")
+}
+
+test "a class whose teacher marks only the absences has no patterns, but is listed as unmarked" {
+  with_autumn_class(["Ada", "Ben"], oak => {
+    for date in ["09-07", "09-14", "09-21", "09-28", "10-05", "10-12", "10-19"] {
+      oak.mark_first_child("2026-{date}", ["morning", "afternoon"], "absent")
+    }
+
+    expect oak.head.get("/patterns?as_of=2026-10-20").int_at("found") == 0
+    expect oak.unmarked("2026-10-20") == `[{"class":"it","unmarked":126,"half_days":140}]`
+    expect oak.unmarked("2026-11-06") == `[{"class":"it","unmarked":148,"half_days":160}]`
+  })
+}
+
+test "a class is listed while at least a tenth of its half days are unmarked" {
+  with_autumn_class(["Cy"], elm => {
+    for day in ["02", "04", "07", "08", "09"] {
+      elm.mark_first_child("2026-09-{day}", ["morning", "afternoon"], "present")
+    }
+
+    elm.mark_first_child("2026-09-03", ["afternoon"], "present")
+    expect elm.unmarked("2026-09-01") == "[]"
+    expect elm.unmarked("2026-09-08") == `[{"class":"it","unmarked":1,"half_days":10}]`
+    expect elm.unmarked("2026-09-09") == "[]"
+  })
+}
+
+test "the most unmarked classes come first, then by id, and the limit cuts none" {
+  with_school(school => {
+    others = ["Elm", "Ash"].map(name => {
+      school.office.post("/classes", scene.class_form(name, [])).text_at("id")
+    })
+
+    for class in others.sorted().reversed() { _ = enroll(school.office, "Cy", [], class) }
+    report = school.head.get("/patterns?limit=1")
+    listed =
+      List.filled_by(report.int_at("unmarked.size"), i => report.text_at("unmarked.{i}.class"))
+    expect listed == [school.oak] + others.sorted()
+  })
+}
