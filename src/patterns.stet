@@ -6,6 +6,7 @@ import ./attendance { Day }
 import ./calendar { Calendar, Holiday }
 import ./habits
 import ./history { ClassDay, Headcount, History, class_wide_days, was_much_of_class_out }
+import ./unmarked { ClassGaps }
 
 const min_occasions = 3
 
@@ -25,7 +26,7 @@ pub fn Pattern.dates(self) -> List<Date> {
   Set.of(@evidence.flat_map(child => child.days.map(day => day.date))).keys().sorted()
 }
 
-pub data Findings { patterns: List<Pattern>, set_aside: Map<ClassDay, Headcount> }
+pub data Findings { patterns: List<Pattern>, set_aside: Map<ClassDay, Headcount>, unmarked: List<ClassGaps> }
 
 // `histories` are every child's, over the consecutive dates in `year`. Patterns with the most
 // occasions come first, and then the most recent.
@@ -55,7 +56,7 @@ pub fn find(calendar: Calendar, year: [Date], histories: [History]) -> Findings 
   prove school_days == open_days
   set_aside = class_wide_days(histories)
   children = current_children(histories, school_days, set_aside)
-  Findings { patterns: search(children, school_days, calendar.holidays(year)), set_aside }
+  Findings { patterns: search(children, school_days, calendar.holidays(year)), set_aside, unmarked: [] }
 }
 
 // Leaves out the children who have left, and the days that don't count.

@@ -177,6 +177,39 @@ test "the searches agree on schools that have every kind of pattern" {
   }
 }
 
+// Each class that the report should warn of, with its unmarked half days and all of them.
+fn School.plain_unmarked(self) -> List<(Text, Int, Int)> {
+  var listed = List<(Text, Int, Int)>()
+  for class in ["elm", "oak"] {
+    halves = @school_days().last_items(40).flat_map(day => {
+      @children
+        .filter(child => child.seats[day].class == class)
+        .flat_map(child => @halves(child, day))
+    })
+
+    gaps = halves.count(status => status == :unmarked)
+    if gaps > 0 and gaps >= halves.size.ceil_div(10) { listed.push((class, gaps, halves.size)) }
+  }
+
+  if listed.size == 2 and listed[1].1 > listed[0].1 { listed.reversed() } else { listed }
+}
+
+// Returns how many classes were listed.
+fn compare_unmarked(school: School) -> Int {
+  real = school.findings().unmarked.map(gaps => (gaps.class, gaps.unmarked, gaps.half_days))
+  expect real == school.plain_unmarked()
+  real.size
+}
+
+test "the unmarked classes are just those of a plain count, in order" (seed: Int) {
+  _ = compare_unmarked(drawn_school.draw(seed))
+}
+
+test "the counts agree on schools that have none, one and both of their classes listed" {
+  sizes = List.filled_by(100, seed => compare_unmarked(drawn_school.draw(seed)))
+  for size in 0..=2 { expect sizes.count(other => other == size) >= 10 }
+}
+
 // These two are worded from a family's side, and don't use the plain search.
 test "leaving one half of a day unmarked adds nothing to any pattern" (seed: Int) {
   school = drawn_school.draw(seed)
