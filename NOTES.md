@@ -8,7 +8,7 @@ SPEC.md leaves these open. Each has the answer that the service gives today.
 - **Do the office's records from outside a half day count for it?** Only a stay that covers it and an earlier pickup do. A child who was marked present, but first arrived at 13:30, is present that morning, with no `conflict`.
 - **Is a child absent if they were sent home, or have a note, and nobody marked the register?** No. The half day stays unmarked.
 - **Does a day that nobody marked count as a day in school?** No, it's left out. So a child who missed three Mondays, and whose other Mondays are wholly unmarked, can have a pattern that marking those present would end. Each date behind it is still a marked absence.
-- **What if a teacher marks only the absences?** Then the class has no patterns, with no warning. An occasion ends only when the child is present on a day that counts, so seven missed Mondays are one occasion.
+- **What if a teacher marks only the absences?** Then the class has no patterns, and the report lists it in `unmarked`. An occasion ends only when the child is present on a day that counts, so seven missed Mondays are one occasion.
 - **How much is "much of the class"?** A third of those enrolled that day, from at least three households, so that one family in a small class can't hide its own absences.
 - **How often is "recurring"?** README.md has the thresholds, which haven't been tried on a real school's data. One unbroken absence isn't a pattern, however long it is, and nor is lateness. A child who misses the same four days of every week has no weekday that stands out.
 - **How do people get accounts, with no mail?** Staff hand over a code. So the office could sign in as a parent, and the principal as anyone, by using a new code themselves. That ends the person's own password.

@@ -26,7 +26,11 @@ pub fn Pattern.dates(self) -> List<Date> {
   Set.of(@evidence.flat_map(child => child.days.map(day => day.date))).keys().sorted()
 }
 
-pub data Findings { patterns: List<Pattern>, set_aside: Map<ClassDay, Headcount>, unmarked: List<ClassGaps> }
+pub data Findings {
+  patterns: List<Pattern>,
+  set_aside: Map<ClassDay, Headcount>,
+  unmarked: List<ClassGaps>,
+}
 
 // `histories` are every child's, over the consecutive dates in `year`. Patterns with the most
 // occasions come first, and then the most recent.
@@ -56,7 +60,11 @@ pub fn find(calendar: Calendar, year: [Date], histories: [History]) -> Findings 
   prove school_days == open_days
   set_aside = class_wide_days(histories)
   children = current_children(histories, school_days, set_aside)
-  Findings { patterns: search(children, school_days, calendar.holidays(year)), set_aside, unmarked: [] }
+  Findings {
+    patterns: search(children, school_days, calendar.holidays(year)),
+    set_aside,
+    unmarked: unmarked.classes(histories, school_days.last_items(weekday_lookback)),
+  }
 }
 
 // Leaves out the children who have left, and the days that don't count.

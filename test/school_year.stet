@@ -18,7 +18,15 @@ data Stay is Json { class: Text, first: Date }
 data Child { name: Text }
 data Pattern { kind: Text, dates: List<Date>, pupils: List<Child> }
 data SetAside { date: Date }
-data Report is Json { found: Int, patterns: List<Pattern>, set_aside: List<SetAside> }
+data Gaps { unmarked: Int, half_days: Int }
+
+data Report is Json {
+  found: Int,
+  patterns: List<Pattern>,
+  set_aside: List<SetAside>,
+  unmarked: List<Gaps>,
+}
+
 data Totals { present: Int, excused: Int, unexplained: Int, unmarked: Int }
 data Record is Json { totals: Totals }
 
@@ -127,6 +135,7 @@ fn check_report(api: web.Client) {
   }
 
   if report.set_aside != [SetAside { date: flu_day }] { panic("the flu wasn't set aside") }
+  if not report.unmarked.is_empty() { panic("a fully marked class was listed as unmarked") }
 }
 
 // The child with the missed Mondays gets as many of the longest notes as one author may write.

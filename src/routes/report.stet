@@ -10,6 +10,7 @@ import /src/patterns { Pattern, Weekday }
 import /src/roles { Principal }
 import /src/school_clock
 import /src/state { database }
+import /src/unmarked { ClassGaps }
 
 pub fn add_routes(edit router: http.Router<Text>) { router.read("GET /patterns", show) }
 
@@ -34,6 +35,7 @@ data ReportView is Json {
   found: Int,
   patterns: List<PatternView>,
   set_aside: List<SetAsideView>,
+  unmarked: List<ClassGaps>,
 }
 
 fn view(pattern: Pattern, files: [PupilFile]) -> PatternView {
@@ -72,6 +74,7 @@ fn show(by: Principal, request: Request, wanted: Wanted) -> ReportView {
       found: findings.patterns.size,
       patterns: findings.patterns.first_items(wanted.limit).map(pattern => view(pattern, files)),
       set_aside: set_aside.sorted_by(day => day.date),
+      unmarked: findings.unmarked,
     }
   })
 }
