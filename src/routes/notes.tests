@@ -1,5 +1,7 @@
-import server/scenarios { day, wait }
-import /src/scene { with_school }
+import tasks
+import server/scenarios { TestClient, day, wait }
+import /src/samples
+import /src/scene { School, with_school }
 
 with scenarios
 
@@ -58,5 +60,67 @@ test "an author who reaches the limit doesn't block anyone else" {
 
     expect school.parent.client.post(path, fever).text_at("error") == "too_many"
     expect school.office.post(path, fever).status() == 201
+  })
+}
+
+// Makes these people the guardians of both Ada and Ben.
+fn School.share_children(self, guardians: List<Text>) {
+  for id in [@ada, @ben] {
+    form = scene.pupil_form("Child", guardians, [samples.stay_in(@oak, "2027-01-04")])
+    expect @office.put("/pupils/{id}", form).status() == 200
+  }
+}
+
+fn post_under(key: Int, author: TestClient, child: Str) -> scenarios.Reply {
+  author.with_header("idempotency-key", "note {key}").post("/pupils/{child}/notes", fever)
+}
+
+test "a parent or a teacher gets 200 notes a day, however many they withdraw" {
+  set_time_limit(120s)
+  with_school(school => {
+    sam = scene.add_person(school.office, "sam", "parent")
+    school.share_children([school.parent.id, school.teacher.id, sam.id])
+    (author, children) = (each(school.parent, school.teacher).client, [school.ada, school.ben])
+    replies = List.filled_by(200, i => post_under(i, author, children[i % 2]))
+    for i, reply in replies[..199] {
+      expect author.delete("/pupils/{children[i % 2]}/notes/{reply.text_at("id")}").status() == 204
+    }
+
+    expect post_under(200, author, school.ada).status() == 429
+    expect author.get("/pupils/{school.ada}/notes").int_at("notes.size") == 0
+    retry = post_under(199, author, school.ben)
+    expect retry.status() == 201 and retry.body == replies[199].body
+
+    expect post_under(0, sam.client, school.ada).status() == 201
+    for staff in [school.office, school.head] {
+      for i in 0..201 { expect post_under(i, staff, school.ada).status() == 201 }
+    }
+  })
+}
+
+test "retries and refusals aren't counted, and each note counts for 24 hours" {
+  set_time_limit(120s)
+  with_school(school => {
+    pat = school.parent.client
+    for _ in 0..3 { expect post_under(0, pat, school.ada).status() == 201 }
+    expect post_under(1, pat, school.ben).status() == 404
+    wait(12h)
+    for i in 1..200 { expect post_under(i, pat, school.ada).status() == 201 }
+
+    wait(11h + 59m)
+    expect post_under(200, pat, school.ada).status() == 429
+    wait(1m)
+    expect [200, 201].map(i => post_under(i, pat, school.ada).status()) == [201, 429]
+  })
+}
+
+test "notes that are sent at once don't get past the daily limit" {
+  set_time_limit(120s)
+  with_school(school => {
+    pat = school.parent.client
+    for i in 0..197 { expect post_under(i, pat, school.ada).status() == 201 }
+    statuses = tasks.map_index(8, i => post_under(197 + i, pat, school.ada).status())
+    expect statuses.sorted() == [201, 201, 201, 429, 429, 429, 429, 429]
+    expect pat.get("/pupils/{school.ada}/notes").int_at("notes.size") == 200
   })
 }
