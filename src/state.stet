@@ -20,6 +20,8 @@ pub type State {
   pub marks: store.Table<(Text, Date), Private<Marks>> = store.Table(),
   pub movements: store.Table<(Text, Date, Text), Private<Movement>> = store.Table(),
   pub notes: store.Table<(Text, Text), Private<Note>> = store.Table(),
+  // When each parent's and teacher's latest notes were accepted, oldest first.
+  pub note_times: store.Table<Text, List<Moment>, store.Unsaved> = store.Table(),
 }
 
 pub State is store.Tables
@@ -38,6 +40,14 @@ pub fn State.cancel_codes_from(edit self, inviter: Str) {
 
 pub fn State.teaches(self, account: Str, class: Str) -> Bool {
   @classes.get(class) is some(found) and found.teachers.has(account)
+}
+
+// The reply to a note is kept for a day under its idempotency key, even if the note is withdrawn.
+// So the limit is on the notes that an account writes, and not on those that it has.
+pub const max_daily_notes = 200
+
+pub fn State.recent_note_times(self, account: Str, now: Moment) -> List<Moment> {
+  (@note_times.get(account) else []).filter(accepted => now - accepted < 24h)
 }
 
 pub fn State.overlaps_another_term(self, id: Str, term: Term) -> Bool {
@@ -62,7 +72,8 @@ pub State is saved_state.Stored {
   // Each rule is proved for every route, and checked on every change as well.
   fn rules(before: State, after: State, edit tx: Tx) {
     // A new table won't compile until it's listed here.
-    State { inviters, classes, terms, closures, pupils, marks, movements, notes } = after
+    State { inviters, classes, terms, closures, pupils, marks, movements, notes, note_times } =
+      after
     is_office = Role.of_rank(tx.role).does_office_work()
 
     invites = inviters.all_changes(before.inviters, (_, _, by) => {
@@ -128,6 +139,21 @@ pub State is saved_state.Stored {
     kept_by_author =
       tx.keeps_rule("only its author and the office replace or withdraw a note", by_author)
     proved require kept_by_author
+
+    recent = before.recent_note_times(tx.user_id, tx.now)
+    counts_one = recent.size < max_daily_notes and note_times.get(tx.user_id) == recent + [tx.now]
+    are_counted = notes.all_changes(before.notes, (_, _, saved) => {
+      is_office or saved is none or (counts_one and notes.size() <= before.notes.size() + 1)
+    })
+
+    kept_counted =
+      tx.keeps_rule("a parent's or a teacher's note counts toward their limit", are_counted)
+    proved require kept_counted
+
+    only_grow =
+      note_times.all_changes(before.note_times, (id, _, _) => id == tx.user_id and counts_one)
+    kept_counts = tx.keeps_rule("nobody earns a note back, or uses up another's", only_grow)
+    proved require kept_counts
 
     // A misfiled row would make every later read of that child panic.
     are_filed = pupils.all_changes(before.pupils, (id, _, row) => (row?.owner else id) == id)

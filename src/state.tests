@@ -26,12 +26,19 @@ fn small_school() -> State {
   state
 }
 
-fn is_allowed(user_id: Str, role: Role, make_edit: fn(edit State)) -> Bool {
-  before = small_school()
+fn passes_rules(before: State, user_id: Str, role: Role, make_edit: fn(edit State)) -> Bool {
   var after = copy before, tx = saved_state.fake_tx(user_id, Moment.epoch(), role.rank)
   make_edit(edit after)
   saved_state.run_rules(before, after, edit tx)
   tx.broken_rule is none
+}
+
+// The edit is counted as a note, so that the daily limit isn't what refuses it.
+fn is_allowed(user_id: Str, role: Role, make_edit: fn(edit State)) -> Bool {
+  passes_rules(small_school(), user_id, role, state => {
+    state.note_times.put(user_id, [Moment.epoch()])
+    make_edit(edit state)
+  })
 }
 
 fn is_for_office_only(make_edit: fn(edit State)) -> Bool {
@@ -111,6 +118,32 @@ test "only its author and the office take a note away" {
     :parent,
     state => state.notes.remove(("ada", "a former guardian's")),
   )
+}
+
+fn times(count: Size) -> List<Moment> { List.filled(count, Moment.epoch()) }
+
+// Whether Pat may add this many notes, in a change that takes her count from `was` to `becomes`.
+fn may_add_notes(role: Role, added: Size, was: Size, becomes: Size) -> Bool {
+  var before = small_school()
+  before.note_times.put("pat", times(was))
+  passes_rules(before, "pat", role, state => {
+    for i in 0..added { state.notes.put(("ada", "{i}"), note_by("pat", "Flu")) }
+    state.note_times.put("pat", times(becomes))
+  })
+}
+
+test "a parent's or a teacher's note counts toward their limit" {
+  role = each(Role.parent, Role.teacher)
+  expect may_add_notes(role, 1, was: 199, becomes: 200)
+  expect not may_add_notes(role, 1, was: 200, becomes: each(200, 201))
+  expect not may_add_notes(role, 1, was: 5, becomes: 5)
+  expect not may_add_notes(role, 2, was: 5, becomes: 6)
+  expect may_add_notes(each(Role.office, Role.principal), 2, was: 0, becomes: 0)
+}
+
+test "nobody earns a note back, or uses up another's" {
+  expect not may_add_notes(:parent, 0, was: 5, becomes: 4)
+  expect not is_allowed("pat", :parent, state => state.note_times.put("sam", times(1)))
 }
 
 test "each row belongs to the child in its key" {
