@@ -12,7 +12,7 @@ SPEC.md leaves these open. Each has the answer that the service gives today.
 - **How much is "much of the class"?** A third of those enrolled that day, from at least three households, so that one family in a small class can't hide its own absences.
 - **How often is "recurring"?** README.md has the thresholds, which haven't been tried on a real school's data. One unbroken absence isn't a pattern, however long it is, and nor is lateness. A child who misses the same four days of every week has no weekday that stands out.
 - **How do people get accounts, with no mail?** Staff hand over a code. So the office could sign in as a parent, and the principal as anyone, by using a new code themselves. That ends the person's own password.
-- **How much may one account make the service remember?** The reply to a write with an `idempotency-key` is kept for a day, even if its note is withdrawn, and an account may have 100,000. So one parent can take up to 70% of the memory limit, or over 2 GB. Others can still write, but once it's half full, a retried register may get 409 `already_done` in place of its first reply.
+- **Should registers have a daily limit too?** They have none. The reply to a write with an `idempotency-key` is kept for a day, and an account may have 100,000. So a teacher's or an office account can still take up to 70% of the memory limit. Others can still write, but once it's half full, a retried register may get 409 `already_done` in place of its first reply.
 - **How long are records kept?** For good. No route erases a pupil, and one who was added by mistake is given no enrollments.
 
 ## Rules that must always hold
@@ -42,4 +42,4 @@ SPEC.md leaves these open. Each has the answer that the service gives today.
 - A child's guardians see each other's notes. Someone who is taken off a child can no longer withdraw theirs. Only the office sees `household` and `guardians`.
 - Someone else's child gets 404, as if they didn't exist.
 - A code works once, and for a week. Giving staff a new code without shutting them out, as for a forgotten password, cancels none of theirs. Nobody can shut out or reinvite themselves.
-- A body has at most 64 KiB, a name 200 bytes and a note 4,000. A child has at most 1,000 notes from each author, and 50 movements a day.
+- A body has at most 64 KiB, a name 200 bytes and a note 4,000. A child has at most 1,000 notes from each author, and 50 movements a day. A note that's over both its author's limits gets the daily limit's 429.

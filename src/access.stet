@@ -55,6 +55,9 @@ pub fn Viewer.permit_withdrawing(self, note: Note) {
   }
 }
 
+// The office may have a whole school's phone calls to write up.
+pub fn Viewer.has_daily_limit(self) -> Bool { not @role.does_office_work() }
+
 // Parents who live apart may not want each other to know who else is listed.
 pub fn Viewer.sees_families(self) -> Bool { @role.does_office_work() }
 

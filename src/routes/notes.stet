@@ -9,7 +9,7 @@ import server/verbs { Verbs }
 import /src/access
 import /src/calendar { Session }
 import /src/facts { Note, NoteText }
-import /src/state { database }
+import /src/state { database, max_daily_notes, State }
 
 // This is for each author, so that one guardian can't use up another's.
 const max_per_child = 1_000
@@ -48,9 +48,20 @@ fn list(caller: SignedIn<Text>, request: Request, id: Str) -> NotesView {
   })
 }
 
+fn count_note(edit state: State, author: Str, now: Moment) {
+  recent = state.recent_note_times(author, now)
+  if recent.size >= max_daily_notes {
+    fail error.new(429, "you can write {max_daily_notes} notes in 24 hours", code: "too_many")
+  }
+
+  state.note_times.put(author, recent + [now])
+}
+
 fn create(caller: SignedIn<Text>, request: Request, id: Str, form: NoteForm) -> Response {
   database.write(request, caller, (state, tx) => {
-    file = access.file(state, access.writer_for(tx), id)
+    viewer = access.writer_for(tx)
+    file = access.file(state, viewer, id)
+    if viewer.has_daily_limit() { count_note(edit state, tx.user_id, tx.now) }
     if file.notes(state).count(earlier => earlier.author == tx.user_id) >= max_per_child {
       fail error.conflict("you have too many notes about this child", code: "too_many")
     }

@@ -54,11 +54,16 @@ test "an author who reaches the limit doesn't block anyone else" {
   set_time_limit(120s)
   with_school(school => {
     path = "/pupils/{school.ada}/notes"
-    for _ in 0..1_000 {
-      expect school.parent.client.post(path, fever).status() == 201
+    for _ in 0..5 {
+      for _ in 0..200 {
+        expect school.parent.client.post(path, fever).status() == 201
+      }
+
+      wait(day)
     }
 
-    expect school.parent.client.post(path, fever).text_at("error") == "too_many"
+    refusal = school.parent.client.post(path, fever)
+    expect refusal.status() == 409 and refusal.text_at("error") == "too_many"
     expect school.office.post(path, fever).status() == 201
   })
 }
