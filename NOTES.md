@@ -1,19 +1,8 @@
 # Notes
 
 ## Open questions
-SPEC.md leaves these open. Each has the answer that the service gives today.
-
-- **Does a parent's note excuse an absence by itself?** Yes, unless it's withdrawn. Excused absences still count toward patterns, since a child who is "ill" every Monday is the case to notice.
-- **Who wins when the teacher and the office disagree?** The office, whose records have times. A child who arrived or was picked up during a half day is present for it, however late they came.
-- **Do the office's records from outside a half day count for it?** Only a stay that covers it and an earlier pickup do. A child who was marked present, but first arrived at 13:30, is present that morning, with no `conflict`.
-- **Is a child absent if they were sent home, or have a note, and nobody marked the register?** No. The half day stays unmarked.
-- **Does a day that nobody marked count as a day in school?** No, it's left out. So a child who missed three Mondays, and whose other Mondays are wholly unmarked, can have a pattern that marking those present would end. Each date behind it is still a marked absence.
-- **What if a teacher marks only the absences?** Then the class has no patterns, and the report lists it in `unmarked`. An occasion ends only when the child is present on a day that counts, so seven missed Mondays are one occasion.
-- **How much is "much of the class"?** A third of those enrolled that day, from at least three households, so that one family in a small class can't hide its own absences.
-- **How often is "recurring"?** README.md has the thresholds, which haven't been tried on a real school's data. One unbroken absence isn't a pattern, however long it is, and nor is lateness. A child who misses the same four days of every week has no weekday that stands out.
-- **How do people get accounts, with no mail?** Staff hand over a code. So the office could sign in as a parent, and the principal as anyone, by using a new code themselves. That ends the person's own password.
-- **Should registers have a daily limit too?** They have none. The reply to a write with an `idempotency-key` is kept for a day, and an account may have 100,000. So a teacher's or an office account can still take up to 70% of the memory limit. Others can still write, but once it's half full, a retried register may get 409 `already_done` in place of its first reply.
-- **How long are records kept?** For good. No route erases a pupil, and one who was added by mistake is given no enrollments.
+- **Should registers have a daily limit, as notes do?** They have none. The reply to a write with an `idempotency-key` is kept for a day, and an account may have 100,000. So a teacher who keeps posting a register, or an office account, can still take up to 70% of the memory limit. Others can still write, but once it's half full, a retried register may get 409 `already_done` in place of its first reply.
+- **Should shutting an account out also shut out those who joined by its codes?** It doesn't, since most of them are honest. So if a thief has already used a code, that account needs a new code too.
 
 ## Rules that must always hold
 1. My child's present, excused, unexplained and unmarked half days add up exactly to those for which they were enrolled and school was open.
@@ -28,6 +17,19 @@ SPEC.md leaves these open. Each has the answer that the service gives today.
 10. Only the office gets a parent's code, and only the principal a member of staff's.
 
 ## Other rules
+SPEC.md leaves these open, and the owner has settled them:
+- A parent's note excuses an absence by itself, unless it's withdrawn. Excused absences still count toward patterns, since a child who is "ill" every Monday is the case to notice.
+- When the teacher and the office disagree, the office wins, since its records have times. A child who arrived or was picked up during a half day is present for it, however late they came.
+- Of the office's records from outside a half day, only a stay that covers it and an earlier pickup count for it. A child who was marked present, but first arrived at 13:30, is present that morning, with no `conflict`.
+- If nobody marked the register, a child who was sent home earlier or has a note stays unmarked.
+- A day that's wholly unmarked doesn't count as a day in school. So a child who missed three Mondays, and whose other Mondays are unmarked, can have a pattern that marking those present would end.
+- If a teacher marks only the absences, the class has no patterns, and the report lists it in `unmarked`. An occasion ends only when the child is present on a day that counts, so seven missed Mondays are one occasion.
+- "Much of the class" is a third of those enrolled that day, from at least three households, so that one family in a small class can't hide its own absences.
+- "Recurring" means README.md's thresholds, which haven't been tried on a real school's data. One unbroken absence isn't a pattern, however long it is, and nor is lateness. A child who misses the same four days of every week has no weekday that stands out.
+- Staff hand over a code, since there's no mail. So the office could sign in as a parent, and the principal as anyone, by using a new code themselves. That ends the person's own password.
+- Records are kept for good. No route erases a pupil, and one who was added by mistake is given no enrollments.
+
+The rest:
 - School is open from Monday to Friday in a term, apart from closures. Terms can't overlap, and nor can a child's enrollments.
 - A holiday is a break that includes a whole weekday out of term or closed as a `holiday`. Weekends and `unplanned` closures alone aren't holidays. A holiday counts, and is one of the "last three", from the last school day before it.
 - Attendance is worked out on each read, so correcting the calendar or an enrollment changes the past. Marks for days that no longer count are kept, and ignored.
@@ -42,4 +44,5 @@ SPEC.md leaves these open. Each has the answer that the service gives today.
 - A child's guardians see each other's notes. Someone who is taken off a child can no longer withdraw theirs. Only the office sees `household` and `guardians`.
 - Someone else's child gets 404, as if they didn't exist.
 - A code works once, and for a week. Giving staff a new code without shutting them out, as for a forgotten password, cancels none of theirs. Nobody can shut out or reinvite themselves.
+- A canceled code gets 403 `bad_code`, but until it's replaced or expires, a password that's too short gets 400 first, and over 60 tries in an hour get 429.
 - A body has at most 64 KiB, a name 200 bytes and a note 4,000. A child has at most 1,000 notes from each author, and 50 movements a day. A note that's over both its author's limits gets the daily limit's 429.
