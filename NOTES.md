@@ -1,20 +1,21 @@
 # Notes
 
 ## Open questions
-- **Should registers have a daily limit, as notes do?** They have none. The reply to a write with an `idempotency-key` is kept for a day, and an account may have 100,000. So a teacher who keeps posting a register, or an office account, can still take up to 70% of the memory limit. Others can still write, but once it's half full, a retried register may get 409 `already_done` in place of its first reply.
-- **Should shutting an account out also shut out those who joined by its codes?** It doesn't, since most of them are honest. So if a thief has already used a code, that account needs a new code too.
+- **Should a wholly unmarked day be one of `long_absence`'s ten school days?** It is, since the ticket skips only set-aside days there. It's never one of the five, and doesn't end the absence. So once six of the ten are unmarked, a child who may still be away drops off the list.
 
 ## Rules that must always hold
 1. My child's present, excused, unexplained and unmarked half days add up exactly to those for which they were enrolled and school was open.
 2. A register that nobody marked never makes my child absent, in their record or in a pattern.
 3. My child is never absent for a half day during which the office saw them, or that one of their stays covers, and a note never makes their record worse.
-4. A day when much of the class was out is never held against my child, and every date behind a pattern is one that they really missed.
+4. A day when much of the class was out is never held against my child, and every date behind a pattern is one that they really missed or, for `short_days` alone, had cut short.
 5. No other parent sees my child's records, and only the principal sees patterns.
 6. Only the class's teachers and the office mark a register, only the office records arrivals and pickups, and only a child's guardians and the office write notes about them.
 7. Nobody writes a note in my name or changes my words, and only I and the office withdraw my notes.
 8. What the service said it saved is still there after a crash.
 9. Once an account is shut out, no code that it made before then ever works.
 10. Only the office gets a parent's code, and only the principal a member of staff's.
+11. A pattern with a date that nobody has followed up for that child is never left out of the report, except by `limit`.
+12. Only the principal can see follow-ups, or tell that there are any, and they change no child's record.
 
 ## Other rules
 SPEC.md leaves these open, and the owner has settled them:
@@ -23,11 +24,13 @@ SPEC.md leaves these open, and the owner has settled them:
 - Of the office's records from outside a half day, only a stay that covers it and an earlier pickup count for it. A child who was marked present, but first arrived at 13:30, is present that morning, with no `conflict`.
 - If nobody marked the register, a child who was sent home earlier or has a note stays unmarked.
 - A day that's wholly unmarked doesn't count as a day in school. So a child who missed three Mondays, and whose other Mondays are unmarked, can have a pattern that marking those present would end.
-- If a teacher marks only the absences, the class has no patterns, and the report lists it in `unmarked`. An occasion ends only when the child is present on a day that counts, so seven missed Mondays are one occasion.
+- If a teacher marks only the absences, the report lists the class in `unmarked`, and most of its patterns are missed. An occasion ends only when the child is present on a day that counts, so seven missed Mondays are one occasion. Any five missed days in ten are then a `long_absence`.
 - "Much of the class" is a third of those enrolled that day, from at least three households, so that one family in a small class can't hide its own absences.
-- "Recurring" means README.md's thresholds, which haven't been tried on a real school's data. One unbroken absence isn't a pattern, however long it is, and nor is lateness. A child who misses the same four days of every week has no weekday that stands out.
+- "Recurring" means README.md's thresholds, which haven't been tried on a real school's data. One unbroken absence is a pattern only as a `long_absence`, while it lasts, and lateness only as `short_days`. A child who misses the same four days of every week has no weekday that stands out.
 - Staff hand over a code, since there's no mail. So the office could sign in as a parent, and the principal as anyone, by using a new code themselves. That ends the person's own password.
 - Records are kept for good. No route erases a pupil, and one who was added by mistake is given no enrollments.
+- Registers have no daily limit. The reply to a write with an `idempotency-key` is kept for a day, and an account may have 100,000. So a teacher who keeps posting a register, or an office account, can take up to 70% of the memory limit. Others can still write, but once it's half full, a retried register may get 409 `already_done` in place of its first reply.
+- Shutting an account out doesn't shut out those who joined by its codes, since most of them are honest. So if a thief has already used a code, that account needs a new code too.
 
 The rest:
 - School is open from Monday to Friday in a term, apart from closures. Terms can't overlap, and nor can a child's enrollments.
@@ -38,6 +41,9 @@ The rest:
 - Marks and movements are refused for future dates, closed days and children who weren't enrolled. Notes may be for any dates.
 - A register with one bad line saves nothing. Children whom it leaves out keep their marks.
 - An arrival before a half day begins only cancels an earlier pickup, unless it starts a stay.
+- Lateness is measured to the child's first arrival in that half day. A pickup as a half day starts isn't during it, and nothing cuts short a half for which school was closed.
+- A school day on which a child wasn't enrolled is still one of `long_absence`'s ten.
+- A follow-up may name a set-aside day, a day of any age, or a day of a child who has left. Its 366 dates are counted as they're sent, with repeats. Any principal may withdraw any follow-up, and a child may have any number.
 - Siblings are pupils whose `household` is spelled exactly the same, so it should be a code, and not a surname that two families share.
 - Children who weren't enrolled on the latest school day have no patterns, but still count toward their class's past days.
 - A class's current teachers see all of its registers, with each child's status, but no notes. Staff can be guardians too.
