@@ -78,6 +78,9 @@ pub fn Day.is_absent(self, session: Session) -> Bool {
 // Whether the child was absent for either half.
 pub fn Day.is_missed(self) -> Bool { @is_absent(:morning) or @is_absent(:afternoon) }
 
+// Whether the child was present for either half.
+pub fn Day.is_attended(self) -> Bool { Session.all.any(session => @status(session) == :present) }
+
 // The first and last halves for which school was open.
 pub fn Day.first_session(self) -> Session {
   if @morning is none { :afternoon } else { :morning }

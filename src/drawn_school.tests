@@ -38,9 +38,10 @@ fn draw_opening(edit rng: Rng, yesterday: Opening?) -> Opening {
   }
 }
 
-fn draw_half(edit rng: Rng, is_out: Bool, unmarked_percent: Int) -> Status {
+// A child who is out for the day is still present for `present_percent` of its halves.
+fn draw_half(edit rng: Rng, is_out: Bool, unmarked_percent: Int, present_percent: Int) -> Status {
   if chance(edit rng, unmarked_percent) { return :unmarked }
-  if not is_out or chance(edit rng, 20) { return :present }
+  if not is_out or chance(edit rng, present_percent) { return :present }
   if chance(edit rng, 30) { :excused } else { :unexplained }
 }
 
@@ -53,6 +54,7 @@ fn draw_child(edit rng: Rng, name: Str, earlier: School) -> Child {
   (joins, moves, leaves) =
     (rng.below(2 * size) - 3 * size / 2, rng.below(size), rng.below(8 * size))
   classes = [["oak", "oak", "elm"][rng.below(3)], ["oak", "oak", "elm"][rng.below(3)]]
+  stops_coming = if chance(edit rng, 15) { size - rng.below(20) } else { size }
 
   var seats = List<Seat>(), is_out = false
   for day in 0..size {
@@ -62,6 +64,8 @@ fn draw_child(edit rng: Rng, name: Str, earlier: School) -> Child {
       or (day % 5 == weekday and chance(edit rng, 60))
       or (is_by_holiday and chance(edit rng, holiday_percent))
       or (is_sibling_out and chance(edit rng, sibling_percent))
+    present_percent = if day < stops_coming { 20 } else { 3 }
+    if day >= stops_coming { is_out = true }
     seats.push(Seat {
       class: if joins <= day < leaves {
         classes[if day < moves { 0 } else { 1 }]
@@ -69,8 +73,8 @@ fn draw_child(edit rng: Rng, name: Str, earlier: School) -> Child {
         none
       },
       halves: [
-        draw_half(edit rng, is_out, unmarked_percent),
-        draw_half(edit rng, is_out, unmarked_percent),
+        draw_half(edit rng, is_out, unmarked_percent, present_percent),
+        draw_half(edit rng, is_out, unmarked_percent, present_percent),
       ],
     })
   }

@@ -22,7 +22,8 @@ pub spec fn with_counted_days(child: History, school: [History]) -> History {
       and not was_much_of_class_out(school, (day.class, day.date))
   })
 
-  History { ..child, days }
+  days_set_aside = child.days.filter(day => was_much_of_class_out(school, (day.class, day.date)))
+  History { ..child, days, days_set_aside }
 }
 
 // The children who were enrolled on the latest school day, with the days that count.
@@ -37,6 +38,26 @@ pub spec fn lately(days: [Day], school_days: [Date], count: Int) -> [Day] {
   days.filter(
     day => school_days.get(max(school_days.size - count, 0)) is some(first) and first <= day.date
   )
+}
+
+spec fn was_in_since(days: [Day], date: Date) -> Bool {
+  any day in days {
+    date <= day.date and (day.morning?.status == :present or day.afternoon?.status == :present)
+  }
+}
+
+// The missed days on and after which the child hasn't been in school, even on a set-aside day.
+pub spec fn days_gone(child: History) -> [Day] {
+  child.days.filter(day => {
+    day.has_absence()
+      and not was_in_since(child.days, day.date)
+      and not was_in_since(child.days_set_aside, day.date)
+  })
+}
+
+pub spec fn is_long_gone(child: History, school_days: [Date]) -> Bool {
+  not_set_aside = school_days.filter(date => every day in child.days_set_aside { day.date != date })
+  lately(days_gone(child), not_set_aside, 10).size >= 5
 }
 
 // `chances` are some of `days`.

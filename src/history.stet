@@ -3,8 +3,8 @@ import time { Date }
 import ./attendance { Day, is_absence }
 import ./calendar { Session }
 
-// `days` are in order of date.
-pub data History { pupil: Text, household: Text?, days: List<Day> }
+// `days` are in order of date. `without` moves those that are set aside to `days_set_aside`.
+pub data History { pupil: Text, household: Text?, days: List<Day>, days_set_aside: List<Day> = [] }
 
 // A class's id and a date.
 pub type ClassDay = (Text, Date)
@@ -122,16 +122,24 @@ pub fn class_wide_days(histories: [History]) -> Map<ClassDay, Headcount> {
 // Keeps the days that say something about this child. The others count neither for nor against.
 pub fn History.without(self, set_aside: Map<ClassDay, Headcount>) -> History {
   days = @days.filter(day => day.is_marked() and not set_aside.has((day.class, day.date)))
-  History { pupil: @pupil, household: @household, days }
+  days_set_aside = @days.filter(day => set_aside.has((day.class, day.date)))
+  History { pupil: @pupil, household: @household, days, days_set_aside }
 }
 
-// Keeps the days from the first of `dates` on.
+// Keeps the `days` from the first of `dates` on.
 pub fn History.within(self, dates: [Date]) -> History {
   days = @days.filter(day => dates.first() is some(first) and first <= day.date)
-  History { pupil: @pupil, household: @household, days }
+  History { pupil: @pupil, household: @household, days, days_set_aside: @days_set_aside }
 }
 
 pub fn History.missed_count(self) -> Int { @days.count(day => day.is_missed()) }
+
+// The days missed since the last on which the child was present, even if that one is set aside.
+pub fn History.missed_since_last_seen(self) -> List<Day> {
+  attended = (@days + @days_set_aside).filter(day => day.is_attended())
+  last_seen = attended.map(day => day.date).max()
+  @days.filter(day => day.is_missed() and not (last_seen is some(seen) and day.date <= seen))
+}
 
 spec fn is_same_absence(day: Day, other: Day) -> Bool {
   both_mornings = is_absence(day.morning) and is_absence(other.morning)

@@ -1,4 +1,5 @@
-// Finds absences that recur. README.md gives these rules in words, so change the two together.
+// Finds absences that last or recur. README.md gives these rules in words, so change the two
+// together.
 part pattern_terms
 
 import time { Date }
@@ -9,12 +10,14 @@ import ./history { ClassDay, Headcount, History, class_wide_days, was_much_of_cl
 import ./unmarked { ClassGaps }
 
 const min_occasions = 3
+const min_long_absence_days = 5
 
 // How many school days a search looks back over. A whole year would dilute a new habit.
+const long_absence_lookback = 10
 const weekday_lookback = 40
 const sibling_lookback = 60
 
-pub type Kind = repeated_weekday(Weekday) | stretched_holidays | siblings_together
+pub type Kind = long_absence | repeated_weekday(Weekday) | stretched_holidays | siblings_together
 pub type Weekday = monday | tuesday | wednesday | thursday | friday
 
 // The missed days that put one child in a pattern.
@@ -32,8 +35,8 @@ pub data Findings {
   unmarked: List<ClassGaps>,
 }
 
-// `histories` are every child's, over the consecutive dates in `year`. Patterns with the most
-// occasions come first, and then the most recent.
+// `histories` are every child's, over the consecutive dates in `year`. Patterns are in order of
+// `rank`.
 pub fn find(calendar: Calendar, year: [Date], histories: [History]) -> Findings {
   claim every pattern in result.patterns { pattern.rests_on(histories) }
 
@@ -118,6 +121,7 @@ fn search(children: [History], school_days: [Date], holidays: [Holiday]) -> List
       }
     }
 
+    if long_absence(child, school_days) is some(found) { patterns.push(found) }
     patterns.append(weekday_patterns(child, school_days))
     if stretched_holidays(child, holidays) is some(found) { patterns.push(found) }
   }
@@ -208,9 +212,33 @@ fn household_pattern(children: [History], household: Text, school_days: [Date]) 
   siblings_together(family)
 }
 
-fn rank(pattern: Pattern) -> (Int, Int) {
-  latest = pattern.dates().last() else panic("a pattern has dates")
-  (-pattern.occasions, -latest.day_number())
+// The most pressing kinds come first, then the largest patterns, and then the most recent.
+fn rank(pattern: Pattern) -> (Int, Int, Int) {
+  dates = pattern.dates()
+  latest = dates.last() else panic("a pattern has dates")
+  (group, size) = match pattern.kind {
+    :long_absence => (0, dates.size)
+    :repeated_weekday(_) | :stretched_holidays | :siblings_together => (1, pattern.occasions)
+  }
+
+  (group, -size, -latest.day_number())
+}
+
+fn long_absence(child: History, school_days: [Date]) -> Pattern? {
+  claim (result is not none) == habits.is_long_gone(child, school_days)
+  claim if result is some(pattern) {
+    pattern.is_about(child) and pattern.names(child.pupil) and pattern.kind is :long_absence
+  }
+
+  missed = child.missed_since_last_seen()
+  not_set_aside = school_days.filter(date => child.days_set_aside.all(day => day.date != date))
+  first = try not_set_aside.last_items(long_absence_lookback).first()
+  if missed.count(day => first <= day.date) < min_long_absence_days { return none }
+  Pattern {
+    kind: :long_absence,
+    occasions: 1,
+    evidence: [Evidence { pupil: child.pupil, days: missed }],
+  }
 }
 
 fn repeated_weekday(child: History, weekday: Weekday) -> Pattern? {

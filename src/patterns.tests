@@ -82,6 +82,25 @@ test "a school with no children or no school days has no patterns" {
   expect findings(".....", []).patterns.is_empty() and kinds_in(["-----"]).is_empty()
 }
 
+test "five days missed since the child was last in school are a long absence" {
+  found = patterns_in(["X...p XE?AP X"])
+  expect found.map(pattern => (pattern.kind, pattern.occasions)) == [(:long_absence, 1)]
+  expect dates_of(found[0]) == "2027-01-11 2027-01-12 2027-01-14 2027-01-15 2027-01-18"
+  expect kinds_in([each("..... .XXXX", "..... pXXXX", "..... aXXXX", "..... XXXXX a")]).is_empty()
+}
+
+test "five days of a long absence fall in the last ten, among which are unmarked ones" {
+  expect patterns_in(["XXXXX XXXXX ?????"]).map(pattern => pattern.dates().size) == [10]
+  expect kinds_in(["XXXXX XXXXX ????? ?"]).is_empty()
+}
+
+test "holidays and set-aside days aren't among a long absence's ten" {
+  expect kinds_in(["..... XXXXX ----- ----- ?????"]) == [:long_absence]
+  bug = "..... ..... XXXXX XXXXX ....."
+  expect patterns_in(["..... XXXXX XXXXX ????? ?????", bug, bug, bug]).map(dates_of)
+    == ["2027-01-11 2027-01-12 2027-01-13 2027-01-14 2027-01-15"]
+}
+
 test "stretching two of the last three holidays is a pattern" {
   found = patterns_in(["..... ....p ----- ..... -.... ..... ----- EE..."])
   expect found.map(pattern => (pattern.kind, pattern.occasions)) == [(:stretched_holidays, 2)]
@@ -179,7 +198,11 @@ type Letter = Int where 0 <= it < 8
 
 fn spelled(days: [Letter]) -> Text { days.map(day => "X..aEp?."[day..day + 1]).join("") }
 
-test "what a child did on a class-wide day changes no pattern" (
+fn is_long_absence_of(pupil: Str, pattern: Pattern) -> Bool {
+  pattern.kind is :long_absence and pattern.evidence[0].pupil == pupil
+}
+
+test "what a child did on a class-wide day changes no pattern, but to end a long absence" (
   older: [Letter; 18],
   younger: [Letter; 18],
   at: Letter,
@@ -195,5 +218,12 @@ test "what a child did on a class-wide day changes no pattern" (
     findings(changed, family_of([changed, weeks[1]]) + classmates).patterns
   })
 
-  expect results.all(found => found == results[0])
+  expect results[3] == results[0] and results[2] == results[1]
+  (away, back) = (results[0], results[1])
+  expect back.filter(found => not is_long_absence_of("sibling 0", found))
+    == away.filter(found => not is_long_absence_of("sibling 0", found))
+  for found in back.filter(found => is_long_absence_of("sibling 0", found)) {
+    longer = away.first_where(other => is_long_absence_of("sibling 0", other))
+    expect longer?.dates().filter(date => date > weekday_number(bug_day)) == found.dates()
+  }
 }

@@ -64,6 +64,23 @@ fn School.is_missed_twice_as_often(self, child: Child, counted: [Int], chances: 
   rate >= 2.0 * F64(@missed(child, others).size) / F64(others.size)
 }
 
+// Goes back a day at a time, until it comes to one on which the child was in school.
+fn School.long_absence(self, child: Child) -> Found? {
+  var missed = List<Int>(), days_back = 0, lately = 0
+  for day in @school_days().reversed() {
+    class = child.seats[day].class
+    if class is not none and @halves(child, day).has(:present) { break }
+    if class is some(name) and @is_set_aside(name, day) { continue }
+    days_back += 1
+    if class is none or @missed(child, [day]).is_empty() { continue }
+    missed.insert(0, day)
+    if days_back <= 10 { lately += 1 }
+  }
+
+  if lately < 5 { return none }
+  Found { kind: :long_absence, occasions: 1, days: [(child.name, missed)] }
+}
+
 fn School.weekdays(self, child: Child) -> List<Found> {
   counted = @counted(child, 40)
   Weekday.all.filter_map(weekday => {
@@ -136,7 +153,8 @@ fn School.plain_patterns(self) -> List<Found> {
   latest = @school_days().last() else return []
   current = @children.filter(child => child.seats[latest].class is not none)
   homes = Set.of(current.filter_map(child => child.household)).keys()
-  current.flat_map(child => @weekdays(child))
+  current.filter_map(child => @long_absence(child))
+    + current.flat_map(child => @weekdays(child))
     + current.filter_map(child => @stretched_holidays(child))
     + homes.filter_map(home => @siblings(current.filter(child => child.household == home)))
 }
@@ -155,8 +173,12 @@ fn compare_searches(school: School) -> List<Found> {
   (real, plain) = (school.real_patterns(), school.plain_patterns())
   expect real.map(found => "{found}").sorted() == plain.map(found => "{found}").sorted()
 
-  ranks =
-    real.map(found => (found.occasions, found.days.flat_map(part => copy part.1).max() else 0))
+  ranks = real.map(found => {
+    days = found.days.flat_map(part => copy part.1)
+    is_long = found.kind is :long_absence
+    (is_long, if is_long { days.size } else { found.occasions }, days.max() else 0)
+  })
+
   expect ranks.reversed().is_sorted()
   real
 }
@@ -172,7 +194,7 @@ test "the searches agree on schools that have every kind of pattern" {
     .filled_by(200, seed => drawn_school.draw(seed))
     .flat_map(school => compare_searches(school).map(found => found.kind))
   for kind in Weekday.all.map(day => Kind.repeated_weekday(day))
-      + [:stretched_holidays, :siblings_together] {
+      + [:long_absence, :stretched_holidays, :siblings_together] {
     expect kinds.count(other => other == kind) >= 20
   }
 }
@@ -210,6 +232,14 @@ test "the counts agree on schools that have none, one and both of their classes 
   for size in 0..=2 { expect sizes.count(other => other == size) >= 10 }
 }
 
+fn School.has_half_marked_day(self, name: Str, from: Int) -> Bool {
+  child = @children.first_where(other => other.name == name) else panic("the child was drawn")
+  @school_days().any(day => {
+    halves = @halves(child, day)
+    day >= from and halves.has(:unmarked) and halves.any(status => status != :unmarked)
+  })
+}
+
 // These two are worded from a family's side, and don't use the plain search.
 test "leaving one half of a day unmarked adds nothing to any pattern" (seed: Int) {
   school = drawn_school.draw(seed)
@@ -226,6 +256,11 @@ test "leaving one half of a day unmarked adds nothing to any pattern" (seed: Int
   kept = marked.real_patterns()
   for found in school.real_patterns() {
     for (name, days) in found.days {
+      // Being present for the other half of any day since then would have ended a long absence.
+      if found.kind is :long_absence and school.has_half_marked_day(name, from: days[0]) {
+        continue
+      }
+
       expect kept.any(other => {
         other.kind == found.kind
           and other.days.any(part => part.0 == name and days.all(day => part.1.has(day)))
@@ -246,4 +281,18 @@ test "a note changes no pattern" (seed: Int) {
   }
 
   expect without_notes.real_patterns() == school.real_patterns()
+}
+
+// Whether the child was marked absent that day, while most of their class was in school.
+fn School.may_hold_against(self, name: Str, day: Int) -> Bool {
+  child = @children.first_where(other => other.name == name) else return false
+  class = child.seats[day].class else return false
+  @halves(child, day).any(status => is_absence(status)) and not @is_set_aside(class, day)
+}
+
+test "no pattern rests on a set-aside day, or on one with no absent mark" (seed: Int) {
+  school = drawn_school.draw(seed)
+  for found in school.real_patterns() {
+    for (name, days) in found.days { expect days.all(day => school.may_hold_against(name, day)) }
+  }
 }

@@ -1,4 +1,5 @@
 import server/scenarios
+import /src/autumn { school_days, with_autumn }
 import /src/roster { Enrollment }
 import /src/samples
 import /src/scene { enroll, movement_form, School, with_school }
@@ -214,5 +215,35 @@ test "the most unmarked classes come first, then by id, and the limit cuts none"
     listed =
       List.filled_by(report.int_at("unmarked.size"), i => report.text_at("unmarked.{i}.class"))
     expect listed == [school.oak] + others.sorted()
+  })
+}
+
+test "a child is listed from their fifth day away, until they come back" {
+  with_autumn([], oak => {
+    oak.mark(["Ada"], school_days("10-05", "10-30"), "absent")
+    note = `{"first":"2026-10-05","last":"2026-10-30","text":"Unwell"}`
+    expect oak.head.post(oak.path("Ada", "notes"), note).status() == 201
+    expect oak.listed("10-08").is_empty()
+    expect oak.listed("10-09") == ["Ada long_absence 1: 10-05 10-06 10-07 10-08 10-09"]
+
+    oak.mark(["Ada"], ["10-07"], "unmarked")
+    expect oak.listed("10-09").is_empty()
+    expect oak.listed("10-12") == ["Ada long_absence 1: 10-05 10-06 10-08 10-09 10-12"]
+
+    oak.record_movement("Ada", "10-13", "arrival", "14:00")
+    expect oak.listed("10-13").is_empty()
+  })
+}
+
+test "a set-aside day isn't part of a long absence, but being present on it ends one" {
+  with_autumn([], oak => {
+    oak.mark(["Ada"], school_days("10-05", "10-12"), "absent")
+    oak.mark(["Ben", "Cy"], ["10-07"], "absent")
+    expect oak.listed("10-09").is_empty()
+    expect oak.listed("10-12") == ["Ada long_absence 1: 10-05 10-06 10-08 10-09 10-12"]
+
+    oak.mark(["Ada"], ["10-07"], "present")
+    oak.mark(["Dee"], ["10-07"], "absent")
+    expect oak.listed("10-12").is_empty() and oak.report("10-12").int_at("set_aside.size") == 1
   })
 }
