@@ -60,6 +60,12 @@ pub spec fn is_long_gone(child: History, school_days: [Date]) -> Bool {
   lately(days_gone(child), not_set_aside, 10).size >= 5
 }
 
+pub spec fn is_often_absent(days: [Day]) -> Bool {
+  absent = days.count(day => is_absence(day.morning)) + days.count(day => is_absence(day.afternoon))
+  marked = days.count(day => is_known(day.morning)) + days.count(day => is_known(day.afternoon))
+  occasions_in(days, missed(days)) >= 4 and 5 * absent >= marked
+}
+
 // `chances` are some of `days`.
 pub spec fn are_missed_twice_as_often(chances: [Day], days: [Day]) -> Bool {
   others = days.size - chances.size

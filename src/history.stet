@@ -2,6 +2,7 @@
 import time { Date }
 import ./attendance { Day, is_absence }
 import ./calendar { Session }
+import ./facts { Status }
 
 // `days` are in order of date. `without` moves those that are set aside to `days_set_aside`.
 pub data History { pupil: Text, household: Text?, days: List<Day>, days_set_aside: List<Day> = [] }
@@ -133,6 +134,12 @@ pub fn History.within(self, dates: [Date]) -> History {
 }
 
 pub fn History.missed_count(self) -> Int { @days.count(day => day.is_missed()) }
+
+// How many half days have a status that passes `is_wanted`.
+pub fn History.count_halves(self, is_wanted: fn(Status) -> Bool) -> Int {
+  @days.count(day => day.morning is some(half) and is_wanted(half.status))
+    + @days.count(day => day.afternoon is some(half) and is_wanted(half.status))
+}
 
 // The days missed since the last on which the child was present, even if that one is set aside.
 pub fn History.missed_since_last_seen(self) -> List<Day> {

@@ -33,6 +33,7 @@ spec fn has_habit(
 ) -> Bool {
   match kind {
     :long_absence => habits.is_long_gone(child, school_days)
+    :frequent_absence => habits.is_often_absent(habits.lately(child.days, school_days, 40))
     :repeated_weekday(weekday) =>
       habits.keeps_missing(habits.lately(child.days, school_days, 40), Int(weekday) + 1)
     :stretched_holidays => habits.keeps_stretching(child.days, holidays)

@@ -11,13 +11,21 @@ import ./unmarked { ClassGaps }
 
 const min_occasions = 3
 const min_long_absence_days = 5
+const min_frequent_occasions = 4
 
 // How many school days a search looks back over. A whole year would dilute a new habit.
 const long_absence_lookback = 10
+const frequent_lookback = 40
 const weekday_lookback = 40
 const sibling_lookback = 60
 
-pub type Kind = long_absence | repeated_weekday(Weekday) | stretched_holidays | siblings_together
+pub type Kind =
+  | long_absence
+  | frequent_absence
+  | repeated_weekday(Weekday)
+  | stretched_holidays
+  | siblings_together
+
 pub type Weekday = monday | tuesday | wednesday | thursday | friday
 
 // The missed days that put one child in a pattern.
@@ -122,6 +130,7 @@ fn search(children: [History], school_days: [Date], holidays: [Holiday]) -> List
     }
 
     if long_absence(child, school_days) is some(found) { patterns.push(found) }
+    if frequent_absence(child, school_days) is some(found) { patterns.push(found) }
     patterns.append(weekday_patterns(child, school_days))
     if stretched_holidays(child, holidays) is some(found) { patterns.push(found) }
   }
@@ -218,7 +227,8 @@ fn rank(pattern: Pattern) -> (Int, Int, Int) {
   latest = dates.last() else panic("a pattern has dates")
   (group, size) = match pattern.kind {
     :long_absence => (0, dates.size)
-    :repeated_weekday(_) | :stretched_holidays | :siblings_together => (1, pattern.occasions)
+    :frequent_absence => (1, dates.size)
+    :repeated_weekday(_) | :stretched_holidays | :siblings_together => (2, pattern.occasions)
   }
 
   (group, -size, -latest.day_number())
@@ -237,6 +247,26 @@ fn long_absence(child: History, school_days: [Date]) -> Pattern? {
   Pattern {
     kind: :long_absence,
     occasions: 1,
+    evidence: [Evidence { pupil: child.pupil, days: missed }],
+  }
+}
+
+fn frequent_absence(child: History, school_days: [Date]) -> Pattern? {
+  spec days = habits.lately(child.days, school_days, 40)
+  claim (result is not none) == habits.is_often_absent(days)
+  claim if result is some(pattern) {
+    pattern.is_about(child) and pattern.names(child.pupil) and pattern.kind is :frequent_absence
+  }
+
+  recent = child.within(school_days.last_items(frequent_lookback))
+  missed = recent.days.filter(day => day.is_missed())
+  occasions = recent.occasions(missed)
+  absent = recent.count_halves(status => status.is_absent())
+  marked = recent.count_halves(status => status is not :unmarked)
+  if occasions < min_frequent_occasions or 5 * absent < marked { return none }
+  Pattern {
+    kind: :frequent_absence,
+    occasions,
     evidence: [Evidence { pupil: child.pupil, days: missed }],
   }
 }

@@ -31,21 +31,21 @@ test "three Mondays are a pattern, even if they're excused or half missed" {
   expect dates_of(found[0]) == "2027-01-04 2027-01-18 2027-01-25"
 }
 
-test "two Mondays, unmarked Mondays, one long illness and scattered days aren't patterns" {
+test "two Mondays, unmarked Mondays, a past illness and scattered days aren't a weekday's pattern" {
   letters = each(
     "X.... X.... .....",
     "X.... X.... ?....",
     "XXXXX XXXXX X.... ..... ?.... ?.... ?.... ?....",
-    "X.X.X .X.X. X.X.X .X.X. X.X.X .X.X.",
     "a???? a???? a????",
   )
 
   expect kinds_in([letters]).is_empty()
+  expect kinds_in(["X.X.X .X.X. X.X.X .X.X. X.X.X .X.X."]) == [:frequent_absence]
 }
 
 test "a weekday has to be missed twice as often as the others" {
-  expect kinds_in(["X.XX. X.XX. XX..X"]) == [:repeated_weekday(:monday)]
-  expect kinds_in(["XXXX. X.XX. XX..X"]).is_empty()
+  expect kinds_in(["X.XX. X.XX. XX..X"]) == [:frequent_absence, :repeated_weekday(:monday)]
+  expect kinds_in(["XXXX. X.XX. XX..X"]) == [:frequent_absence]
 }
 
 test "a weekday's pattern looks back 40 school days" {
@@ -75,7 +75,8 @@ test "a child who has left has no patterns, but still counts toward their class"
 test "the most frequent patterns come first, and then the most recent" {
   found =
     patterns_in(["X.... X.... X.... .....", "..... ....X ....X ....X", ".X... .X... .X... .X..."])
-  expect found.map(pattern => pattern.evidence[0].pupil) == ["child 2", "child 1", "child 0"]
+  expect found[0].kind is :frequent_absence
+  expect found[1..].map(pattern => pattern.evidence[0].pupil) == ["child 2", "child 1", "child 0"]
 }
 
 test "a school with no children or no school days has no patterns" {
@@ -101,6 +102,41 @@ test "holidays and set-aside days aren't among a long absence's ten" {
     == ["2027-01-11 2027-01-12 2027-01-13 2027-01-14 2027-01-15"]
 }
 
+test "four occasions and a fifth of the marked half days are a frequent absence" {
+  found = patterns_in(["X.... .E... ..X.. ...X."])
+  expect found.map(pattern => (pattern.kind, pattern.occasions)) == [(:frequent_absence, 4)]
+  expect dates_of(found[0]) == "2027-01-04 2027-01-12 2027-01-20 2027-01-28"
+  expect kinds_in(["X.... .E... ..X.. ...X. ?????"]) == [:frequent_absence]
+  letters = each(
+    "X.... .E... ..X.. ...X. .",  // under a fifth
+    "X.... .E... ..X.. ...A.",    // 7 of 39, since the unmarked half isn't an absence
+    "XX... ..XX. ....X X....",    // three occasions
+  )
+
+  expect kinds_in([letters]).is_empty()
+}
+
+test "a frequent absence looks back 40 school days" {
+  habit = "XX... ..XX. ....X X.... .XX.. " + "..... ".repeat(3)
+  expect kinds_in([habit]) == [:frequent_absence]
+  expect kinds_in([habit + "."]).is_empty()
+}
+
+test "long absences come first and then frequent ones, by their dates and then the most recent" {
+  children = family_of([
+    "X.... X.... X.... ..... .....",
+    "X.X.X .X.X. ..... ..... .....",
+    "..... .X.X. X.X.X ..... .....",
+    "XX... ..XX. ....X X.... .XX..",
+    "..... ..... ..... ..... XXXXX",
+    "..... ..... ..... ...XX XXXX?",
+  ]).map(child => History { ..child, household: none })
+
+  found = findings(".".repeat(25), children).patterns
+  expect found.map(pattern => pattern.evidence[0].pupil)
+    == [5, 4, 3, 2, 1, 0].map(i => "sibling {i}")
+}
+
 test "stretching two of the last three holidays is a pattern" {
   found = patterns_in(["..... ....p ----- ..... -.... ..... ----- EE..."])
   expect found.map(pattern => (pattern.kind, pattern.occasions)) == [(:stretched_holidays, 2)]
@@ -120,10 +156,12 @@ test "these don't stretch two holidays" {
     "..... .a-.. ..-p. .X-..",  // in school for the half day that touches the holiday
     "..... .?-.. ..-?. .X-..",  // unmarked
     "....X X.... ....X X....",  // only weekends
-    "XX-.X X.-XX ..X.. .X...",  // as often absent on other days
   )
 
   expect kinds_in([letters]).is_empty()
+
+  // This child is as often absent on other days.
+  expect kinds_in(["XX-.X X.-XX ..X.. .X..."]) == [:frequent_absence]
 }
 
 test "an unmarked half day doesn't join an absence to a holiday" {
@@ -158,9 +196,10 @@ fn family_patterns(letters: [Str]) -> List<Pattern> {
 
 test "a household has one pattern, with each child who is often out with another" {
   found = family_patterns(["X.X.. .X..X", "X.a.. .E...", "..X.. .X..X", "X.... ....."])
-  expect found.map(pattern => (pattern.kind, pattern.occasions)) == [(:siblings_together, 3)]
-  expect dates_of(found[0]) == "2027-01-04 2027-01-06 2027-01-12 2027-01-15"
-  expect found[0].evidence.map(child => (child.pupil, child.days.size))
+  expect found.map(pattern => (pattern.kind, pattern.occasions))
+    == [(:frequent_absence, 4), (:siblings_together, 3)]
+  expect dates_of(found[1]) == "2027-01-04 2027-01-06 2027-01-12 2027-01-15"
+  expect found[1].evidence.map(child => (child.pupil, child.days.size))
     == [("sibling 0", 4), ("sibling 1", 3), ("sibling 2", 3)]
 }
 
@@ -170,10 +209,12 @@ test "these siblings aren't a pattern" {
     ("XXXXX XXXXX .....", "X.X.. .X... ....."),  // one of them is out throughout
     ("a.a.. .a... .....", "p.p.. .p... ....."),  // different halves
     ("X.X.. .X... .....", "X.X.. .?... ....."),  // unmarked
-    ("X.X.X XXXX. .....", "X.X.X ..... .XXXX"),  // mostly out apart
   )
 
   expect family_patterns([older, younger]).is_empty()
+
+  mostly_out_apart = family_patterns(["X.X.X XXXX. .....", "X.X.X ..... .XXXX"])
+  expect mostly_out_apart.map(pattern => pattern.kind) == [:frequent_absence]
 }
 
 test "children with different households, or none, aren't siblings" {

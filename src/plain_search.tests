@@ -81,6 +81,18 @@ fn School.long_absence(self, child: Child) -> Found? {
   Found { kind: :long_absence, occasions: 1, days: [(child.name, missed)] }
 }
 
+fn School.frequent_absence(self, child: Child) -> Found? {
+  counted = @counted(child, 40)
+  missed = @missed(child, counted)
+  occasions = @occasions(child, counted, missed)
+  halves = counted.flat_map(day => @halves(child, day)).filter(status => status != :unmarked)
+  if occasions < 4 or halves.count(status => is_absence(status)) < halves.size.ceil_div(5) {
+    return none
+  }
+
+  Found { kind: :frequent_absence, occasions, days: [(child.name, missed)] }
+}
+
 fn School.weekdays(self, child: Child) -> List<Found> {
   counted = @counted(child, 40)
   Weekday.all.filter_map(weekday => {
@@ -154,6 +166,7 @@ fn School.plain_patterns(self) -> List<Found> {
   current = @children.filter(child => child.seats[latest].class is not none)
   homes = Set.of(current.filter_map(child => child.household)).keys()
   current.filter_map(child => @long_absence(child))
+    + current.filter_map(child => @frequent_absence(child))
     + current.flat_map(child => @weekdays(child))
     + current.filter_map(child => @stretched_holidays(child))
     + homes.filter_map(home => @siblings(current.filter(child => child.household == home)))
@@ -175,8 +188,9 @@ fn compare_searches(school: School) -> List<Found> {
 
   ranks = real.map(found => {
     days = found.days.flat_map(part => copy part.1)
-    is_long = found.kind is :long_absence
-    (is_long, if is_long { days.size } else { found.occasions }, days.max() else 0)
+    (is_long, is_frequent) = (found.kind is :long_absence, found.kind is :frequent_absence)
+    size = if is_long or is_frequent { days.size } else { found.occasions }
+    (is_long, is_frequent, size, days.max() else 0)
   })
 
   expect ranks.reversed().is_sorted()
@@ -194,7 +208,7 @@ test "the searches agree on schools that have every kind of pattern" {
     .filled_by(200, seed => drawn_school.draw(seed))
     .flat_map(school => compare_searches(school).map(found => found.kind))
   for kind in Weekday.all.map(day => Kind.repeated_weekday(day))
-      + [:long_absence, :stretched_holidays, :siblings_together] {
+      + [:long_absence, :frequent_absence, :stretched_holidays, :siblings_together] {
     expect kinds.count(other => other == kind) >= 20
   }
 }
@@ -254,10 +268,16 @@ test "leaving one half of a day unmarked adds nothing to any pattern" (seed: Int
   }
 
   kept = marked.real_patterns()
+  first_of_40 = school.school_days().last_items(40).first() else return
   for found in school.real_patterns() {
     for (name, days) in found.days {
       // Being present for the other half of any day since then would have ended a long absence.
       if found.kind is :long_absence and school.has_half_marked_day(name, from: days[0]) {
+        continue
+      }
+
+      // It would also add to the half days of which a frequent absence needs a fifth.
+      if found.kind is :frequent_absence and school.has_half_marked_day(name, from: first_of_40) {
         continue
       }
 

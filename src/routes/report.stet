@@ -41,6 +41,7 @@ data ReportView is Json {
 fn view(pattern: Pattern, files: [PupilFile]) -> PatternView {
   (kind, weekday) = match pattern.kind {
     :long_absence => ("long_absence", none)
+    :frequent_absence => ("frequent_absence", none)
     :repeated_weekday(day) => ("repeated_weekday", some(day))
     :stretched_holidays => ("stretched_holidays", none)
     :siblings_together => ("siblings_together", none)

@@ -247,3 +247,16 @@ test "a set-aside day isn't part of a long absence, but being present on it ends
     expect oak.listed("10-12").is_empty() and oak.report("10-12").int_at("set_aside.size") == 1
   })
 }
+
+const bens_days: List<Text> = [
+  "09-07", "09-08", "09-16", "09-17", "10-01", "10-02", "10-19", "10-20",
+]
+
+test "a child who misses 16 of 80 half days on four occasions is listed, and at 15 isn't" {
+  with_autumn([], oak => {
+    oak.mark(["Ben"], bens_days, "absent")
+    expect oak.listed("10-27") == ["Ben frequent_absence 4: {bens_days.join(" ")}"]
+    oak.mark_half(["Ben"], "10-20", "afternoon", "present")
+    expect oak.listed("10-27").is_empty()
+  })
+}
