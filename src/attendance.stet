@@ -55,9 +55,23 @@ pub fn Reports.outcome(self, calendar: Calendar, date: Date, session: Session) -
   settle(hours, mark, @movements.get(date) else [], has_note)
 }
 
+pub fn Reports.is_cut_short(self, calendar: Calendar, date: Date) -> Bool {
+  log = @movements.get(date) else return false
+  Session.all.any(
+    session => calendar.hours(date, session) is some(hours) and facts.cuts_short(hours, log)
+  )
+}
+
 // A day on which the child was enrolled in `class`. A half is none if school was closed for it.
-pub data Day { date: Date, class: Text, morning: Outcome?, afternoon: Outcome? }
-pub Day is Json
+pub data Day {
+  date: Date,
+  class: Text,
+  morning: Outcome?,
+  afternoon: Outcome?,
+  is_cut_short: Bool = false,
+}
+
+pub Day is Json { skip is_cut_short }
 
 // The claims' own words for an absence, so that they don't share a slip with `is_missed`.
 pub spec fn is_absence(half: Outcome?) -> Bool { half?.status is some(:excused | :unexplained) }
@@ -144,6 +158,7 @@ pub fn record_of(calendar: Calendar, pupil: Pupil, reports: Reports, dates: [Dat
     pupil.class_on(day.date) == day.class
       and day.morning == reports.outcome(calendar, day.date, :morning)
       and day.afternoon == reports.outcome(calendar, day.date, :afternoon)
+      and day.is_cut_short == reports.is_cut_short(calendar, day.date)
   }
 
   // With no register marked, nothing that the office or a parent reports makes an absence.
@@ -164,7 +179,8 @@ pub fn record_of(calendar: Calendar, pupil: Pupil, reports: Reports, dates: [Dat
     if morning is none and afternoon is none { continue }
     totals.add(morning)
     totals.add(afternoon)
-    days.push(Day { date, class, morning, afternoon })
+    is_cut_short = reports.is_cut_short(calendar, date)
+    days.push(Day { date, class, morning, afternoon, is_cut_short })
   }
 
   Record { totals, days }

@@ -60,3 +60,28 @@ test "each report applies to its own dates and half days" {
   expect record.totals == Totals { present: 1, excused: 2, unexplained: 5, unmarked: 2 }
   expect record.days[1].afternoon?.status == :excused and record.days[3].morning?.late == true
 }
+
+fn days_cut_short(kind: facts.Direction, clock: Str) -> List<Date> {
+  log: List<Movement> = [Movement { kind, time: at(clock) }]
+  movements = Map.of(["2027-01-06", "2027-01-07", "2027-01-08"], date => (on(date), copy log))
+  record = fortnight([stay_in("oak", "2027-01-04")], Reports { movements })
+  record.days.filter(day => day.is_cut_short).map(day => day.date)
+}
+
+test "either half can cut a day short, but only if school was open for it" {
+  kind = each(facts.Direction.all)
+  expect days_cut_short(kind, "10:00") == [on("2027-01-07"), on("2027-01-08")]
+  expect days_cut_short(kind, "14:00") == [on("2027-01-07")]
+}
+
+test "a day's JSON doesn't say whether it was cut short" {
+  day = Day {
+    date: on("2027-01-07"),
+    class: "oak",
+    morning: none,
+    afternoon: none,
+    is_cut_short: true,
+  }
+
+  expect json.encode(day) == `{"date":"2027-01-07","class":"oak"}`
+}

@@ -90,7 +90,7 @@ pub fn settle(hours: Hours, mark: Mark?, movements: [Movement], has_note: Bool) 
   settled = settled_mark(hours, mark, movements)
   Outcome {
     status: status_of(settled, has_note),
-    late: came_late(hours, movements),
+    late: movements.any(came => came.is_late(hours, movements)),
     conflict: mark is not none and settled != mark,
   }
 }
@@ -155,10 +155,32 @@ fn had_left(hours: Hours, movements: [Movement]) -> Bool {
 }
 
 // Coming back from an appointment in the same half day isn't being late.
-fn came_late(hours: Hours, movements: [Movement]) -> Bool {
-  movements.any(came => {
-    came.kind is :arrival
-      and hours.starts < came.time < hours.ends
-      and not movements.any(earlier => earlier.shows_presence(hours) and earlier.is_before(came))
+fn Movement.is_late(self, hours: Hours, movements: [Movement]) -> Bool {
+  @kind is :arrival
+    and hours.starts < @time < hours.ends
+    and not movements.any(earlier => earlier.shows_presence(hours) and earlier.is_before(self))
+}
+
+const min_time_lost = 30m
+
+fn time_between(earlier: TimeOfDay, later: TimeOfDay) -> Duration {
+  Duration.from_ms(later.ms_since_midnight() - earlier.ms_since_midnight())
+}
+
+// Whether the child was 30 minutes late for these hours, or went home 30 minutes before their end.
+pub fn cuts_short(hours: Hours, movements: [Movement]) -> Bool {
+  // It takes a record from between the bells, so the child is present for that half day.
+  claim if result {
+    any seen in movements { hours.starts < seen.time < hours.ends }
+  }
+
+  came_much_later = movements.any(came => {
+    came.is_late(hours, movements) and time_between(hours.starts, came.time) >= min_time_lost
   })
+
+  left_much_earlier = movements.max_by(movement => movement.order()) is some(last)
+    and last.kind is :pickup
+    and last.shows_presence(hours)
+    and time_between(last.time, hours.ends) >= min_time_lost
+  came_much_later or left_much_earlier
 }

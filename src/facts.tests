@@ -126,3 +126,40 @@ test "every log of up to four movements settles as it does when it's replayed in
     }
   }
 }
+
+test "lateness is measured to the first arrival, and an early pickup has to be the last movement" {
+  cases: List<(List<Movement>, Bool)> = [
+    ([arrival("09:30")], true),
+    ([arrival("09:29:59")], false),
+    ([arrival("12:00")], false),
+    ([arrival("09:10"), pickup("10:00"), arrival("11:00")], false),
+    ([pickup("11:30")], true),
+    ([pickup("11:30:01")], false),
+    ([pickup("09:00")], false),
+    ([pickup("10:00"), arrival("10:00")], false),
+    ([pickup("10:00"), arrival("16:00")], false),
+  ]
+
+  for (log, is_cut_short) in cases {
+    expect (log, cuts_short(morning, log)) == (log, is_cut_short)
+  }
+}
+
+// README.md's rule for a morning from 09:00 to 12:00, in terms of the replay.
+fn replay_cuts_short(movements: [Movement]) -> Bool {
+  early = movements.filter(movement => movement.time < at("09:30"))
+  is_very_late = replay(morning, none, movements).late and not replay(morning, none, early).late
+  last = movements.sorted_by(other => (other.time, other.kind is :arrival)).last() else return false
+  is_very_late or (last.kind is :pickup and at("09:00") < last.time <= at("11:30"))
+}
+
+test "every log of up to four movements cuts a half day short just if it does in the replay" {
+  clocks = ["08:30", "09:00", "09:29", "09:30", "11:30", "11:31", "12:00", "12:30"]
+  choices = clocks.map(arrival) + clocks.map(pickup)
+  for length in 0..=4 {
+    for number in 0..choices.size.pow(length) {
+      log = List.filled_by(length, i => choices[number / choices.size.pow(i) % choices.size])
+      expect (log, cuts_short(morning, log)) == (log, replay_cuts_short(log))
+    }
+  }
+}
