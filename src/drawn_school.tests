@@ -4,7 +4,7 @@ import random { Rng }
 import time { Date }
 import ./attendance { Reports }
 import ./calendar { Calendar, Closure, Session }
-import ./facts { Marks, Note, Status }
+import ./facts { Marks, Movement, Note, Status }
 import ./history { History }
 import ./patterns { Findings }
 import ./roster { Enrollment, Pupil }
@@ -19,7 +19,9 @@ pub table Opening | open_halves: List<Session> {
 }
 
 // `class` is none if the child isn't enrolled. `halves` has a status for each session, open or not.
-pub data Seat { class: Text?, halves: [Status; 2] }
+// They come `late` for the first open half that they're present for, and leave the last one
+// `early`.
+pub data Seat { class: Text?, halves: [Status; 2], late: Duration, early: Duration }
 pub data Child { name: Text, household: Text?, seats: List<Seat> }
 
 // `openings` are the days of the school's only term. `year` is the dates that the report covers.
@@ -45,6 +47,10 @@ fn draw_half(edit rng: Rng, is_out: Bool, unmarked_percent: Int, present_percent
   if chance(edit rng, 30) { :excused } else { :unexplained }
 }
 
+fn draw_time_lost(edit rng: Rng, percent: Int) -> Duration {
+  if chance(edit rng, percent) { [29m, 30m, 45m][rng.below(3)] } else { 0m }
+}
+
 fn draw_child(edit rng: Rng, name: Str, earlier: School) -> Child {
   size = earlier.openings.size
   household: Text? = if chance(edit rng, 30) { none } else { "home {rng.below(4)}" }
@@ -54,6 +60,7 @@ fn draw_child(edit rng: Rng, name: Str, earlier: School) -> Child {
   (joins, moves, leaves) =
     (rng.below(2 * size) - 3 * size / 2, rng.below(size), rng.below(8 * size))
   classes = [["oak", "oak", "elm"][rng.below(3)], ["oak", "oak", "elm"][rng.below(3)]]
+  time_lost_percent = 10 * rng.below(3)
   stops_coming = if chance(edit rng, 15) { size - rng.below(20) } else { size }
 
   var seats = List<Seat>(), is_out = false
@@ -76,6 +83,8 @@ fn draw_child(edit rng: Rng, name: Str, earlier: School) -> Child {
         draw_half(edit rng, is_out, unmarked_percent, present_percent),
         draw_half(edit rng, is_out, unmarked_percent, present_percent),
       ],
+      late: draw_time_lost(edit rng, time_lost_percent),
+      early: draw_time_lost(edit rng, time_lost_percent),
     })
   }
 
@@ -123,11 +132,29 @@ fn Child.pupil(self) -> Pupil {
   Pupil { name: @name, household: @household, guardians: [], enrollments: stays }
 }
 
+fn Seat.movements(self, opening: Opening) -> List<Movement> {
+  bells = opening.open_halves
+    .filter(session => @halves[Int(session)] is :present)
+    .map(session => if session is :morning { samples.morning } else { samples.afternoon })
+  var log = List<Movement>()
+  if bells.first() is some(hours) and @late > 0m {
+    log.push(Movement { kind: :arrival, time: hours.starts.plus(@late) })
+  }
+
+  if bells.last() is some(hours) and @early > 0m {
+    log.push(Movement { kind: :pickup, time: hours.ends.plus(-@early) })
+  }
+
+  log
+}
+
 // There are marks for closed days too, and for those on which the child wasn't enrolled.
-fn Child.reports(self) -> Reports {
+fn Child.reports(self, openings: [Opening]) -> Reports {
   var reports = Reports {}
   for day, seat in @seats {
     date = weekday_number(day)
+    log = seat.movements(openings[day])
+    if not log.is_empty() { reports.movements[date] = log }
     for session in Session.all {
       status = seat.halves[Int(session)]
       if status is :unmarked { continue }
@@ -142,11 +169,11 @@ fn Child.reports(self) -> Reports {
   reports
 }
 
-// What the real code finds, from the school's closures, enrollments, marks and notes.
+// What the real code finds, from the school's closures, enrollments, marks, movements and notes.
 pub fn School.findings(self) -> Findings {
   schedule = @calendar()
   histories = @children.map(child => {
-    record = attendance.record_of(schedule, child.pupil(), child.reports(), @year)
+    record = attendance.record_of(schedule, child.pupil(), child.reports(@openings), @year)
     History { pupil: child.name, household: child.household, days: record.days }
   })
 

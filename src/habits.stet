@@ -66,6 +66,8 @@ pub spec fn is_often_absent(days: [Day]) -> Bool {
   occasions_in(days, missed(days)) >= 4 and 5 * absent >= marked
 }
 
+pub spec fn has_many_short_days(days: [Day]) -> Bool { days.count(day => day.is_cut_short) >= 6 }
+
 // `chances` are some of `days`.
 pub spec fn are_missed_twice_as_often(chances: [Day], days: [Day]) -> Bool {
   others = days.size - chances.size

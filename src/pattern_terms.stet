@@ -1,18 +1,21 @@
 // What the claims in patterns.stet say of a list of patterns. None of this runs.
 part of patterns
 
-// Each of these days is one of the child's own, and they were absent for some of it.
-spec fn Evidence.comes_from(self, child: History) -> Bool {
-  @pupil == child.pupil and every day in @days { day.has_absence() and child.days.has(day) }
+// Each of these days is one of the child's own, and they were absent for some of it. For
+// `short_days`, it was cut short instead.
+spec fn Evidence.comes_from(self, child: History, kind: Kind) -> Bool {
+  @pupil == child.pupil and every day in @days {
+    child.days.has(day) and if kind is :short_days { day.is_cut_short } else { day.has_absence() }
+  }
 }
 
 spec fn Pattern.is_about(self, child: History) -> Bool {
-  every part in @evidence { part.comes_from(child) }
+  every part in @evidence { part.comes_from(child, @kind) }
 }
 
 spec fn Pattern.rests_on(self, histories: [History]) -> Bool {
   every part in @evidence {
-    any child in histories { part.comes_from(child) }
+    any child in histories { part.comes_from(child, @kind) }
   }
 }
 
@@ -36,6 +39,7 @@ spec fn has_habit(
     :frequent_absence => habits.is_often_absent(habits.lately(child.days, school_days, 40))
     :repeated_weekday(weekday) =>
       habits.keeps_missing(habits.lately(child.days, school_days, 40), Int(weekday) + 1)
+    :short_days => habits.has_many_short_days(habits.lately(child.days, school_days, 40))
     :stretched_holidays => habits.keeps_stretching(child.days, holidays)
     :siblings_together => habits.is_often_out_with_a_sibling(child, children, school_days)
   }

@@ -12,23 +12,26 @@ import ./unmarked { ClassGaps }
 const min_occasions = 3
 const min_long_absence_days = 5
 const min_frequent_occasions = 4
+const min_short_days = 6
 
 // How many school days a search looks back over. A whole year would dilute a new habit.
 const long_absence_lookback = 10
 const frequent_lookback = 40
+const short_days_lookback = 40
 const weekday_lookback = 40
 const sibling_lookback = 60
 
 pub type Kind =
   | long_absence
   | frequent_absence
+  | short_days
   | repeated_weekday(Weekday)
   | stretched_holidays
   | siblings_together
 
 pub type Weekday = monday | tuesday | wednesday | thursday | friday
 
-// The missed days that put one child in a pattern.
+// The days that put one child in a pattern. They were missed or, for `short_days`, cut short.
 pub data Evidence { pupil: Text, days: List<Day> }
 
 pub data Pattern { kind: Kind, occasions: Int, evidence: List<Evidence> }
@@ -131,6 +134,7 @@ fn search(children: [History], school_days: [Date], holidays: [Holiday]) -> List
 
     if long_absence(child, school_days) is some(found) { patterns.push(found) }
     if frequent_absence(child, school_days) is some(found) { patterns.push(found) }
+    if short_days(child, school_days) is some(found) { patterns.push(found) }
     patterns.append(weekday_patterns(child, school_days))
     if stretched_holidays(child, holidays) is some(found) { patterns.push(found) }
   }
@@ -228,7 +232,8 @@ fn rank(pattern: Pattern) -> (Int, Int, Int) {
   (group, size) = match pattern.kind {
     :long_absence => (0, dates.size)
     :frequent_absence => (1, dates.size)
-    :repeated_weekday(_) | :stretched_holidays | :siblings_together => (2, pattern.occasions)
+    :short_days | :repeated_weekday(_) | :stretched_holidays | :siblings_together =>
+      (2, pattern.occasions)
   }
 
   (group, -size, -latest.day_number())
@@ -268,6 +273,23 @@ fn frequent_absence(child: History, school_days: [Date]) -> Pattern? {
     kind: :frequent_absence,
     occasions,
     evidence: [Evidence { pupil: child.pupil, days: missed }],
+  }
+}
+
+fn short_days(child: History, school_days: [Date]) -> Pattern? {
+  claim (result is not none)
+    == habits.has_many_short_days(habits.lately(child.days, school_days, 40))
+  claim if result is some(pattern) {
+    pattern.is_about(child) and pattern.names(child.pupil) and pattern.kind is :short_days
+  }
+
+  recent = child.within(school_days.last_items(short_days_lookback))
+  days = recent.days.filter(day => day.is_cut_short)
+  if days.size < min_short_days { return none }
+  Pattern {
+    kind: :short_days,
+    occasions: days.size,
+    evidence: [Evidence { pupil: child.pupil, days }],
   }
 }
 

@@ -122,6 +122,14 @@ test "a frequent absence looks back 40 school days" {
   expect kinds_in([habit + "."]).is_empty()
 }
 
+test "six days cut short in the last 40 are a pattern, unless one is set aside" {
+  habit = "sss.. .s.ss " + "..... ".repeat(6)
+  expect patterns_in([habit]).map(pattern => (pattern.kind, pattern.occasions))
+    == [(:short_days, 6)]
+  expect kinds_in([habit + "."]).is_empty()
+  expect kinds_in([habit, "X", "X", "X"]).is_empty()
+}
+
 test "long absences come first and then frequent ones, by their dates and then the most recent" {
   children = family_of([
     "X.... X.... X.... ..... .....",

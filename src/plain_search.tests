@@ -5,7 +5,7 @@ import ./facts { Status }
 import ./patterns { Kind, Weekday }
 import ./samples { weekday_number }
 
-// A pattern, with each child's missed days.
+// A pattern, with each child's days.
 data Found { kind: Kind, occasions: Int, days: List<(Text, List<Int>)> }
 
 fn is_absence(status: Status?) -> Bool { status == :excused or status == :unexplained }
@@ -93,6 +93,17 @@ fn School.frequent_absence(self, child: Child) -> Found? {
   Found { kind: :frequent_absence, occasions, days: [(child.name, missed)] }
 }
 
+fn School.was_cut_short(self, child: Child, day: Int) -> Bool {
+  seat = child.seats[day]
+  @halves(child, day).has(:present) and (seat.late >= 30m or seat.early >= 30m)
+}
+
+fn School.short_days(self, child: Child) -> Found? {
+  days = @counted(child, 40).filter(day => @was_cut_short(child, day))
+  if days.size < 6 { return none }
+  Found { kind: :short_days, occasions: days.size, days: [(child.name, days)] }
+}
+
 fn School.weekdays(self, child: Child) -> List<Found> {
   counted = @counted(child, 40)
   Weekday.all.filter_map(weekday => {
@@ -167,6 +178,7 @@ fn School.plain_patterns(self) -> List<Found> {
   homes = Set.of(current.filter_map(child => child.household)).keys()
   current.filter_map(child => @long_absence(child))
     + current.filter_map(child => @frequent_absence(child))
+    + current.filter_map(child => @short_days(child))
     + current.flat_map(child => @weekdays(child))
     + current.filter_map(child => @stretched_holidays(child))
     + homes.filter_map(home => @siblings(current.filter(child => child.household == home)))
@@ -208,7 +220,7 @@ test "the searches agree on schools that have every kind of pattern" {
     .filled_by(200, seed => drawn_school.draw(seed))
     .flat_map(school => compare_searches(school).map(found => found.kind))
   for kind in Weekday.all.map(day => Kind.repeated_weekday(day))
-      + [:long_absence, :frequent_absence, :stretched_holidays, :siblings_together] {
+      + [:long_absence, :frequent_absence, :short_days, :stretched_holidays, :siblings_together] {
     expect kinds.count(other => other == kind) >= 20
   }
 }
@@ -303,16 +315,20 @@ test "a note changes no pattern" (seed: Int) {
   expect without_notes.real_patterns() == school.real_patterns()
 }
 
-// Whether the child was marked absent that day, while most of their class was in school.
-fn School.may_hold_against(self, name: Str, day: Int) -> Bool {
+// Whether the child lost some of that day, while most of their class was in school.
+fn School.may_hold_against(self, name: Str, day: Int, kind: Kind) -> Bool {
   child = @children.first_where(other => other.name == name) else return false
   class = child.seats[day].class else return false
-  @halves(child, day).any(status => is_absence(status)) and not @is_set_aside(class, day)
+  if @is_set_aside(class, day) { return false }
+  if kind is :short_days { return @was_cut_short(child, day) }
+  @halves(child, day).any(status => is_absence(status))
 }
 
-test "no pattern rests on a set-aside day, or on one with no absent mark" (seed: Int) {
+test "no pattern rests on a set-aside day, or on one that the child didn't lose" (seed: Int) {
   school = drawn_school.draw(seed)
   for found in school.real_patterns() {
-    for (name, days) in found.days { expect days.all(day => school.may_hold_against(name, day)) }
+    for (name, days) in found.days {
+      expect days.all(day => school.may_hold_against(name, day, found.kind))
+    }
   }
 }

@@ -25,6 +25,7 @@ pub fn stay_in(class: Str, first: Str, last: Str? = none) -> Enrollment {
 
 table halves(letter: u8) -> (Status, Status) {
   '.'  => (:present, :present)
+  's'  => (:present, :present)  // but cut short
   'X'  => (:unexplained, :unexplained)
   'E'  => (:excused, :excused)
   'a'  => (:unexplained, :present)
@@ -46,6 +47,7 @@ pub fn history_of(pupil: Str, letters: Str) -> History {
       class: "oak",
       morning: Outcome { status: halves(letter).0, late: false, conflict: false },
       afternoon: Outcome { status: halves(letter).1, late: false, conflict: false },
+      is_cut_short: letter == 's',
     })
   }
 

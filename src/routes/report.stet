@@ -42,6 +42,7 @@ fn view(pattern: Pattern, files: [PupilFile]) -> PatternView {
   (kind, weekday) = match pattern.kind {
     :long_absence => ("long_absence", none)
     :frequent_absence => ("frequent_absence", none)
+    :short_days => ("short_days", none)
     :repeated_weekday(day) => ("repeated_weekday", some(day))
     :stretched_holidays => ("stretched_holidays", none)
     :siblings_together => ("siblings_together", none)

@@ -1,5 +1,5 @@
 import server/scenarios
-import /src/autumn { school_days, with_autumn }
+import /src/autumn { Autumn, school_days, with_autumn }
 import /src/roster { Enrollment }
 import /src/samples
 import /src/scene { enroll, movement_form, School, with_school }
@@ -258,5 +258,30 @@ test "a child who misses 16 of 80 half days on four occasions is listed, and at 
     expect oak.listed("10-27") == ["Ben frequent_absence 4: {bens_days.join(" ")}"]
     oak.mark_half(["Ben"], "10-20", "afternoon", "present")
     expect oak.listed("10-27").is_empty()
+  })
+}
+
+// The last arrival and the last pickup are at these times.
+fn cut_cys_days_short(oak: Autumn, arrival: Str = "09:30", pickup: Str = "15:00") {
+  for date in ["09-07", "09-14"] { oak.record_movement("Cy", date, "arrival", "09:30") }
+  for date in ["09-11", "09-18"] { oak.record_movement("Cy", date, "pickup", "15:00") }
+  oak.record_movement("Cy", "09-21", "arrival", arrival)
+  oak.record_movement("Cy", "09-25", "pickup", pickup)
+}
+
+test "a child who loses half an hour on six days is listed, unless they came back" {
+  with_autumn([], oak => {
+    cut_cys_days_short(oak)
+    expect oak.listed("09-25") == ["Cy short_days 6: 09-07 09-11 09-14 09-18 09-21 09-25"]
+    oak.record_movement("Cy", "09-18", "arrival", "15:10")
+    expect oak.listed("09-25").is_empty()
+  })
+}
+
+test "29 minutes don't cut a day short" {
+  (arrival, pickup) = each(("09:29", "15:00"), ("09:30", "15:01"))
+  with_autumn([], oak => {
+    cut_cys_days_short(oak, arrival, pickup)
+    expect oak.listed("09-25").is_empty()
   })
 }
