@@ -8,9 +8,10 @@ import server/saved_state { Tx }
 import ./attendance { Reports }
 import ./calendar { Calendar, Session }
 import ./facts { Marks, Note, Outcome }
+import ./follow_ups { FollowUp }
 import ./roles { Role }
 import ./roster { Pupil }
-import ./state { State }
+import ./state { follow_up_owner, State }
 
 // Who is asking. The fields are private, so that handlers can't test them.
 pub check Viewer { id: Text, role: Role }
@@ -53,6 +54,11 @@ pub fn Viewer.permit_withdrawing(self, note: Note) {
   if note.author != @id and not @role.does_office_work() {
     fail error.forbidden("someone else wrote this note")
   }
+}
+
+// A `Principal` caller has passed this already, but the proofs can't see that.
+pub fn Viewer.permit_following_up(self) {
+  if @role is not :principal { fail error.forbidden() }
 }
 
 // The office may have a whole school's phone calls to write up.
@@ -122,6 +128,19 @@ pub fn files(state: State, viewer: Viewer) -> List<PupilFile> {
   }
 
   state.pupils.all().keys().filter_map(id => open_file(state, viewer, id))
+}
+
+// A child's follow-ups and their ids, oldest first.
+pub fn follow_ups_of(state: State, viewer: Viewer, id: Str) -> List<(Text, FollowUp)> {
+  claim if succeeds { viewer.role is :principal }
+
+  viewer.permit_following_up()
+  if not state.pupils.has(id) { fail error.not_found() }
+  reader = private_rows.read_as(follow_up_owner)
+  state.follow_ups.all().under(id).map(row => {
+    follow_up = row.value().read(reader) else panic("a follow-up belongs to the principal")
+    (copy row.key().1, copy follow_up)
+  })
 }
 
 type Opening = opened(PupilFile) | refused(error.Error)

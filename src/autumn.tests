@@ -81,3 +81,11 @@ pub fn Autumn.listed(self, as_of: Str) -> List<Text> {
     "{name} {kind} {occasions}: {dates_at(report, "patterns.{i}.dates")}"
   })
 }
+
+pub fn follow_up_form(dates: List<Text>, text: Str = "Rang home") -> Text {
+  json.object().put("dates", dates).put("text", text).finish()
+}
+
+pub fn Autumn.follow_up(self, name: Str, dates: [Text]) -> Reply {
+  @head.post(@path(name, "follow-ups"), follow_up_form(dates.map(date => "2026-{date}")))
+}

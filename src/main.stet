@@ -14,6 +14,7 @@ import server/saved_state
 import ./access
 import ./roles { Role }
 import ./routes/classes
+import ./routes/follow_ups
 import ./routes/movements
 import ./routes/notes
 import ./routes/people
@@ -27,8 +28,13 @@ import ./school_clock
 import ./state { database }
 
 // A child's rows can only be read through the functions that are listed here. The rules show them
-// to nobody, and the other two have claims about whom they let in.
-claim never uses private_rows.read_as except [access.open_file, access.roll, state.State.rules]
+// to nobody, and the others have claims about whom they let in.
+claim never uses private_rows.read_as except [
+  access.open_file,
+  access.roll,
+  access.follow_ups_of,
+  state.State.rules,
+]
 
 // Whoever gets an account's code can sign in as that person. So only these two make codes, set
 // passwords and roles or let someone back in, and each has a claim about who may call it.
@@ -47,6 +53,7 @@ fn add_routes(edit router: http.Router<Text>) {
   records.add_routes(edit router)
   movements.add_routes(edit router)
   notes.add_routes(edit router)
+  follow_ups.add_routes(edit router)
   report.add_routes(edit router)
   router.health("/healthz", () => true)
 }

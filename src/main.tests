@@ -4,6 +4,7 @@ import tasks
 import server/access_test { Customer }
 import server/request_search
 import server/scenarios { Reply }
+import ./autumn
 import ./roster { Enrollment }
 import ./samples { stay_in }
 import ./scene { School, add_person, log_in, marks_form, movement_form, with_school, with_server }
@@ -82,6 +83,8 @@ fn set_up_family(name: Str) -> Customer {
       .status()
     == 201
   expect parent.client.post("/pupils/{child}/notes", note).status() == 201
+  follow_up = autumn.follow_up_form(["2027-02-26"], "Rang {name}")
+  expect head.post("/pupils/{child}/follow-ups", follow_up).status() == 201
 
   // Without these, the test would try the two routes on the spare, and end that session early.
   aunt = scene.invite(head, "{name}-aunt", "parent").text_at("id")
@@ -102,6 +105,7 @@ fn set_up_family(name: Str) -> Customer {
       "POST /pupils",
       "PUT /pupils/:id",
       "POST DELETE /pupils/:id/movements/*",
+      "/pupils/:id/follow-ups/*",
     ],
     leavers: [(spare.client, head.new_request("DELETE", "/people/{spare.id}", ""))],
   }

@@ -5,6 +5,7 @@ import server/saved_state { Tx }
 import server/store
 import ./calendar { Calendar, Closure, Term }
 import ./facts { Marks, Movement, Note }
+import ./follow_ups { FollowUp }
 import ./roles { Role }
 import ./roster { Class, Pupil }
 
@@ -20,6 +21,8 @@ pub type State {
   pub marks: store.Table<(Text, Date), Private<Marks>> = store.Table(),
   pub movements: store.Table<(Text, Date, Text), Private<Movement>> = store.Table(),
   pub notes: store.Table<(Text, Text), Private<Note>> = store.Table(),
+  // Their keys begin with the child's id too, but their owner is `follow_up_owner`.
+  pub follow_ups: store.Table<(Text, Text), Private<FollowUp>> = store.Table(),
   // When each parent's and teacher's latest notes were accepted, oldest first.
   pub note_times: store.Table<Text, List<Moment>, store.Unsaved> = store.Table(),
 }
@@ -27,6 +30,9 @@ pub type State {
 pub State is store.Tables
 
 pub const database = saved_state.Database<State>.new()
+
+// This is no child's id, so a child's file can't open their follow-ups.
+pub const follow_up_owner = "principal"
 
 pub fn State.calendar(self) -> Calendar {
   Calendar { terms: @terms.all().values(), closures: @closures.all().values() }
@@ -72,8 +78,19 @@ pub State is saved_state.Stored {
   // Each rule is proved for every route, and checked on every change as well.
   fn rules(before: State, after: State, edit tx: Tx) {
     // A new table won't compile until it's listed here.
-    State { inviters, classes, terms, closures, pupils, marks, movements, notes, note_times } =
-      after
+    State {
+      inviters,
+      classes,
+      terms,
+      closures,
+      pupils,
+      marks,
+      movements,
+      notes,
+      follow_ups,
+      note_times,
+    } = after
+
     is_office = Role.of_rank(tx.role).does_office_work()
 
     invites = inviters.all_changes(before.inviters, (_, _, by) => {
@@ -154,6 +171,26 @@ pub State is saved_state.Stored {
       note_times.all_changes(before.note_times, (id, _, _) => id == tx.user_id and counts_one)
     kept_counts = tx.keeps_rule("nobody earns a note back, or uses up another's", only_grow)
     proved require kept_counts
+
+    by_principal = follow_ups.all_changes(before.follow_ups, (_, _, saved) => {
+      if Role.of_rank(tx.role) is not :principal { return false }
+      row = saved else return true
+      row.read(private_rows.read_as(follow_up_owner))?.author == tx.user_id
+    })
+
+    kept_follow_ups =
+      tx.keeps_rule("only the principal follows up, in private and in their own name", by_principal)
+    proved require kept_follow_ups
+
+    records_stand = follow_ups.all_changes(before.follow_ups, (_, _, _) => false)
+      or (terms.all_changes(before.terms, (_, _, _) => false)
+        and closures.all_changes(before.closures, (_, _, _) => false)
+        and pupils.all_changes(before.pupils, (_, _, _) => false)
+        and marks.all_changes(before.marks, (_, _, _) => false)
+        and movements.all_changes(before.movements, (_, _, _) => false)
+        and notes.all_changes(before.notes, (_, _, _) => false))
+    kept_records = tx.keeps_rule("follow-ups and records never change together", records_stand)
+    proved require kept_records
 
     // A misfiled row would make every later read of that child panic.
     are_filed = pupils.all_changes(before.pupils, (id, _, row) => (row?.owner else id) == id)

@@ -146,6 +146,47 @@ test "nobody earns a note back, or uses up another's" {
   expect not is_allowed("pat", :parent, state => state.note_times.put("sam", times(1)))
 }
 
+fn follow_up_by(author: Str, owner: Str = follow_up_owner) -> Private<FollowUp> {
+  date = on("2027-01-04")
+  Private(owner, FollowUp { author, made: date, dates: [date], text: "Rang home" })
+}
+
+test "only the principal follows up, in private and in their own name" {
+  var before = small_school()
+  before.follow_ups.put(("ada", "1"), follow_up_by("deputy"))
+  role = each(Role.all)
+  expect passes_rules(before, "head", role, state => state.follow_ups.remove(("ada", "1")))
+    == (role is :principal)
+
+  (author, owner) = (each("head", "deputy"), each(follow_up_owner, "ada"))
+  expect is_allowed(
+    "head",
+    role,
+    state => state.follow_ups.put(("ada", "1"), follow_up_by(author, owner)),
+  ) == (role is :principal and author == "head" and owner != "ada")
+}
+
+test "follow-ups and records never change together" {
+  date = on("2027-01-04")
+  (follows_up, table_name) =
+    (each(true, false), each("terms", "closures", "pupils", "marks", "movements", "notes"))
+  allowed = is_allowed("head", :principal, state => {
+    if follows_up { state.follow_ups.put(("ada", "1"), follow_up_by("head")) }
+    pickup = Movement { kind: :pickup, time: samples.at("11:00") }
+    match table_name {
+      "terms" => state.terms.remove("spring")
+      "closures" =>
+        state.closures.put("snow", Closure { first: date, last: date, kind: :unplanned })
+      "pupils" => state.pupils.remove("ada")
+      "marks" => state.marks.put(("ada", date), Private("ada", Marks {}))
+      "movements" => state.movements.put(("ada", date, "1"), Private("ada", pickup))
+      else => state.notes.remove(("ada", "sam's"))
+    }
+  })
+
+  expect allowed == not follows_up
+}
+
 test "each row belongs to the child in its key" {
   (date, pickup) = (on("2027-01-04"), Movement { kind: :pickup, time: samples.at("11:00") })
   ben = Pupil { name: "Ben", household: none, guardians: [], enrollments: [] }
