@@ -1,5 +1,5 @@
 import server/scenarios
-import /src/autumn { Autumn, school_days, with_autumn }
+import /src/autumn { Autumn, dates_at, school_days, with_autumn }
 import /src/roster { Enrollment }
 import /src/samples
 import /src/scene { enroll, movement_form, School, with_school }
@@ -283,5 +283,80 @@ test "29 minutes don't cut a day short" {
   with_autumn([], oak => {
     cut_cys_days_short(oak, arrival, pickup)
     expect oak.listed("09-25").is_empty()
+  })
+}
+
+fn counts(report: scenarios.Reply) -> (Int, Int) {
+  (report.int_at("found"), report.int_at("followed_up"))
+}
+
+const dees_mondays: List<Text> = ["09-14", "09-21", "09-28"]
+
+test "a pattern that's followed up makes room for the next, until it has a new date" {
+  with_autumn([], oak => {
+    oak.mark(["Ada"], school_days("10-21", "10-30"), "absent")
+    oak.mark(["Ben"], bens_days, "absent")
+    cut_cys_days_short(oak)
+    oak.mark(["Dee"], dees_mondays, "absent")
+    expect oak.listed("10-27").map(line => Text(line.cut(':').0)) == [
+      "Ada long_absence 1",
+      "Ben frequent_absence 4",
+      "Cy short_days 6",
+      "Dee repeated_weekday 3",
+    ]
+
+    expect oak.follow_up("Ada", school_days("10-21", "10-27")).status() == 201
+    short_list = oak.report("10-27", "&limit=1")
+    expect short_list.text_at("patterns.0.pupils.0.name") == "Ben" and counts(short_list) == (3, 1)
+    expect short_list.int_at("patterns.size") == 1
+
+    everything = oak.report("10-27", "&all=true")
+    expect everything.text_at("patterns.0.pupils.0.name") == "Ada" and counts(everything) == (4, 1)
+    expect everything.json_at("patterns.0.pupils.0.new_dates") == "[]"
+    expect counts(oak.report("10-27", "&all=false")) == (3, 1)
+
+    expect oak.listed("10-28")[0] == "Ada long_absence 1: 10-21 10-22 10-23 10-26 10-27 10-28"
+    expect dates_at(oak.report("10-28"), "patterns.0.pupils.0.new_dates") == "10-28"
+
+    expect oak.follow_up("Ben", bens_days).status() == 201
+    expect oak.follow_up("Cy", ["09-07", "09-11", "09-14", "09-18", "09-21", "09-25"]).status()
+      == 201
+    expect oak.listed("10-27") == ["Dee repeated_weekday 3: 09-14 09-21 09-28"]
+  })
+}
+
+test "a correction or a withdrawal brings a pattern back, with all its dates" {
+  with_autumn([], oak => {
+    oak.mark(["Dee"], dees_mondays, "absent")
+    first = oak.follow_up("Dee", dees_mondays).text_at("id")
+    expect counts(oak.report("09-30")) == (0, 1)
+
+    oak.mark(["Dee"], ["09-07"], "absent")
+    expect oak.listed("09-30") == ["Dee repeated_weekday 4: 09-07 09-14 09-21 09-28"]
+    expect dates_at(oak.report("09-30"), "patterns.0.pupils.0.new_dates") == "09-07"
+
+    expect oak.follow_up("Dee", ["09-07"]).status() == 201
+    expect counts(oak.report("09-30")) == (0, 1)
+    scenarios.kill()
+    scenarios.start([])
+    expect counts(oak.report("09-30")) == (0, 1)
+
+    expect oak.head.delete(oak.path("Dee", "follow-ups/{first}")).status() == 204
+    expect dates_at(oak.report("09-30"), "patterns.0.pupils.0.new_dates") == "09-14 09-21 09-28"
+  })
+}
+
+test "siblings stay on the list until each one's dates are followed up" {
+  with_autumn(["Eve", "Fay"], oak => {
+    dates: List<Text> = ["09-08", "09-16", "09-24"]
+    oak.mark(["Eve", "Fay"], dates, "absent")
+    expect oak.follow_up("Eve", dates).status() == 201
+    expect oak.listed("09-25") == ["Eve siblings_together 3: 09-08 09-16 09-24"]
+    report = oak.report("09-25")
+    expect [0, 1].map(i => dates_at(report, "patterns.0.pupils.{i}.new_dates"))
+      == ["", "09-08 09-16 09-24"]
+
+    expect oak.follow_up("Fay", dates).status() == 201
+    expect counts(oak.report("09-25")) == (0, 1)
   })
 }
