@@ -1,6 +1,7 @@
-// Crashes, power cuts and disk faults during the changes that take something away, or that alter
-// which days count. main.tests has the same for new marks, movements and notes.
+// Crashes, power cuts and disk faults during follow-ups, and the changes that take something away
+// or alter which days count. main.tests has the same for new marks, movements and notes.
 import server/scenarios { Call, anonymous, power_loss, start, wait }
+import ./autumn { follow_up_form }
 import ./samples { stay_in }
 import ./scene { School, class_form, marks_form, movement_form, pupil_form, with_school }
 
@@ -188,5 +189,42 @@ test "whatever fails, a term that was cut short stays so" {
     id = school.office.get("/calendar").text_at("terms.0.id")
     change = school.office_call("PUT", "/terms/{id}", scene.term_form("2027-01-04", "2027-02-25"))
     expect_kept(change, 200, "0 0 2 0", "0 0 0 0", () => school.fridays_totals())
+  })
+}
+
+fn School.follow_ups_and_totals(self) -> Text {
+  count = @head.get("/pupils/{@ada}/follow-ups").int_at("follow_ups.size")
+  "{count} follow-up, {@fridays_totals()}"
+}
+
+test "whatever fails, a follow-up is saved once" {
+  set_time_limit(5m)
+  with_absence(school => {
+    head = school.head.with_header("idempotency-key", "change")
+    change = head.new_request("POST", "/pupils/{school.ada}/follow-ups", follow_up_form([friday]))
+    expect_kept(
+      change,
+      201,
+      "0 follow-up, 0 0 2 0",
+      "1 follow-up, 0 0 2 0",
+      () => school.follow_ups_and_totals(),
+    )
+  })
+}
+
+test "whatever fails, a follow-up that was withdrawn stays withdrawn" {
+  set_time_limit(5m)
+  with_absence(school => {
+    path = "/pupils/{school.ada}/follow-ups"
+    id = school.head.post(path, follow_up_form([friday])).text_at("id")
+    change =
+      school.head.with_header("idempotency-key", "change").new_request("DELETE", "{path}/{id}", "")
+    expect_kept(
+      change,
+      204,
+      "1 follow-up, 0 0 2 0",
+      "0 follow-up, 0 0 2 0",
+      () => school.follow_ups_and_totals(),
+    )
   })
 }

@@ -1,7 +1,9 @@
-// Whatever happens to other children, Ada's parent gets the same reply from every route.
+// Whatever happens to other children or to follow-ups, Ada's parent gets the same reply from every
+// route.
 // server/two_worlds can't do this here, since its search outgrows the test runner's limits.
 import json
 import server/scenarios { Reply, TestClient }
+import ./autumn { follow_up_form }
 import ./roster { Enrollment }
 import ./samples { stay_in }
 import ./scene { Person, School, add_person, marks_form, movement_form, with_school }
@@ -13,7 +15,12 @@ const dates = ["2027-02-01", "2027-02-08", "2027-02-22"]
 const cold = `{"first":"2027-02-01","last":"2027-02-22","text":"A cold"}`
 
 // The ids that Pat mustn't be able to tell from one that was never used.
-data Hidden { child: Text = "unused", note: Text = "unused", movement: Text = "unused" }
+data Hidden {
+  child: Text = "unused",
+  note: Text = "unused",
+  movement: Text = "unused",
+  follow_up: Text = "unused",
+}
 
 fn family_form(name: Str, household: Str, guardians: List<Text>, stay: Enrollment) -> Text {
   stays: List<Enrollment> = [stay]
@@ -29,6 +36,7 @@ fn family_form(name: Str, household: Str, guardians: List<Text>, stay: Enrollmen
 fn School.body_for(self, route: Str, hidden: Hidden) -> Text {
   if route.ends_with("/notes") { return cold }
   if route.ends_with("/movements") { return movement_form(dates[0], "arrival", "09:30") }
+  if route.ends_with("/follow-ups") { return follow_up_form([dates[0]]) }
   if route.contains("/registers/") { return marks_form([hidden.child], "present") }
   if route.starts_with("/pupils") {
     return family_form("Cy", "Okafor", [@parent.id], stay_in(@oak, "2027-01-04"))
@@ -45,6 +53,25 @@ fn summary(reply: Reply) -> Text {
   "{reply.status()} {headers} {reply.body}"
 }
 
+fn School.try_route(
+  self,
+  client: TestClient,
+  method: Str,
+  route: Str,
+  id: Str,
+  hidden: Hidden,
+) -> Text {
+  path = route
+    .replace(":id", id)
+    .replace(":note", hidden.note)
+    .replace(":movement", hidden.movement)
+    .replace(":follow_up", hidden.follow_up)
+    .replace(":date", dates[0])
+    .replace(":session", "morning")
+  body = if method == "GET" or method == "DELETE" { "" } else { @body_for(route, hidden) }
+  "{method} {route}: {summary(client.call(method, path, body))}"
+}
+
 // Pat's reply from each route, for Ada, her class and the hidden ids. Routes that are added later
 // are tried too. Pat also writes a note, which is withdrawn at the end.
 fn School.all_that_pat_sees(self, hidden: Hidden, key: Str) -> List<Text> {
@@ -56,14 +83,7 @@ fn School.all_that_pat_sees(self, hidden: Hidden, key: Str) -> List<Text> {
     if route == "/logout" { continue }
     for id in [@ada, @oak, hidden.child].first_items(if route.contains(":id") { 3 } else { 1 }) {
       if method == "POST" and route == "/pupils/:id/notes" and id == @ada { continue }
-      path = route
-        .replace(":id", id)
-        .replace(":note", hidden.note)
-        .replace(":movement", hidden.movement)
-        .replace(":date", dates[0])
-        .replace(":session", "morning")
-      body = if method == "GET" or method == "DELETE" { "" } else { @body_for(route, hidden) }
-      seen.push("{method} {route}: {summary(pat.call(method, path, body))}")
+      seen.push(@try_route(pat, method, route, id, hidden))
     }
   }
 
@@ -173,4 +193,33 @@ test "a parent learns nothing of their child's sibling, who has another guardian
     :rewrite(:cy, false, true),
     :new_sibling,
   ])
+}
+
+// Pat's replies, and the teacher's and the office's from each read and each route for follow-ups.
+fn School.all_that_others_see(self, hidden: Hidden, key: Str) -> List<Text> {
+  var seen = @all_that_pat_sees(hidden, key)
+  for (method, route) in scenarios.served_routes() {
+    if method != "GET" and not route.contains("/follow-ups") { continue }
+    for client in [@teacher.client, @office] {
+      for id in [@ada, @oak] { seen.push(@try_route(client, method, route, id, hidden)) }
+    }
+  }
+
+  seen
+}
+
+test "nobody but the principal can tell that a child has a follow-up, or had one" {
+  with_school(school => {
+    school.mark([school.ada], dates[0], "absent")
+    at_first = school.all_that_others_see(Hidden {}, "first")
+
+    // Pat's next write has the same key.
+    (head, path) =
+      (school.head.with_header("idempotency-key", "made"), "/pupils/{school.ada}/follow-ups")
+    hidden = Hidden { follow_up: head.post(path, follow_up_form([dates[0]])).text_at("id") }
+    expect school.all_that_others_see(hidden, "made") == at_first
+
+    expect school.head.delete("{path}/{hidden.follow_up}").status() == 204
+    expect school.all_that_others_see(hidden, "withdrawn") == at_first
+  })
 }
