@@ -22,6 +22,7 @@ data Gaps { unmarked: Int, half_days: Int }
 
 data Report is Json {
   found: Int,
+  followed_up: Int,
   patterns: List<Pattern>,
   set_aside: List<SetAside>,
   unmarked: List<Gaps>,
@@ -39,6 +40,9 @@ const flu_day = day_of(2026, 6, 22)
 const stretched_days = [day_of(2025, 12, 19), day_of(2026, 4, 13)]
 const sibling_days = [day_of(2026, 5, 12), day_of(2026, 6, 3), day_of(2026, 7, 2)]
 
+const short_days =
+  day_of(2026, 7, 6).through(day_of(2026, 7, 13)).filter(date => date.weekday() <= 5)
+
 // The terms of the school year that ends in `year`.
 fn terms_of(year: Int) -> List<(Date, Date)> {
   [
@@ -54,6 +58,8 @@ fn is_planted_absence(class: Int, seat: Int, date: Date) -> Bool {
     (0, 1..=14) => date == flu_day
     (1, 0) => stretched_days.has(date)
     (2 | 3, 0) => sibling_days.has(date)
+    (4, 0) => true
+    (6, 0) => date.month == 6 and date.day is 1 | 2 | 10 | 11 | 18 | 19 | 29 | 30
     else => false
   }
 }
@@ -129,8 +135,14 @@ fn check_report(api: web.Client) {
       "{names} {pattern.kind} {pattern.dates.size}"
     })
 
-  if planted
-      != ["0/0 repeated_weekday 5", "2/0 3/0 siblings_together 3", "1/0 stretched_holidays 2"] {
+  if planted != [
+    "4/0 long_absence 207",
+    "6/0 frequent_absence 8",
+    "8/0 short_days 6",
+    "0/0 repeated_weekday 5",
+    "2/0 3/0 siblings_together 3",
+    "1/0 stretched_holidays 2",
+  ] {
     panic("the planted patterns weren't found")
   }
 
@@ -154,6 +166,28 @@ fn check_longest_record(api: web.Client, pupil: Str, school_days: [Date]) {
   }
 }
 
+// The child who never came gets 1,000 of the largest follow-ups, which name their latest days.
+fn check_follow_ups(api: web.Client, pupil: Str, school_days: [Date]) {
+  latest = school_days.last_items(366)
+  dates = List.filled_by(366, i => latest[i % latest.size])
+  form = json.object().put("dates", dates).put("text", "a".repeat(4_000)).finish()
+  _ = tasks.map_index(
+    1_000,
+    max_tasks: 20,
+    _ => api.post_json<Created>("/pupils/{pupil}/follow-ups", form),
+  )
+  if api.get("/pupils/{pupil}/follow-ups").body.size < 6_000_000 {
+    panic("some follow-ups are missing")
+  }
+
+  began = Clock.monotonic()
+  report = api.get_json<Report>("/patterns?as_of={last_day}")
+  Log.line("left out {report.followed_up} in {Clock.monotonic() - began}")
+  if report.followed_up != 1 or report.patterns.any(pattern => pattern.pupils[0].name == "4/0") {
+    panic("the long absence wasn't followed up")
+  }
+}
+
 fn main() {
   url = settings.url("URL") else panic("URL isn't set")
   years = settings.int("YEARS", 1, 10) else 1
@@ -167,9 +201,15 @@ fn main() {
   }
 
   first_seats = tasks.map_index(class_count, number => add_class(api, number, school_days))
+  for date in short_days {
+    arrival = json.object().put("date", date).put("kind", "arrival").put("time", "10:45")
+    _ = api.post_json<Created>("/pupils/{first_seats[8]}/movements", arrival.finish())
+  }
+
   _ = exec.stop(server, :kill, 0s)
   server = start()
   check_longest_record(api, first_seats[0], school_days)
   check_report(api)
+  check_follow_ups(api, first_seats[4], school_days)
   if exec.stop(server, :term, 30s) is not :exited(0) { panic("the server didn't stop cleanly") }
 }
