@@ -104,10 +104,12 @@ pub fn Day.last_session(self) -> Session {
   if @afternoon is none { :morning } else { :afternoon }
 }
 
-// Whether anything is known about either half.
-pub fn Day.is_marked(self) -> Bool {
-  Session.all.any(session => @status(session) is some(status) and status is not :unmarked)
+pub fn Day.is_known(self, session: Session) -> Bool {
+  @status(session) is some(status) and status is not :unmarked
 }
+
+// Whether anything is known about either half.
+pub fn Day.is_marked(self) -> Bool { Session.all.any(session => @is_known(session)) }
 
 pub data Totals { present: Int = 0, excused: Int = 0, unexplained: Int = 0, unmarked: Int = 0 }
 pub Totals is Json

@@ -55,15 +55,22 @@ pub spec fn days_gone(child: History) -> [Day] {
   })
 }
 
+pub spec fn not_set_aside(child: History, school_days: [Date]) -> [Date] {
+  school_days.filter(date => every day in child.days_set_aside { day.date != date })
+}
+
 pub spec fn is_long_gone(child: History, school_days: [Date]) -> Bool {
-  not_set_aside = school_days.filter(date => every day in child.days_set_aside { day.date != date })
-  lately(days_gone(child), not_set_aside, 10).size >= 5
+  lately(days_gone(child), not_set_aside(child, school_days), 10).size >= 5
+}
+
+pub spec fn is_absent_for_a_fifth(days: [Day]) -> Bool {
+  absent = days.count(day => is_absence(day.morning)) + days.count(day => is_absence(day.afternoon))
+  marked = days.count(day => is_known(day.morning)) + days.count(day => is_known(day.afternoon))
+  5 * absent >= marked
 }
 
 pub spec fn is_often_absent(days: [Day]) -> Bool {
-  absent = days.count(day => is_absence(day.morning)) + days.count(day => is_absence(day.afternoon))
-  marked = days.count(day => is_known(day.morning)) + days.count(day => is_known(day.afternoon))
-  occasions_in(days, missed(days)) >= 4 and 5 * absent >= marked
+  occasions_in(days, missed(days)) >= 4 and is_absent_for_a_fifth(days)
 }
 
 pub spec fn has_many_short_days(days: [Day]) -> Bool { days.count(day => day.is_cut_short) >= 6 }

@@ -2,7 +2,6 @@
 import time { Date }
 import ./attendance { Day, is_absence }
 import ./calendar { Session }
-import ./facts { Status }
 
 // `days` are in order of date. `without` moves those that are set aside to `days_set_aside`.
 pub data History { pupil: Text, household: Text?, days: List<Day>, days_set_aside: List<Day> = [] }
@@ -135,17 +134,18 @@ pub fn History.within(self, dates: [Date]) -> History {
 
 pub fn History.missed_count(self) -> Int { @days.count(day => day.is_missed()) }
 
-// How many half days have a status that passes `is_wanted`.
-pub fn History.count_halves(self, is_wanted: fn(Status) -> Bool) -> Int {
-  @days.count(day => day.morning is some(half) and is_wanted(half.status))
-    + @days.count(day => day.afternoon is some(half) and is_wanted(half.status))
-}
-
 // The days missed since the last on which the child was present, even if that one is set aside.
 pub fn History.missed_since_last_seen(self) -> List<Day> {
-  attended = (@days + @days_set_aside).filter(day => day.is_attended())
-  last_seen = attended.map(day => day.date).max()
-  @days.filter(day => day.is_missed() and not (last_seen is some(seen) and day.date <= seen))
+  @days.filter(day => {
+    day.is_missed()
+      and not is_seen_from(day.date, @days)
+      and not is_seen_from(day.date, @days_set_aside)
+  })
+}
+
+fn is_seen_from(first: Date, days: [Day]) -> Bool {
+  // The latest days are the likeliest, so this starts with them.
+  days.find_last_where(day => day.is_attended() and first <= day.date) is not none
 }
 
 spec fn is_same_absence(day: Day, other: Day) -> Bool {

@@ -27,10 +27,9 @@ spec fn is_reported(patterns: [Pattern], pupil: Text, kind: Kind) -> Bool {
   any pattern in patterns { pattern.kind == kind and pattern.names(pupil) }
 }
 
-spec fn has_habit(
+spec fn has_own_habit(
   child: History,
   kind: Kind,
-  children: [History],
   school_days: [Date],
   holidays: [Holiday],
 ) -> Bool {
@@ -41,7 +40,21 @@ spec fn has_habit(
       habits.keeps_missing(habits.lately(child.days, school_days, 40), Int(weekday) + 1)
     :short_days => habits.has_many_short_days(habits.lately(child.days, school_days, 40))
     :stretched_holidays => habits.keeps_stretching(child.days, holidays)
-    :siblings_together => habits.is_often_out_with_a_sibling(child, children, school_days)
+    :siblings_together => false
+  }
+}
+
+spec fn has_habit(
+  child: History,
+  kind: Kind,
+  children: [History],
+  school_days: [Date],
+  holidays: [Holiday],
+) -> Bool {
+  if kind is :siblings_together {
+    habits.is_often_out_with_a_sibling(child, children, school_days)
+  } else {
+    has_own_habit(child, kind, school_days, holidays)
   }
 }
 

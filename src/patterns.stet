@@ -117,6 +117,7 @@ fn search(children: [History], school_days: [Date], holidays: [Holiday]) -> List
 
   var patterns = household_patterns(children, school_days)
   for done, child in children {
+    invariant every pattern in patterns { pattern.rests_on(children) }
     invariant every pattern in patterns { pattern.is_a_habit(children, school_days, holidays) }
     invariant every other in children {
       if habits.is_often_out_with_a_sibling(other, children, school_days) {
@@ -132,14 +133,28 @@ fn search(children: [History], school_days: [Date], holidays: [Holiday]) -> List
       }
     }
 
-    if long_absence(child, school_days) is some(found) { patterns.push(found) }
-    if frequent_absence(child, school_days) is some(found) { patterns.push(found) }
-    if short_days(child, school_days) is some(found) { patterns.push(found) }
-    patterns.append(weekday_patterns(child, school_days))
-    if stretched_holidays(child, holidays) is some(found) { patterns.push(found) }
+    patterns.append(own_patterns(child, school_days, holidays))
   }
 
   patterns.sort_by(rank)
+  patterns
+}
+
+// The patterns that are about this child alone.
+fn own_patterns(child: History, school_days: [Date], holidays: [Holiday]) -> List<Pattern> {
+  claim every pattern in result {
+    pattern.is_about(child) and has_own_habit(child, pattern.kind, school_days, holidays)
+  }
+
+  claim every kind: Kind {
+    if has_own_habit(child, kind, school_days, holidays) { is_reported(result, child.pupil, kind) }
+  }
+
+  var patterns = weekday_patterns(child, school_days)
+  if stretched_holidays(child, holidays) is some(found) { patterns.push(found) }
+  if long_absence(child, school_days) is some(found) { patterns.push(found) }
+  if frequent_absence(child, school_days) is some(found) { patterns.push(found) }
+  if short_days(child, school_days) is some(found) { patterns.push(found) }
   patterns
 }
 
@@ -246,8 +261,13 @@ fn long_absence(child: History, school_days: [Date]) -> Pattern? {
   }
 
   missed = child.missed_since_last_seen()
+  prove identical(missed, habits.days_gone(child))
+  if missed.size < min_long_absence_days { return none }
+
   not_set_aside = school_days.filter(date => child.days_set_aside.all(day => day.date != date))
+  prove identical(not_set_aside, habits.not_set_aside(child, school_days))
   first = try not_set_aside.last_items(long_absence_lookback).first()
+  prove missed.filter(day => first <= day.date) == habits.lately(missed, not_set_aside, 10)
   if missed.count(day => first <= day.date) < min_long_absence_days { return none }
   Pattern {
     kind: :long_absence,
@@ -264,16 +284,25 @@ fn frequent_absence(child: History, school_days: [Date]) -> Pattern? {
   }
 
   recent = child.within(school_days.last_items(frequent_lookback))
+  prove recent.days == days
   missed = recent.days.filter(day => day.is_missed())
+  prove missed == habits.missed(days)
   occasions = recent.occasions(missed)
-  absent = recent.count_halves(status => status.is_absent())
-  marked = recent.count_halves(status => status is not :unmarked)
-  if occasions < min_frequent_occasions or 5 * absent < marked { return none }
+  if occasions < min_frequent_occasions or not misses_a_fifth(recent.days) { return none }
   Pattern {
     kind: :frequent_absence,
     occasions,
     evidence: [Evidence { pupil: child.pupil, days: missed }],
   }
+}
+
+// Unmarked half days are left out.
+fn misses_a_fifth(days: [Day]) -> Bool {
+  claim result == habits.is_absent_for_a_fifth(days)
+
+  absent = days.count(day => day.is_absent(:morning)) + days.count(day => day.is_absent(:afternoon))
+  known = days.count(day => day.is_known(:morning)) + days.count(day => day.is_known(:afternoon))
+  5 * absent >= known
 }
 
 fn short_days(child: History, school_days: [Date]) -> Pattern? {
@@ -284,6 +313,7 @@ fn short_days(child: History, school_days: [Date]) -> Pattern? {
   }
 
   recent = child.within(school_days.last_items(short_days_lookback))
+  prove recent.days == habits.lately(child.days, school_days, 40)
   days = recent.days.filter(day => day.is_cut_short)
   if days.size < min_short_days { return none }
   Pattern {
