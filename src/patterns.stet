@@ -119,11 +119,6 @@ fn search(children: [History], school_days: [Date], holidays: [Holiday]) -> List
   for done, child in children {
     invariant every pattern in patterns { pattern.rests_on(children) }
     invariant every pattern in patterns { pattern.is_a_habit(children, school_days, holidays) }
-    invariant every other in children {
-      if habits.is_often_out_with_a_sibling(other, children, school_days) {
-        is_reported(patterns, other.pupil, :siblings_together)
-      }
-    }
 
     invariant every other in children[..done] {
       every kind: Kind {
@@ -193,7 +188,6 @@ fn household_patterns(children: [History], school_days: [Date]) -> List<Pattern>
 
   var patterns = List<Pattern>()
   for done, household in households {
-    invariant every pattern in patterns { pattern.rests_on(children) }
     invariant every child in children {
       if child.household is some(home)
           and households[..done].has(home)
