@@ -1,7 +1,7 @@
 # Notes
 
 ## Open questions
-- **Should a wholly unmarked day be one of `long_absence`'s ten school days?** It is, since the ticket skips only set-aside days there. It's never one of the five, and doesn't end the absence. So once six of the ten are unmarked, a child who may still be away drops off the list.
+None.
 
 ## Rules that must always hold
 1. My child's present, excused, unexplained and unmarked half days add up exactly to those for which they were enrolled and school was open.
@@ -16,6 +16,8 @@
 10. Only the office gets a parent's code, and only the principal a member of staff's.
 11. A pattern with a date that nobody has followed up for that child is never left out of the report, except by `limit`.
 12. Only the principal can see follow-ups, or tell that there are any, and they change no child's record.
+13. A note and the copies that its reply lists are saved together or not at all, even in a crash.
+14. Withdrawing a note, or one of its copies, leaves the others as they were.
 
 ## Other rules
 SPEC.md leaves these open, and the owner has settled them:
@@ -24,6 +26,7 @@ SPEC.md leaves these open, and the owner has settled them:
 - Of the office's records from outside a half day, only a stay that covers it and an earlier pickup count for it. A child who was marked present, but first arrived at 13:30, is present that morning, with no `conflict`.
 - If nobody marked the register, a child who was sent home earlier or has a note stays unmarked.
 - A day that's wholly unmarked doesn't count as a day in school. So a child who missed three Mondays, and whose other Mondays are unmarked, can have a pattern that marking those present would end.
+- A wholly unmarked day is one of `long_absence`'s ten school days. It's never one of the five, and doesn't end the absence. So once six of the ten are unmarked, a child who may still be away drops off the list.
 - If a teacher marks only the absences, the report lists the class in `unmarked`, and most of its patterns are missed. An occasion ends only when the child is present on a day that counts, so seven missed Mondays are one occasion. Any five missed days in ten are then a `long_absence`.
 - "Much of the class" is a third of those enrolled that day, from at least three households, so that one family in a small class can't hide its own absences.
 - "Recurring" means README.md's thresholds, which haven't been tried on a real school's data. One unbroken absence is a pattern only as a `long_absence`, while it lasts, and lateness only as `short_days`. A child who misses the same four days of every week has no weekday that stands out.
@@ -45,10 +48,14 @@ The rest:
 - A school day on which a child wasn't enrolled is still one of `long_absence`'s ten.
 - A follow-up may name a set-aside day, a day of any age, or a day of a child who has left. Its 366 dates are counted as they're sent, with repeats. Any principal may withdraw any follow-up, and a child may have any number.
 - Siblings are pupils whose `household` is spelled exactly the same, so it should be a code, and not a surname that two families share.
+- A parent's or a teacher's note is copied only to siblings whose guardian they are, by rules 5 and 6. Any other sibling is passed over without a trace, in the reply or in the limits.
+- A sibling who is enrolled on any of a note's dates gets a copy, even if school is closed then. One who is passed over counts toward no limit, and gets no copy if they're enrolled later.
+- A copy has the note's words, and all of that sibling's guardians can read it, even those who can't see the child whom it was first about. Nothing else in it points to that child.
+- `siblings` can't be null. A retry's `copies` are those of the first reply, even if a copy has since been withdrawn, or its author taken off that child.
 - Children who weren't enrolled on the latest school day have no patterns, but still count toward their class's past days.
 - A class's current teachers see all of its registers, with each child's status, but no notes. Staff can be guardians too.
-- A child's guardians see each other's notes. Someone who is taken off a child can no longer withdraw theirs. Only the office sees `household` and `guardians`.
+- A child's guardians see each other's notes. Someone who is taken off a child can no longer withdraw theirs. Only the office sees `household` and `guardians`, though `copies` shows a guardian which of their own children share a household.
 - Someone else's child gets 404, as if they didn't exist.
 - A code works once, and for a week. Giving staff a new code without shutting them out, as for a forgotten password, cancels none of theirs. Nobody can shut out or reinvite themselves.
 - A canceled code gets 403 `bad_code`, but until it's replaced or expires, a password that's too short gets 400 first, and over 60 tries in an hour get 429.
-- A body has at most 64 KiB, a name 200 bytes and a note 4,000. A child has at most 1,000 notes from each author, and 50 movements a day. A note that's over both its author's limits gets the daily limit's 429.
+- A body has at most 64 KiB, a name 200 bytes and a note 4,000. A child has at most 1,000 notes from each author, and 50 movements a day. A note that, with its copies, is over both its author's limits gets the daily limit's 429.
