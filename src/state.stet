@@ -157,18 +157,20 @@ pub State is saved_state.Stored {
       tx.keeps_rule("only its author and the office replace or withdraw a note", by_author)
     proved require kept_by_author
 
+    // A note that takes another's place adds no row, but still counts.
+    written = max(notes.size() - before.notes.size(), 1)
     recent = before.recent_note_times(tx.user_id, tx.now)
-    counts_one = recent.size < max_daily_notes and note_times.get(tx.user_id) == recent + [tx.now]
-    are_counted = notes.all_changes(before.notes, (_, _, saved) => {
-      is_office or saved is none or (counts_one and notes.size() <= before.notes.size() + 1)
-    })
+    counts_each = recent.size + written <= max_daily_notes
+      and note_times.get(tx.user_id) == recent + List.filled(written, tx.now)
+    are_counted =
+      notes.all_changes(before.notes, (_, _, saved) => is_office or saved is none or counts_each)
 
     kept_counted =
       tx.keeps_rule("a parent's or a teacher's note counts toward their limit", are_counted)
     proved require kept_counted
 
     only_grow =
-      note_times.all_changes(before.note_times, (id, _, _) => id == tx.user_id and counts_one)
+      note_times.all_changes(before.note_times, (id, _, _) => id == tx.user_id and counts_each)
     kept_counts = tx.keeps_rule("nobody earns a note back, or uses up another's", only_grow)
     proved require kept_counts
 

@@ -141,6 +141,14 @@ test "a parent's or a teacher's note counts toward their limit" {
   expect may_add_notes(each(Role.office, Role.principal), 2, was: 0, becomes: 0)
 }
 
+test "notes that are saved together each count, and all have to fit" {
+  role = each(Role.parent, Role.teacher)
+  expect may_add_notes(role, 3, was: 197, becomes: 200)
+  expect not may_add_notes(role, 3, was: 198, becomes: each(199, 200, 201))
+  expect not may_add_notes(role, 3, was: 5, becomes: each(7, 9))
+  expect not may_add_notes(role, 1, was: 5, becomes: 7)
+}
+
 test "nobody earns a note back, or uses up another's" {
   expect not may_add_notes(:parent, 0, was: 5, becomes: 4)
   expect not is_allowed("pat", :parent, state => state.note_times.put("sam", times(1)))
