@@ -42,3 +42,8 @@ pub fn Pupil.class_on(self, date: Date) -> Str? {
   stay = try @enrollments.first_where(enrollment => enrollment.includes(date))
   stay.class
 }
+
+// Whether the child is enrolled on any date from `first` through `last`, even if school is closed.
+pub fn Pupil.is_enrolled_between(self, first: Date, last: Date) -> Bool {
+  @enrollments.any(stay => max(stay.first, first) <= min(stay.last else last, last))
+}

@@ -14,3 +14,16 @@ test "a child can't be in two classes at once" {
   expect not are_in_order([january, stay_in("elm", "2027-01-29")])
   expect not are_in_order([stay_in("elm", "2026-09-01"), january])
 }
+
+test "a child is enrolled between two dates just if they're in a class on one of those days" {
+  stays = [stay_in("oak", "2027-01-05", "2027-01-06"), stay_in("elm", "2027-01-09")]
+  enrollments: Enrollments = copy stays[..each(0..=2)]
+  pupil = Pupil { name: "Ada", household: none, guardians: [], enrollments }
+  days = on("2027-01-03").through(on("2027-01-10"))
+  for first in days {
+    for last in days {
+      expect pupil.is_enrolled_between(first, last)
+        == days.any(date => first <= date <= last and pupil.class_on(date) is not none)
+    }
+  }
+}

@@ -5,8 +5,9 @@ import json { Json }
 import time { Date }
 import server/http { Created, Reply, Request, Response, SignedIn }
 import server/private_rows { Private }
+import server/saved_state { Tx }
 import server/verbs { Verbs }
-import /src/access
+import /src/access { PupilFile, Viewer }
 import /src/calendar { Session }
 import /src/facts { Note, NoteText }
 import /src/state { database, max_daily_notes, State }
@@ -21,8 +22,15 @@ pub fn add_routes(edit router: http.Router<Text>) {
 }
 
 // Without `last`, the note is for one day.
-data NoteForm is Json { first: Date, last: Date?, session: Session?, text: NoteText }
-  where first <= (last else first), "can't end before it starts"
+data NoteForm is Json {
+  first: Date,
+  last: Date?,
+  session: Session?,
+  text: NoteText,
+  siblings: Bool = false,
+} where first <= (last else first), "can't end before it starts"
+
+data CopyView { pupil: Text, name: Text, note: Text }
 
 data NoteView is Json {
   id: Text,
@@ -31,13 +39,15 @@ data NoteView is Json {
   last: Date,
   session: Session?,
   text: Text,
+  // Only the reply to a request with `siblings` has this.
+  copies: List<CopyView>?,
 }
 
 data NotesView is Json { notes: List<NoteView> }
 
-fn view(id: Str, note: Note) -> NoteView {
+fn view(id: Str, note: Note, copies: List<CopyView>? = none) -> NoteView {
   Note { author, first, last, session, text } = note
-  NoteView { id, author, first, last, session, text }
+  NoteView { id, author, first, last, session, text, copies }
 }
 
 fn list(caller: SignedIn<Text>, request: Request, id: Str) -> NotesView {
@@ -48,29 +58,62 @@ fn list(caller: SignedIn<Text>, request: Request, id: Str) -> NotesView {
   })
 }
 
-fn count_note(edit state: State, author: Str, now: Moment) {
+// The child's siblings who get a copy of this note, in order of id. To a parent, a sibling who
+// isn't theirs doesn't exist.
+fn siblings_for(state: State, viewer: Viewer, child: PupilFile, note: Note) -> List<PupilFile> {
+  if child.pupil.household is none { return [] }
+  access.files(state, viewer).filter(other => {
+    other.id() != child.id()
+      and other.pupil.household == child.pupil.household
+      and other.pupil.is_enrolled_between(note.first, note.last)
+  })
+}
+
+fn count_notes(edit state: State, author: Str, now: Moment, count: Size) {
   recent = state.recent_note_times(author, now)
-  if recent.size >= max_daily_notes {
+  if recent.size + count > max_daily_notes {
     fail error.new(429, "you can write {max_daily_notes} notes in 24 hours", code: "too_many")
   }
 
-  state.note_times.put(author, recent + [now])
+  state.note_times.put(author, recent + List.filled(count, now))
+}
+
+// Returns the note's id.
+fn save(edit state: State, edit tx: Tx, file: PupilFile, note: Note) -> Text {
+  if file.notes(state).count(earlier => earlier.author == note.author) >= max_per_child {
+    fail error.conflict("you have too many notes about this child", code: "too_many")
+  }
+
+  note_id = tx.new_id()
+  state.notes.insert((file.id(), note_id), Private(file.id(), note))
+  note_id
 }
 
 fn create(caller: SignedIn<Text>, request: Request, id: Str, form: NoteForm) -> Response {
   database.write(request, caller, (state, tx) => {
     viewer = access.writer_for(tx)
     file = access.file(state, viewer, id)
-    if viewer.has_daily_limit() { count_note(edit state, tx.user_id, tx.now) }
-    if file.notes(state).count(earlier => earlier.author == tx.user_id) >= max_per_child {
-      fail error.conflict("you have too many notes about this child", code: "too_many")
+    NoteForm { first, last, session, text, siblings: wants_copies } = form
+    note = Note { author: tx.user_id, first, last: last else first, session, text }
+    siblings: List<PupilFile> = if wants_copies {
+      siblings_for(state, viewer, file, note)
+    } else {
+      []
     }
 
-    NoteForm { first, last, session, text } = form
-    note = Note { author: tx.user_id, first, last: last else first, session, text }
-    note_id = tx.new_id()
-    state.notes.insert((id, note_id), Private(id, note))
-    Created(view(note_id, note)).respond()
+    if viewer.has_daily_limit() {
+      count_notes(edit state, tx.user_id, tx.now, 1 + siblings.size)
+    }
+
+    // If any of these is refused, the whole change is undone, with the count.
+    note_id = save(edit state, edit tx, file, note)
+    var copies = List<CopyView>()
+    for sibling in siblings {
+      copy_id = save(edit state, edit tx, sibling, note)
+      copies.push(CopyView { pupil: sibling.id(), name: sibling.pupil.name, note: copy_id })
+    }
+
+    Created(view(note_id, note, if wants_copies { copies } else { none })).respond()
   })
 }
 

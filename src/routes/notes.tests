@@ -1,5 +1,6 @@
 import tasks
 import server/scenarios { TestClient, day, wait }
+import /src/family { Family, copied_to, note_form, with_family }
 import /src/samples
 import /src/scene { School, with_school }
 
@@ -127,5 +128,104 @@ test "notes that are sent at once don't get past the daily limit" {
     statuses = tasks.map_index(8, i => post_under(197 + i, pat, school.ada).status())
     expect statuses.sorted() == [201, 201, 201, 429, 429, 429, 429, 429]
     expect pat.get("/pupils/{school.ada}/notes").int_at("notes.size") == 200
+  })
+}
+
+// Eve, Fay and Hal are out on October 5 and 6, and Pat writes about Eve and her siblings.
+fn Family.catch_bug(self) -> scenarios.Reply {
+  for name in ["Eve", "Fay", "Hal"] { @mark_absent(name, ["10-05", "10-06"]) }
+  @write_note("Eve", "10-05", "10-06")
+}
+
+// How many of those four half days have this status.
+fn Family.total(self, name: Str, status: Str) -> Int {
+  @record(name, "10-05", "10-06").int_at("totals.{status}")
+}
+
+test "a note is copied to the siblings who are enrolled, and excuses them too" {
+  with_family(family => {
+    reply = family.catch_bug()
+    expect copied_to(reply) == "Fay" and reply.text_at("copies.0.pupil") == family.ids["Fay"]
+    expect family.total("Eve", "excused") == 4 and family.total("Fay", "excused") == 4
+    expect family.total("Hal", "unexplained") == 4
+    expect family.note_counts() == [1, 1, 0, 0, 0, 0]
+
+    expect reply.text_at("id") != reply.text_at("copies.0.note")
+    for (name, id) in [("Eve", "id"), ("Fay", "copies.0.note")] {
+      expect family.notes(name).json_at("notes.0")
+        == json.object()
+          .put("id", reply.text_at(id))
+          .put("author", family.pat.id)
+          .put("first", "2026-10-05")
+          .put("last", "2026-10-06")
+          .put("text", "A bug")
+          .finish()
+    }
+  })
+}
+
+test "a sibling has to be enrolled on one of the dates, and the named child on none" {
+  with_family(family => {
+    reply = family.write_note("Eve", "10-09", "10-12")
+    expect copied_to(reply) == "Fay Gus"
+    expect reply.text_at("copies.0.pupil") < reply.text_at("copies.1.pupil")
+    expect copied_to(family.write_note("Gus", "10-05", "10-05")) == "Eve Fay"
+    expect family.note_counts() == [2, 2, 2, 0, 0, 0]
+  })
+}
+
+test "the office's copies are in its name, for the same half day, and only excuse an absence" {
+  with_family(family => {
+    family.mark_absent("Eve", ["10-13"])
+    family.mark_half("Fay", "10-13", "morning", "present")
+    family.mark_half("Fay", "10-13", "afternoon", "absent")
+    form = `{"first":"2026-10-13","session":"morning","text":"Dentist","siblings":true}`
+    expect copied_to(family.office.client.post(family.notes_path("Eve"), form)) == "Fay Gus"
+    for (name, morning, afternoon) in [
+      ("Eve", "excused", "unexplained"),
+      ("Fay", "present", "unexplained"),
+      ("Gus", "unmarked", "unmarked"),
+    ] {
+      expect family.notes(name).text_at("notes.0.author") == family.office.id
+      record = family.record(name, "10-13", "10-13")
+      expect record.text_at("days.0.morning.status") == morning
+      expect record.text_at("days.0.afternoon.status") == afternoon
+    }
+  })
+}
+
+test "a child with no household has no siblings" {
+  with_family(family => {
+    expect family.write_note("Ida", "10-13", "10-13").json_at("copies") == "[]"
+    expect family.note_counts() == [0, 0, 0, 0, 1, 0]
+  })
+}
+
+test "a note is only copied if `siblings` is true" {
+  with_family(family => {
+    (pat, path) = (family.pat.client, family.notes_path("Eve"))
+    form = note_form("10-13", "10-13", siblings: false)
+    for body in [form, form.replace(`,"siblings":false`, "")] {
+      reply = pat.post(path, body)
+      expect reply.status() == 201 and not reply.contains("copies")
+    }
+
+    for value in [`"yes"`, "1", "null"] {
+      expect pat.post(path, form.replace("false", value)).status() == 400
+    }
+
+    expect family.note_counts() == [2, 0, 0, 0, 0, 0]
+  })
+}
+
+test "a copy outlasts the note, and a change of household" {
+  with_family(family => {
+    id = family.catch_bug().text_at("id")
+    fays = family.notes("Fay").body
+    expect family.pat.client.delete("{family.notes_path("Eve")}/{id}").status() == 204
+    expect family.total("Eve", "unexplained") == 4 and family.total("Fay", "excused") == 4
+
+    family.rewrite("Fay", fay => fay.household = "H2")
+    expect family.notes("Fay").body == fays and family.note_counts() == [0, 1, 0, 0, 0, 0]
   })
 }
