@@ -1,7 +1,9 @@
-// Crashes, power cuts and disk faults during follow-ups, and the changes that take something away
-// or alter which days count. main.tests has the same for new marks, movements and notes.
+// Crashes, power cuts and disk faults during follow-ups, notes with copies, and the changes that
+// take something away or alter which days count. main.tests has the same for new marks, movements
+// and notes.
 import server/scenarios { Call, anonymous, power_loss, start, wait }
 import ./autumn { follow_up_form }
+import ./family { note_form, with_family }
 import ./samples { stay_in }
 import ./scene { School, class_form, marks_form, movement_form, pupil_form, with_school }
 
@@ -97,6 +99,26 @@ test "whatever fails, a note that was withdrawn stays withdrawn" {
     expect_kept(change, 204, "1 note, 0 2 0 0", "0 note, 0 0 2 0", () => {
       "{pat.get(path).int_at("notes.size")} note, {school.fridays_totals()}"
     })
+  })
+}
+
+test "whatever fails, a note and its copies are saved together, and once" {
+  set_time_limit(5m)
+  with_family(family => {
+    pat = family.pat.client.with_header("idempotency-key", "change")
+    change = pat.new_request("POST", family.notes_path("Eve"), note_form("10-13", "10-13"))
+    expect_kept(
+      change,
+      201,
+      "[0, 0, 0, 0, 0, 0]",
+      "[1, 1, 1, 0, 0, 0]",
+      () => "{family.note_counts()}",
+    )
+
+    reply = change.send()
+    for i, name in ["Fay", "Gus"] {
+      expect family.notes(name).text_at("notes.0.id") == reply.text_at("copies.{i}.note")
+    }
   })
 }
 

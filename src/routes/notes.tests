@@ -1,5 +1,5 @@
 import tasks
-import server/scenarios { TestClient, day, wait }
+import server/scenarios { TestClient, day, kill, start, wait }
 import /src/family { Family, copied_to, note_form, with_family }
 import /src/samples
 import /src/scene { School, with_school }
@@ -227,5 +227,82 @@ test "a copy outlasts the note, and a change of household" {
 
     family.rewrite("Fay", fay => fay.household = "H2")
     expect family.notes("Fay").body == fays and family.note_counts() == [0, 1, 0, 0, 0, 0]
+  })
+}
+
+fn Family.write_singly(self, author: TestClient, name: Str, count: Size) {
+  for _ in 0..count { expect author.post(@notes_path(name), fever).status() == 201 }
+}
+
+test "each copy counts toward the daily limit, and notes that don't all fit use up nothing" {
+  set_time_limit(120s)
+  with_family(family => {
+    family.write_singly(family.pat.client, "Hal", 198)
+    refusal = family.write_note("Eve", "10-13", "10-13")
+    expect refusal.status() == 429 and refusal.text_at("error") == "too_many"
+    expect family.note_counts() == [0, 0, 0, 198, 0, 0]
+
+    expect copied_to(family.write_note("Eve", "10-05", "10-05")) == "Fay"
+    expect family.pat.client.post(family.notes_path("Hal"), fever).status() == 429
+  })
+}
+
+test "a sibling who has too many of the author's notes gets them all refused" {
+  set_time_limit(120s)
+  with_family(family => {
+    office = family.office.client
+    family.write_singly(office, "Fay", 1_000)
+    refusal = office.post(family.notes_path("Eve"), note_form("10-13", "10-13"))
+    expect refusal.status() == 409 and refusal.text_at("error") == "too_many"
+    expect family.note_counts() == [0, 1_000, 0, 0, 0, 0]
+    expect copied_to(family.write_note("Eve", "10-13", "10-13")) == "Fay Gus"
+  })
+}
+
+test "a full sibling uses up none of the day's notes, and is no obstacle once passed over" {
+  set_time_limit(120s)
+  with_family(family => {
+    pat = family.pat.client
+    for _ in 0..5 {
+      family.write_singly(pat, "Gus", 200)
+      expect family.write_note("Eve", "10-13", "10-13").status() == 429
+      wait(day)
+    }
+
+    family.write_singly(pat, "Hal", 196)
+    expect family.write_note("Eve", "10-13", "10-13").status() == 409
+    expect copied_to(family.write_note("Eve", "10-05", "10-05")) == "Fay"
+    family.rewrite("Gus", gus => gus.guardians = [])
+    expect copied_to(family.write_note("Eve", "10-13", "10-13")) == "Fay"
+    expect pat.post(family.notes_path("Hal"), fever).status() == 429
+    expect family.note_counts() == [2, 2, 1_000, 196, 0, 0]
+  })
+}
+
+test "notes with copies that are sent at once don't get past the daily limit" {
+  set_time_limit(120s)
+  with_family(family => {
+    family.write_singly(family.pat.client, "Hal", 192)
+    statuses = tasks.map(
+      ["Eve", "Fay", "Gus", "Eve", "Fay"],
+      name => family.write_note(name, "10-13", "10-13").status(),
+    )
+    expect statuses.sorted() == [201, 201, 429, 429, 429]
+    expect family.note_counts() == [2, 2, 2, 192, 0, 0]
+  })
+}
+
+test "a retry gets the first reply, and copies nothing more" {
+  with_family(family => {
+    pat = family.pat.client.with_header("idempotency-key", "bug")
+    call = pat.new_request("POST", family.notes_path("Eve"), note_form("10-13", "10-13"))
+    reply = call.send()
+    expect copied_to(reply) == "Fay Gus" and call.send().body == reply.body
+
+    kill()
+    start([])
+    family.rewrite("Hal", hal => hal.household = "H1")
+    expect call.send().body == reply.body
+    expect family.note_counts() == [1, 1, 1, 0, 0, 0]
   })
 }
