@@ -13,6 +13,7 @@ with scenarios
 // Three Mondays, so that patterns and class-wide days come and go.
 const dates = ["2027-02-01", "2027-02-08", "2027-02-22"]
 const cold = `{"first":"2027-02-01","last":"2027-02-22","text":"A cold"}`
+const shared_cold = `{"first":"2027-02-01","last":"2027-02-22","text":"A cold","siblings":true}`
 
 // The ids that Pat mustn't be able to tell from one that was never used.
 data Hidden {
@@ -73,12 +74,14 @@ fn School.try_route(
 }
 
 // Pat's reply from each route, for Ada, her class and the hidden ids. Routes that are added later
-// are tried too. Pat also writes a note, which is withdrawn at the end.
+// are tried too. Pat also writes a note, and one that asks for copies, which are withdrawn at the
+// end.
 fn School.all_that_pat_sees(self, hidden: Hidden, key: Str) -> List<Text> {
   (pat, notes) = (@parent.client, "/pupils/{@ada}/notes")
   written = pat.with_header("idempotency-key", key).post(notes, cold)
-  expect written.status() == 201
-  var seen: List<Text> = [summary(written)]
+  with_copies = pat.post(notes, shared_cold)
+  expect written.status() == 201 and with_copies.json_at("copies") == "[]"
+  var seen: List<Text> = [summary(written), summary(with_copies)]
   for (method, route) in scenarios.served_routes() {
     if route == "/logout" { continue }
     for id in [@ada, @oak, hidden.child].first_items(if route.contains(":id") { 3 } else { 1 }) {
@@ -87,9 +90,9 @@ fn School.all_that_pat_sees(self, hidden: Hidden, key: Str) -> List<Text> {
     }
   }
 
-  note = written.text_at("id")
-  seen.push(summary(pat.delete("{notes}/{note}")))
-  seen.map(line => line.replace(note, "the new note"))
+  (note, other) = (written.text_at("id"), with_copies.text_at("id"))
+  for id in [note, other] { seen.push(summary(pat.delete("{notes}/{id}"))) }
+  seen.map(line => line.replace(note, "the new note").replace(other, "the other new note"))
 }
 
 // Cy is Ada's half brother. Sam is a guardian of both, and Pat only of Ada.

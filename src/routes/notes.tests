@@ -306,3 +306,21 @@ test "a retry gets the first reply, and copies nothing more" {
     expect family.note_counts() == [1, 1, 1, 0, 0, 0]
   })
 }
+
+test "a guardian's note passes over a sibling who isn't theirs, even one whom they teach" {
+  with_family(family => {
+    role = each("parent", "teacher")
+    sam = scene.add_person(family.head, "sam", role)
+    for name in ["Eve", "Gus"] { family.rewrite(name, child => child.guardians.push(sam.id)) }
+    fays_class = "/classes/{family.children["Fay"].enrollments[0].class}"
+    if role == "teacher" {
+      expect family.head.put(fays_class, scene.class_form("Fay", [sam.id])).status() == 200
+    }
+
+    form = note_form("10-13", "10-13")
+    reply = sam.client.post(family.notes_path("Eve"), form)
+    expect copied_to(reply) == "Gus" and not reply.contains(family.ids["Fay"])
+    expect sam.client.post(family.notes_path("Fay"), form).status() == 404
+    expect family.note_counts() == [1, 0, 1, 0, 0, 0]
+  })
+}
