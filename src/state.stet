@@ -157,6 +157,13 @@ pub State is saved_state.Stored {
       tx.keeps_rule("only its author and the office replace or withdraw a note", by_author)
     proved require kept_by_author
 
+    goes_alone = notes.all_changes(before.notes, (key, earlier, _) => {
+      earlier is none or notes.all_changes(before.notes, (other, _, _) => other == key)
+    })
+
+    kept_alone = tx.keeps_rule("withdrawing a note leaves the others as they were", goes_alone)
+    proved require kept_alone
+
     // A note that takes another's place adds no row, but still counts.
     written = max(notes.size() - before.notes.size(), 1)
     recent = before.recent_note_times(tx.user_id, tx.now)

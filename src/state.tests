@@ -120,6 +120,21 @@ test "only its author and the office take a note away" {
   )
 }
 
+test "withdrawing a note leaves the others as they were" {
+  other = each("kept", "withdrawn", "replaced", "added")
+  allowed = is_allowed("olive", :office, state => {
+    state.notes.remove(("ada", "sam's"))
+    match other {
+      "kept" => {}
+      "withdrawn" => state.notes.remove(("ada", "a former guardian's"))
+      "replaced" => state.notes.put(("ada", "a former guardian's"), note_by("olive", "Flu"))
+      else => state.notes.put(("ada", "1"), note_by("olive", "Flu"))
+    }
+  })
+
+  expect allowed == (other == "kept")
+}
+
 fn times(count: Size) -> List<Moment> { List.filled(count, Moment.epoch()) }
 
 // Whether Pat may add this many notes, in a change that takes her count from `was` to `becomes`.

@@ -230,6 +230,17 @@ test "a copy outlasts the note, and a change of household" {
   })
 }
 
+test "withdrawing a copy leaves the note and the other copy" {
+  with_family(family => {
+    id = family.write_note("Eve", "10-13", "10-13").text_at("copies.0.note")
+    others = ["Eve", "Gus"].map(name => family.notes(name).body)
+    expect family.pat.client.delete("{family.notes_path("Eve")}/{id}").status() == 404
+    expect family.pat.client.delete("{family.notes_path("Fay")}/{id}").status() == 204
+    expect family.note_counts() == [1, 0, 1, 0, 0, 0]
+    expect ["Eve", "Gus"].map(name => family.notes(name).body) == others
+  })
+}
+
 fn Family.write_singly(self, author: TestClient, name: Str, count: Size) {
   for _ in 0..count { expect author.post(@notes_path(name), fever).status() == 201 }
 }
