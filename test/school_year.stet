@@ -17,6 +17,8 @@ data Line is Json { pupil: Text, mark: Text }
 data Stay is Json { class: Text, first: Date }
 data Child { name: Text }
 data Pattern { kind: Text, dates: List<Date>, pupils: List<Child> }
+data NoteCopy { pupil: Text }
+data CopiedNote is Json { copies: List<NoteCopy> }
 data SetAside { date: Date }
 data Gaps { unmarked: Int, half_days: Int }
 
@@ -188,6 +190,29 @@ fn check_follow_ups(api: web.Client, pupil: Str, school_days: [Date]) {
   }
 }
 
+// A household has no limit, so this one is as large as the school, and has the longest names.
+fn check_copies(api: web.Client) {
+  class = api.post_json<Created>("/classes", `{"name":"Class","teachers":[]}`).id
+  stays: List<Stay> = [Stay { class, first: last_day }]
+  form = json.object()
+    .put("name", "a".repeat(200))
+    .put("household", "everyone")
+    .put("guardians", List<Text>())
+    .put("enrollments", stays)
+    .finish()
+  pupils = List.filled_by(class_count * class_size, _ => api.post_json<Created>("/pupils", form).id)
+  note = json.object()
+    .put("first", "0001-01-01")
+    .put("last", "9999-12-31")
+    .put("text", "a".repeat(4_000))
+    .put("siblings", true)
+
+  began = Clock.monotonic()
+  copies = api.post_json<CopiedNote>("/pupils/{pupils[0]}/notes", note.finish()).copies
+  Log.line("made {copies.size} copies in {Clock.monotonic() - began}")
+  if copies.map(made => made.pupil) != pupils[1..].sorted() { panic("the copies are wrong") }
+}
+
 fn main() {
   url = settings.url("URL") else panic("URL isn't set")
   years = settings.int("YEARS", 1, 10) else 1
@@ -211,5 +236,6 @@ fn main() {
   check_longest_record(api, first_seats[0], school_days)
   check_report(api)
   check_follow_ups(api, first_seats[4], school_days)
+  check_copies(api)
   if exec.stop(server, :term, 30s) is not :exited(0) { panic("the server didn't stop cleanly") }
 }
