@@ -67,6 +67,10 @@ pub fn Viewer.has_daily_limit(self) -> Bool { not @role.does_office_work() }
 // Parents who live apart may not want each other to know who else is listed.
 pub fn Viewer.sees_families(self) -> Bool { @role.does_office_work() }
 
+pub spec fn Viewer.is_office_or_guardian_of(self, pupil: Pupil) -> Bool {
+  @role is :office | :principal or pupil.guardians.has(@id)
+}
+
 // The right to read all that's stored about one child.
 pub check PupilFile { reader: Reader, pub readonly pupil: Pupil }
 

@@ -45,5 +45,7 @@ pub fn Pupil.class_on(self, date: Date) -> Str? {
 
 // Whether the child is enrolled on any date from `first` through `last`, even if school is closed.
 pub fn Pupil.is_enrolled_between(self, first: Date, last: Date) -> Bool {
+  claim result == any date: Date { first <= date <= last and @was_enrolled(date) }
+
   @enrollments.any(stay => max(stay.first, first) <= min(stay.last else last, last))
 }

@@ -61,6 +61,30 @@ fn list(caller: SignedIn<Text>, request: Request, id: Str) -> NotesView {
 // The child's siblings who get a copy of this note, in order of id. To a parent, a sibling who
 // isn't theirs doesn't exist.
 fn siblings_for(state: State, viewer: Viewer, child: PupilFile, note: Note) -> List<PupilFile> {
+  claim every sibling in result {
+    sibling.id() != child.id()
+      and child.pupil.household is not none
+      and sibling.pupil.household == child.pupil.household
+      and any date: Date {
+        note.first <= date <= note.last and sibling.pupil.was_enrolled(date)
+      }
+  }
+
+  // Nobody is forgotten.
+  claim every id: Text {
+    if state.pupils.row(id)?.read(private_rows.read_as(id)) is some(pupil)
+        and id != child.id()
+        and child.pupil.household is not none
+        and pupil.household == child.pupil.household
+        and viewer.is_office_or_guardian_of(pupil)
+        and any date: Date { note.first <= date <= note.last and pupil.was_enrolled(date) } {
+      any sibling in result { sibling.id() == id }
+    }
+  }
+
+  // No reply names someone else's child.
+  claim every sibling in result { viewer.is_office_or_guardian_of(sibling.pupil) }
+
   if child.pupil.household is none { return [] }
   access.files(state, viewer).filter(other => {
     other.id() != child.id()
@@ -89,6 +113,42 @@ fn save(edit state: State, edit tx: Tx, file: PupilFile, note: Note) -> Text {
   note_id
 }
 
+fn save_copies(
+  edit state: State,
+  edit tx: Tx,
+  siblings: [PupilFile],
+  note: Note,
+) -> List<CopyView> {
+  // Each sibling is listed, with the id under which they now have the note.
+  claim if succeeds {
+    result.size == siblings.size and every i, made in result {
+      made.pupil == siblings[i].id()
+        and state.notes.row((made.pupil, made.note)) == Private(made.pupil, note)
+    }
+  }
+
+  // The proofs of `State.rules` rest on these.
+  claim identical(state, State { ..old state, notes: state.notes })
+  claim if succeeds {
+    state.notes.size() == (old state).notes.size() + siblings.size
+  }
+
+  claim every key: (Text, Text) {
+    state.notes.row(key) == (old state).notes.row(key)
+      or ((old state).notes.row(key) is none
+        and state.notes.row(key) == Private(key.0, note)
+        and any sibling in siblings { sibling.id() == key.0 })
+  }
+
+  var copies = List<CopyView>()
+  for sibling in siblings {
+    copy_id = save(edit state, edit tx, sibling, note)
+    copies.push(CopyView { pupil: sibling.id(), name: sibling.pupil.name, note: copy_id })
+  }
+
+  copies
+}
+
 fn create(caller: SignedIn<Text>, request: Request, id: Str, form: NoteForm) -> Response {
   database.write(request, caller, (state, tx) => {
     viewer = access.writer_for(tx)
@@ -107,12 +167,7 @@ fn create(caller: SignedIn<Text>, request: Request, id: Str, form: NoteForm) -> 
 
     // If any of these is refused, the whole change is undone, with the count.
     note_id = save(edit state, edit tx, file, note)
-    var copies = List<CopyView>()
-    for sibling in siblings {
-      copy_id = save(edit state, edit tx, sibling, note)
-      copies.push(CopyView { pupil: sibling.id(), name: sibling.pupil.name, note: copy_id })
-    }
-
+    copies = save_copies(edit state, edit tx, siblings, note)
     Created(view(note_id, note, if wants_copies { copies } else { none })).respond()
   })
 }
