@@ -32,7 +32,7 @@ SPEC.md leaves these open, and the owner has settled them:
 - "Recurring" means README.md's thresholds, which haven't been tried on a real school's data. One unbroken absence is a pattern only as a `long_absence`, while it lasts, and lateness only as `short_days`. A child who misses the same four days of every week has no weekday that stands out.
 - Staff hand over a code, since there's no mail. So the office could sign in as a parent, and the principal as anyone, by using a new code themselves. That ends the person's own password.
 - Records are kept for good. No route erases a pupil, and one who was added by mistake is given no enrollments.
-- Registers have no daily limit. The reply to a write with an `idempotency-key` is kept for a day, and an account may have 100,000. So a teacher who keeps posting a register, or an office account, can take up to 70% of the memory limit. Others can still write, but once it's half full, a retried register may get 409 `already_done` in place of its first reply.
+- Registers have no daily limit. The reply to a write with an `idempotency-key` is kept for a day, and an account may have 100,000. So a teacher who keeps posting a register, or an office account, can take up to 70% of the memory limit. Others can still write, but once it's half full, a retried register, or a note that's long or has many copies, may get 409 `already_done` in place of its first reply.
 - Shutting an account out doesn't shut out those who joined by its codes, since most of them are honest. So if a thief has already used a code, that account needs a new code too.
 
 The rest:
