@@ -1,4 +1,4 @@
-// A scene's school for the autumn of 2026, with one class of six. Dates are written as "10-05".
+// A scene's school for the autumn of 2026, with one class. Dates are written as "10-05".
 import json
 import time { Date }
 import server/scenarios { Reply, TestClient }
@@ -6,7 +6,8 @@ import ./roster { Enrollment }
 import ./samples { on, stay_in }
 import ./scene { Person, add_person, marks_form }
 
-const names = ["Ada", "Ben", "Cy", "Dee", "Eve", "Fay"]
+const six_names: List<Text> = ["Ada", "Ben", "Cy", "Dee", "Eve", "Fay"]
+pub const thirty_names = six_names + List.filled_by(24, i => "Child {i + 7}")
 
 // `guardian` is Dee's. `ids` are the children's, by name.
 pub data Autumn {
@@ -23,8 +24,13 @@ pub fn school_days(first: Str, last: Str) -> List<Text> {
 
 fn short(date: Date) -> Text { "{date}".trim_prefix("2026-") }
 
-// Everyone is marked present until the end of October. `siblings` share a household.
-pub fn with_autumn(siblings: [Str], run: fn(Autumn)) {
+// A class of six, in which `siblings` share a household.
+pub fn with_autumn(siblings: [Str], run: fn(Autumn)) { with_class(six_names, siblings, run) }
+
+pub fn with_class_of_thirty(run: fn(Autumn)) { with_class(thirty_names, [], run) }
+
+// Everyone is marked present until the end of October.
+fn with_class(names: [Text], siblings: [Str], run: fn(Autumn)) {
   scene.with_server(() => {
     head = scene.log_in("head")
     (teacher, guardian) = (add_person(head, "tess", "teacher"), add_person(head, "pat", "parent"))
@@ -46,13 +52,13 @@ pub fn with_autumn(siblings: [Str], run: fn(Autumn)) {
 
 pub fn Autumn.path(self, name: Str, page: Str) -> Text { "/pupils/{@ids[name]}/{page}" }
 
-pub fn Autumn.mark_half(self, children: [Str], date: Str, session: Str, mark: Str) {
+pub fn Autumn.mark_half(self, children: [Text], date: Str, session: Str, mark: Str) {
   form = marks_form(children.map(name => copy @ids[name]), mark)
   register = "/classes/{@class}/registers/2026-{date}/{session}"
   expect @teacher.client.post(register, form).status() == 200
 }
 
-pub fn Autumn.mark(self, children: [Str], dates: [Text], mark: Str) {
+pub fn Autumn.mark(self, children: [Text], dates: [Text], mark: Str) {
   for date in dates {
     for session in ["morning", "afternoon"] { @mark_half(children, date, session, mark) }
   }

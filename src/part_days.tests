@@ -1,0 +1,53 @@
+// How late arrivals and pickups count toward patterns, in a class of 30. Reports are as of October
+// 27, which is the 40th school day.
+import server/scenarios
+import ./autumn { Autumn, school_days, thirty_names, with_class_of_thirty }
+
+with scenarios
+
+const six_days = school_days("09-02", "09-09")
+
+// Each day that's set aside, as in "2026-10-27: 10 of 30".
+fn Autumn.set_aside(self) -> List<Text> {
+  report = @report("10-27")
+  List.filled_by(report.int_at("set_aside.size"), i => {
+    (out, enrolled) = (report.int_at("set_aside.{i}.out"), report.int_at("set_aside.{i}.enrolled"))
+    "{report.text_at("set_aside.{i}.date")}: {out} of {enrolled}"
+  })
+}
+
+fn with_adas_five_late_days(run: fn(Autumn)) {
+  with_class_of_thirty(oak => {
+    for date in six_days[..5] { oak.record_movement("Ada", date, "arrival", "09:40") }
+    run(oak)
+  })
+}
+
+test "a day when the whole class went home early is set aside" {
+  (time, afternoon) = each(("09:30", "unmarked"), ("13:10", "present"))
+  with_adas_five_late_days(oak => {
+    oak.mark_half(thirty_names, "10-27", "afternoon", afternoon)
+    for name in thirty_names { oak.record_movement(name, "10-27", "pickup", time) }
+    expect oak.listed("10-27").is_empty()
+    expect oak.set_aside() == ["2026-10-27: 30 of 30"]
+  })
+}
+
+test "children who were late and children who were absent add up to a third of the class" {
+  with_adas_five_late_days(oak => {
+    for name in thirty_names[..5] { oak.record_movement(name, "10-27", "arrival", "09:40") }
+    oak.mark(thirty_names[5..10], ["10-27"], "absent")
+    expect oak.listed("10-27").is_empty()
+    expect oak.set_aside() == ["2026-10-27: 10 of 30"]
+  })
+}
+
+test "a child who was both late and absent is only out once" {
+  with_adas_five_late_days(oak => {
+    for name in thirty_names[..5] { oak.record_movement(name, "10-27", "arrival", "09:40") }
+    oak.mark(thirty_names[5..9], ["10-27"], "absent")
+    oak.mark_half(["Ada"], "10-27", "afternoon", "absent")
+    expect oak.listed("10-27") == ["Ada short_days 6: 09-02 09-03 09-04 09-07 09-08 10-27"]
+    expect oak.set_aside().is_empty()
+  })
+}
