@@ -22,7 +22,9 @@ spec fn times_enrolled(days: [Day], key: ClassDay) -> Int {
 }
 
 spec fn times_out(days: [Day], key: ClassDay) -> Int {
-  days.count(day => day.class == key.0 and day.date == key.1 and day.has_absence())
+  days.count(day => {
+    day.class == key.0 and day.date == key.1 and (day.has_absence() or day.is_cut_short)
+  })
 }
 
 spec fn number_enrolled(children: [History], key: ClassDay) -> Int {

@@ -9,6 +9,7 @@ fn is_class_wide(class: [History]) -> Bool { class_wide_days(class).has(("oak", 
 
 test "much of a class is a third of those enrolled, for either half and for any reason" {
   expect is_class_wide(class_of(each("XXX......", "Eap......", "XXX??????")))
+  expect is_class_wide(class_of(each("sss......", "Xas......")))
   expect not is_class_wide(class_of(each("XXX.......", "XXX???????", "X????????", "")))
 }
 
@@ -38,22 +39,23 @@ test "an absence is one occasion until the child is back" {
   expect ada.occasions(ada.days[2..4]) == 1
 }
 
-type Seat = Int where 0 <= it < 8  // a class and a kind of day
+type Seat = Int where 0 <= it < 10  // a class and a kind of day
 type Home = Int where 0 <= it < 4
 
 test "class-wide days agree with a plain count" (children: List<(Home?, [Seat; 2])>) {
   histories = children.map(((home, seats)) => {
-    var history = history_of("child", seats.map(seat => ["X", "a", ".", "?"][seat % 4]).join(""))
+    var history =
+      history_of("child", seats.map(seat => ["X", "a", "s", ".", "?"][seat % 5]).join(""))
     history.household = home.map(number => "{number}")
-    for i, seat in seats { history.days[i].class = "{seat / 4}" }
+    for i, seat in seats { history.days[i].class = "{seat / 5}" }
     history
   })
 
   found = class_wide_days(histories)
   for i, date in [on("2027-01-04"), on("2027-01-05")] {
     for class in 0..2 {
-      enrolled = children.filter(child => child.1[i] / 4 == class)
-      out = enrolled.filter(child => child.1[i] % 4 < 2)
+      enrolled = children.filter(child => child.1[i] / 5 == class)
+      out = enrolled.filter(child => child.1[i] % 5 < 3)
       homes = out.count(child => child.0 is none) + Set.of(out.filter_map(child => child.0)).size
       expect found.has(("{class}", date)) == (homes > 2 and out.size >= enrolled.size.ceil_div(3))
     }

@@ -1,6 +1,6 @@
 // README.md's rules for patterns, written out slowly on numbered days. It mustn't share a helper or
 // a constant with the real search, or one slip would change both.
-import ./drawn_school { Child, School }
+import ./drawn_school { Child, School, Seat }
 import ./facts { Status }
 import ./patterns { Kind, Weekday }
 import ./samples { weekday_number }
@@ -30,7 +30,7 @@ fn School.missed(self, child: Child, days: [Int]) -> List<Int> {
 
 fn School.is_set_aside(self, class: Str, day: Int) -> Bool {
   enrolled = @children.filter(child => child.seats[day].class == class)
-  out = enrolled.filter(child => @missed(child, [day]) == [day])
+  out = enrolled.filter(child => @missed(child, [day]) == [day] or @was_cut_short(child, day))
   homes = Set.of(out.map(child => child.household else child.name))
   homes.size > 2 and out.size >= enrolled.size.ceil_div(3)
 }
@@ -331,4 +331,29 @@ test "no pattern rests on a set-aside day, or on one that the child didn't lose"
       expect days.all(day => school.may_hold_against(name, day, found.kind))
     }
   }
+}
+
+type Number = Int where 0 <= it < 1_000
+
+// This is worded from a family's side, and doesn't use the plain search.
+test "a day that the whole school lost, each in their own way, is in no pattern" (
+  seed: Int,
+  days_ago: Number,
+  ways: [Number; 5],
+) {
+  var school = drawn_school.draw(seed)
+  days = school.school_days().last_items(40).reversed()
+  if days.is_empty() or school.children.size < 3 { return }
+  day = days[days_ago % days.size]
+  for i, edit child in school.children {
+    child.household = "home {i % 3}"
+    seat = Seat { class: "oak", halves: [:present, :present], late: 0m, early: 0m }
+    child.seats[day] = match ways[i % 5] % 3 {
+      0 => Seat { ..seat, halves: [:excused, :unexplained] }
+      1 => Seat { ..seat, late: 30m }
+      else => Seat { ..seat, early: 30m }
+    }
+  }
+
+  for found in school.real_patterns() { expect found.days.all(part => not part.1.has(day)) }
 }
