@@ -7,7 +7,7 @@ None.
 1. My child's present, excused, unexplained and unmarked half days add up exactly to those for which they were enrolled and school was open.
 2. A register that nobody marked never makes my child absent, in their record or in a pattern.
 3. My child is never absent for a half day during which the office saw them, or that one of their stays covers, and a note never makes their record worse.
-4. A day when much of the class was out is never held against my child, and every date behind a pattern is one that they really missed or, for `short_days` alone, had cut short.
+4. A day that much of the class missed, or had cut short, is never held against my child, and every date behind a pattern is one that they really missed or, for `short_days` alone, had cut short.
 5. No other parent sees my child's records, and only the principal sees patterns.
 6. Only the class's teachers and the office mark a register, only the office records arrivals and pickups, and only a child's guardians and the office write notes about them.
 7. Nobody writes a note in my name or changes my words, and only I and the office withdraw my notes.

@@ -92,6 +92,9 @@ pub fn Day.is_absent(self, session: Session) -> Bool {
 // Whether the child was absent for either half.
 pub fn Day.is_missed(self) -> Bool { @is_absent(:morning) or @is_absent(:afternoon) }
 
+// Whether the child missed the day, or had it cut short.
+pub fn Day.was_out(self) -> Bool { @is_missed() or @is_cut_short }
+
 // Whether the child was present for either half.
 pub fn Day.is_attended(self) -> Bool { Session.all.any(session => @status(session) == :present) }
 

@@ -9,8 +9,8 @@ pub data History { pupil: Text, household: Text?, days: List<Day>, days_set_asid
 // A class's id and a date.
 pub type ClassDay = (Text, Date)
 
-// `out` is the children who missed either half of the day, and `households` is how many homes they
-// come from.
+// `out` is the children who missed the day or had it cut short, and `households` is how many homes
+// they come from.
 pub data Headcount { enrolled: Size = 0, out: Size = 0, households: Size = 0 }
 
 // The share is of those enrolled, and not of those marked, since a teacher may mark only the few
@@ -110,7 +110,7 @@ pub fn class_wide_days(histories: [History]) -> Map<ClassDay, Headcount> {
       key: ClassDay = (day.class, day.date)
       edit count = counts.get_or_insert(key, Headcount {})
       count.enrolled += 1
-      if not day.is_missed() { continue }
+      if not day.was_out() { continue }
       count.out += 1
       if history.household is some(home) and not counted_homes.add((key, home)) { continue }
       count.households += 1

@@ -41,8 +41,7 @@ fn list(by: Principal, request: Request, id: Str) -> FollowUpsView {
 fn are_missed_or_cut_short(state: State, file: PupilFile, dates: [Date], today: Date) -> Bool {
   reports = file.reports(state, dates[0], today)
   record = attendance.record_of(state.calendar(), file.pupil, reports, dates)
-  record.days.count(day => day.date <= today and (day.is_missed() or day.is_cut_short))
-    == dates.size
+  record.days.count(day => day.date <= today and day.was_out()) == dates.size
 }
 
 fn create(by: Principal, request: Request, id: Str, form: FollowUpForm) -> Response {
