@@ -32,7 +32,8 @@ SPEC.md leaves these open, and the owner has settled them:
 - "Recurring" means README.md's thresholds, which haven't been tried on a real school's data. One unbroken absence is a pattern only as a `long_absence`, while it lasts, and lateness only as `short_days`. A child who misses the same four days of every week has no weekday that stands out.
 - Staff hand over a code, since there's no mail. So the office could sign in as a parent, and the principal as anyone, by using a new code themselves. That ends the person's own password.
 - Records are kept for good. No route erases a pupil, and one who was added by mistake is given no enrollments.
-- Registers have no daily limit. The reply to a write with an `idempotency-key` is kept for a day, and an account may have 100,000. So a teacher who keeps posting a register, or an office account, can take up to 70% of the memory limit. Others can still write, but once it's half full, a retried register, or a note that's long or has many copies, may get 409 `already_done` in place of its first reply.
+- Registers without an `idempotency-key` have no daily limit. The reply to a write with one is kept in memory for a day, and an account's 2,000 registers of 30 children take about 5 MB. Once memory is half full, a retried register, or a note that's long or has many copies, may get 409 `already_done` in place of its first reply.
+- No memory is reserved for anyone. One account's keys don't fill a server of `80M`, but many accounts' keys can, and so can records, of which the office may save any number. From about three quarters full, writes get 507 and logins can fail, until keys expire or `STET_MEMORY` is raised.
 - Shutting an account out doesn't shut out those who joined by its codes, since most of them are honest. So if a thief has already used a code, that account needs a new code too.
 
 The rest:
@@ -58,4 +59,5 @@ The rest:
 - Someone else's child gets 404, as if they didn't exist.
 - A code works once, and for a week. Giving staff a new code without shutting them out, as for a forgotten password, cancels none of theirs. Nobody can shut out or reinvite themselves.
 - A canceled code gets 403 `bad_code`, but until it's replaced or expires, a password that's too short gets 400 first, and over 60 tries in an hour get 429.
+- A refused write uses up no key. Logging in or out and changing a password still work for an account that has none left.
 - A body has at most 64 KiB, a name 200 bytes and a note 4,000. A child has at most 1,000 notes from each author, and 50 movements a day. A note that, with its copies, is over both its author's limits gets the daily limit's 429.

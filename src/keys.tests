@@ -53,6 +53,10 @@ test "past 2,000 keys, no route saves anything under a new one, even for the pri
     }
 
     expect school.everything() == before
+
+    same_password = "password=head+password&new_password=head+password"
+    expect head.post("/password", same_password, :form).status() == 200
+    expect under(log_in("head"), "new").post("/logout", "").status() == 204
   })
 }
 
@@ -60,6 +64,7 @@ test "an account's keys run out for it alone, and come back after 24 hours" {
   set_time_limit(120s)
   with_school(school => {
     tess = school.teacher.client
+    expect under(tess, "refused").post("/pupils/{school.ada}/notes", note).status() == 404
     school.use_keys(tess, 1_997)
     replies = tasks.map_index(8, i => school.mark_ada(under(tess, "at once {i}"), "absent"))
     expect replies.count(reply => reply.status() == 200) == 3 and replies.count(is_too_many) == 5

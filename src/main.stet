@@ -43,6 +43,10 @@ claim never uses members.set_role except [people.invite_newcomer]
 claim never uses members.set_password except [people.renew_code]
 claim never uses members.enable except [people.renew_code]
 
+// Each idempotency key is kept in memory for a day, with its reply. The library would let one
+// account have enough of them to fill a small server.
+const store_options = saved_state.Options { max_idempotency_keys_per_caller: 2_000 }
+
 fn add_routes(edit router: http.Router<Text>) {
   sessions.add_routes(edit router)
   classes.add_routes(edit router)
@@ -77,7 +81,8 @@ pub fn main() {
   // Check the settings first, since opening the data may upgrade it, and that can't be undone.
   http_config.validate(host)
   school_zone = school_clock.configured_zone()
-  with saved_state.Store = database.open(), settings.Given = settings.give(school_zone) {
+  with saved_state.Store = database.open(store_options),
+      settings.Given = settings.give(school_zone) {
     members.add_admin_from_env(
       "PRINCIPAL_NAME",
       "PRINCIPAL_PASSWORD",
