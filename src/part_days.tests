@@ -51,3 +51,44 @@ test "a child who was both late and absent is only out once" {
     expect oak.set_aside().is_empty()
   })
 }
+
+// The child's present, excused, unexplained and unmarked half days.
+fn Autumn.totals(self, name: Str) -> List<Int> {
+  record = @head.get(@path(name, "attendance?to=2026-10-27"))
+  ["present", "excused", "unexplained", "unmarked"].map(status => record.int_at("totals.{status}"))
+}
+
+fn adas_long_absence(dates: [Text]) -> Text { "Ada long_absence 1: {dates.join(" ")}" }
+
+test "an afternoon that's cut short doesn't end a long absence" {
+  (time, is_back) = each(("15:25", false), ("13:30", false), ("13:29", true))
+  with_class_of_thirty(oak => {
+    away = school_days("09-09", "10-27")
+    oak.mark(["Ada"], away, "absent")
+    oak.record_movement("Ada", "10-27", "arrival", time)
+    expect away.size == 35 and oak.totals("Ada") == [11, 0, 69, 0]
+    expect oak.listed("10-27") == if is_back { [] } else { [adas_long_absence(away)] }
+  })
+}
+
+test "one whole half day ends a long absence, and two that are cut short don't" {
+  with_class_of_thirty(oak => {
+    away = school_days("09-09", "10-26")
+    oak.mark(["Ada"], away, "absent")
+    oak.record_movement("Ada", "10-27", "arrival", "09:40")
+    expect oak.listed("10-27").is_empty()
+    oak.record_movement("Ada", "10-27", "pickup", "14:00")
+    expect away.size == 34 and oak.listed("10-27") == [adas_long_absence(away)]
+  })
+}
+
+test "on a set-aside day too, it takes a whole half day to end a long absence" {
+  (time, is_back) = each(("09:30", false), ("13:10", true))
+  with_class_of_thirty(oak => {
+    away = school_days("09-09", "10-26")
+    oak.mark(["Ada"], away, "absent")
+    for name in thirty_names { oak.record_movement(name, "10-27", "pickup", time) }
+    expect oak.set_aside() == ["2026-10-27: 30 of 30"]
+    expect oak.listed("10-27") == if is_back { [] } else { [adas_long_absence(away)] }
+  })
+}
