@@ -55,28 +55,18 @@ pub fn Reports.outcome(self, calendar: Calendar, date: Date, session: Session) -
   settle(hours, mark, @movements.get(date) else [], has_note)
 }
 
-pub fn Reports.is_cut_short(self, calendar: Calendar, date: Date) -> Bool {
-  log = @movements.get(date) else return false
-  Session.all.any(
-    session => calendar.hours(date, session) is some(hours) and facts.cuts_short(hours, log)
-  )
-}
-
 // A day on which the child was enrolled in `class`. A half is none if school was closed for it.
-pub data Day {
-  date: Date,
-  class: Text,
-  morning: Outcome?,
-  afternoon: Outcome?,
-  is_cut_short: Bool = false,
-}
-
-pub Day is Json { skip is_cut_short }
+pub data Day is Json { date: Date, class: Text, morning: Outcome?, afternoon: Outcome? }
 
 // The claims' own words for an absence, so that they don't share a slip with `is_missed`.
 pub spec fn is_absence(half: Outcome?) -> Bool { half?.status is some(:excused | :unexplained) }
 
 pub spec fn Day.has_absence(self) -> Bool { is_absence(@morning) or is_absence(@afternoon) }
+
+pub spec fn Day.has_short_half(self) -> Bool {
+  (@morning is some(half) and half.is_cut_short)
+    or (@afternoon is some(other) and other.is_cut_short)
+}
 
 pub fn Day.status(self, session: Session) -> Status? {
   match session {
@@ -92,8 +82,12 @@ pub fn Day.is_absent(self, session: Session) -> Bool {
 // Whether the child was absent for either half.
 pub fn Day.is_missed(self) -> Bool { @is_absent(:morning) or @is_absent(:afternoon) }
 
+pub fn Day.is_cut_short(self) -> Bool {
+  @morning?.is_cut_short == true or @afternoon?.is_cut_short == true
+}
+
 // Whether the child missed the day, or had it cut short.
-pub fn Day.was_out(self) -> Bool { @is_missed() or @is_cut_short }
+pub fn Day.was_out(self) -> Bool { @is_missed() or @is_cut_short() }
 
 // Whether the child was present for either half.
 pub fn Day.is_attended(self) -> Bool { Session.all.any(session => @status(session) == :present) }
@@ -163,7 +157,6 @@ pub fn record_of(calendar: Calendar, pupil: Pupil, reports: Reports, dates: [Dat
     pupil.class_on(day.date) == day.class
       and day.morning == reports.outcome(calendar, day.date, :morning)
       and day.afternoon == reports.outcome(calendar, day.date, :afternoon)
-      and day.is_cut_short == reports.is_cut_short(calendar, day.date)
   }
 
   // With no register marked, nothing that the office or a parent reports makes an absence.
@@ -184,8 +177,7 @@ pub fn record_of(calendar: Calendar, pupil: Pupil, reports: Reports, dates: [Dat
     if morning is none and afternoon is none { continue }
     totals.add(morning)
     totals.add(afternoon)
-    is_cut_short = reports.is_cut_short(calendar, date)
-    days.push(Day { date, class, morning, afternoon, is_cut_short })
+    days.push(Day { date, class, morning, afternoon })
   }
 
   Record { totals, days }

@@ -65,7 +65,7 @@ fn days_cut_short(kind: facts.Direction, clock: Str) -> List<Date> {
   log: List<Movement> = [Movement { kind, time: at(clock) }]
   movements = Map.of(["2027-01-06", "2027-01-07", "2027-01-08"], date => (on(date), copy log))
   record = fortnight([stay_in("oak", "2027-01-04")], Reports { movements })
-  record.days.filter(day => day.is_cut_short).map(day => day.date)
+  record.days.filter(day => day.is_cut_short()).map(day => day.date)
 }
 
 test "either half can cut a day short, but only if school was open for it" {
@@ -75,13 +75,9 @@ test "either half can cut a day short, but only if school was open for it" {
 }
 
 test "a day's JSON doesn't say whether it was cut short" {
-  day = Day {
-    date: on("2027-01-07"),
-    class: "oak",
-    morning: none,
-    afternoon: none,
-    is_cut_short: true,
-  }
-
-  expect json.encode(day) == `{"date":"2027-01-07","class":"oak"}`
+  morning = Outcome { status: :present, late: true, conflict: false, is_cut_short: true }
+  day = Day { date: on("2027-01-07"), class: "oak", morning, afternoon: none }
+  expect json.encode(day)
+    == `{"date":"2027-01-07","class":"oak",`
+      + `"morning":{"status":"present","late":true,"conflict":false}}`
 }

@@ -41,7 +41,8 @@ pub Status is Json
 pub fn Status.is_absent(self) -> Bool { self is :excused | :unexplained }
 
 // `conflict` means that the office's record overruled the teacher's mark, so one of them is wrong.
-pub data Outcome { status: Status, late: Bool, conflict: Bool }
+pub data Outcome { status: Status, late: Bool, conflict: Bool, is_cut_short: Bool = false }
+pub Outcome is Json { skip is_cut_short }
 
 // A stay is an arrival and the very next movement, if that's a pickup. A pickup comes before an
 // arrival at the same time, so a movement that ties with either end isn't between them.
@@ -92,6 +93,7 @@ pub fn settle(hours: Hours, mark: Mark?, movements: [Movement], has_note: Bool) 
     status: status_of(settled, has_note),
     late: movements.any(came => came.is_late(hours, movements)),
     conflict: mark is not none and settled != mark,
+    is_cut_short: cuts_short(hours, movements),
   }
 }
 
@@ -168,7 +170,7 @@ fn time_between(earlier: TimeOfDay, later: TimeOfDay) -> Duration {
 }
 
 // Whether the child was 30 minutes late for these hours, or went home 30 minutes before their end.
-pub fn cuts_short(hours: Hours, movements: [Movement]) -> Bool {
+fn cuts_short(hours: Hours, movements: [Movement]) -> Bool {
   // It takes a record from between the bells, so the child is present for that half day.
   claim if result {
     any seen in movements { hours.starts < seen.time < hours.ends }

@@ -121,7 +121,8 @@ test "every log of up to four movements settles as it does when it's replayed in
     for number in 0..choices.size.pow(length) {
       log = List.filled_by(length, i => choices[number / choices.size.pow(i) % choices.size])
       for mark in [none, some(Mark.present), some(Mark.absent)] {
-        expect (log, settle(morning, mark, log, false)) == (log, replay(morning, mark, log))
+        shown = Outcome { ..settle(morning, mark, log, false), is_cut_short: false }
+        expect (log, shown) == (log, replay(morning, mark, log))
       }
     }
   }

@@ -73,7 +73,9 @@ pub spec fn is_often_absent(days: [Day]) -> Bool {
   occasions_in(days, missed(days)) >= 4 and is_absent_for_a_fifth(days)
 }
 
-pub spec fn has_many_short_days(days: [Day]) -> Bool { days.count(day => day.is_cut_short) >= 6 }
+pub spec fn has_many_short_days(days: [Day]) -> Bool {
+  days.count(day => day.has_short_half()) >= 6
+}
 
 // `chances` are some of `days`.
 pub spec fn are_missed_twice_as_often(chances: [Day], days: [Day]) -> Bool {

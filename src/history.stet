@@ -23,7 +23,7 @@ spec fn times_enrolled(days: [Day], key: ClassDay) -> Int {
 
 spec fn times_out(days: [Day], key: ClassDay) -> Int {
   days.count(day => {
-    day.class == key.0 and day.date == key.1 and (day.has_absence() or day.is_cut_short)
+    day.class == key.0 and day.date == key.1 and (day.has_absence() or day.has_short_half())
   })
 }
 

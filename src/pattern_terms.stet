@@ -5,7 +5,8 @@ part of patterns
 // `short_days`, it was cut short instead.
 spec fn Evidence.comes_from(self, child: History, kind: Kind) -> Bool {
   @pupil == child.pupil and every day in @days {
-    child.days.has(day) and if kind is :short_days { day.is_cut_short } else { day.has_absence() }
+    child.days.has(day)
+      and if kind is :short_days { day.has_short_half() } else { day.has_absence() }
   }
 }
 

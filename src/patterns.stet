@@ -308,7 +308,7 @@ fn short_days(child: History, school_days: [Date]) -> Pattern? {
 
   recent = child.within(school_days.last_items(short_days_lookback))
   prove recent.days == habits.lately(child.days, school_days, 40)
-  days = recent.days.filter(day => day.is_cut_short)
+  days = recent.days.filter(day => day.is_cut_short())
   if days.size < min_short_days { return none }
   Pattern {
     kind: :short_days,

@@ -25,7 +25,7 @@ pub fn stay_in(class: Str, first: Str, last: Str? = none) -> Enrollment {
 
 table halves(letter: u8) -> (Status, Status) {
   '.'  => (:present, :present)
-  's'  => (:present, :present)  // but cut short
+  's'  => (:present, :present)  // but the morning is cut short
   'X'  => (:unexplained, :unexplained)
   'E'  => (:excused, :excused)
   'a'  => (:unexplained, :present)
@@ -45,9 +45,13 @@ pub fn history_of(pupil: Str, letters: Str) -> History {
     days.push(Day {
       date: weekday_number(i),
       class: "oak",
-      morning: Outcome { status: halves(letter).0, late: false, conflict: false },
+      morning: Outcome {
+        status: halves(letter).0,
+        late: false,
+        conflict: false,
+        is_cut_short: letter == 's',
+      },
       afternoon: Outcome { status: halves(letter).1, late: false, conflict: false },
-      is_cut_short: letter == 's',
     })
   }
 
