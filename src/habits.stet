@@ -40,18 +40,20 @@ pub spec fn lately(days: [Day], school_days: [Date], count: Int) -> [Day] {
   )
 }
 
-spec fn was_in_since(days: [Day], date: Date) -> Bool {
-  any day in days {
-    date <= day.date and (day.morning?.status == :present or day.afternoon?.status == :present)
-  }
+spec fn is_whole(half: Outcome?) -> Bool {
+  half is some(outcome) and outcome.status is :present and not outcome.is_cut_short
 }
 
-// The missed days on and after which the child hasn't been in school, even on a set-aside day.
+spec fn was_back_since(days: [Day], date: Date) -> Bool {
+  any day in days { date <= day.date and (is_whole(day.morning) or is_whole(day.afternoon)) }
+}
+
+// The missed days on and after which the child hasn't been back, even on a set-aside day.
 pub spec fn days_gone(child: History) -> [Day] {
   child.days.filter(day => {
     day.has_absence()
-      and not was_in_since(child.days, day.date)
-      and not was_in_since(child.days_set_aside, day.date)
+      and not was_back_since(child.days, day.date)
+      and not was_back_since(child.days_set_aside, day.date)
   })
 }
 

@@ -28,6 +28,21 @@ fn School.missed(self, child: Child, days: [Int]) -> List<Int> {
   days.filter(day => @halves(child, day).any(status => is_absence(status)))
 }
 
+// `i` is a position in `halves`.
+fn School.is_half_cut_short(self, child: Child, day: Int, i: Int) -> Bool {
+  (seat, halves) = (child.seats[day], @halves(child, day))
+  (halves.find(:present) == i and seat.late >= 30m)
+    or (halves.find_last_where(status => status == :present) == i and seat.early >= 30m)
+}
+
+fn School.was_cut_short(self, child: Child, day: Int) -> Bool {
+  [0, 1].any(i => @is_half_cut_short(child, day, i))
+}
+
+fn School.had_whole_half(self, child: Child, day: Int) -> Bool {
+  [0, 1].any(i => @halves(child, day).get(i) == :present and not @is_half_cut_short(child, day, i))
+}
+
 fn School.is_set_aside(self, class: Str, day: Int) -> Bool {
   enrolled = @children.filter(child => child.seats[day].class == class)
   out = enrolled.filter(child => @missed(child, [day]) == [day] or @was_cut_short(child, day))
@@ -64,12 +79,12 @@ fn School.is_missed_twice_as_often(self, child: Child, counted: [Int], chances: 
   rate >= 2.0 * F64(@missed(child, others).size) / F64(others.size)
 }
 
-// Goes back a day at a time, until it comes to one on which the child was in school.
+// Goes back a day at a time, until it comes to one on which the child had a whole half day.
 fn School.long_absence(self, child: Child) -> Found? {
   var missed = List<Int>(), days_back = 0, lately = 0
   for day in @school_days().reversed() {
     class = child.seats[day].class
-    if class is not none and @halves(child, day).has(:present) { break }
+    if class is not none and @had_whole_half(child, day) { break }
     if class is some(name) and @is_set_aside(name, day) { continue }
     days_back += 1
     if class is none or @missed(child, [day]).is_empty() { continue }
@@ -91,11 +106,6 @@ fn School.frequent_absence(self, child: Child) -> Found? {
   }
 
   Found { kind: :frequent_absence, occasions, days: [(child.name, missed)] }
-}
-
-fn School.was_cut_short(self, child: Child, day: Int) -> Bool {
-  seat = child.seats[day]
-  @halves(child, day).has(:present) and (seat.late >= 30m or seat.early >= 30m)
 }
 
 fn School.short_days(self, child: Child) -> Found? {
@@ -356,4 +366,26 @@ test "a day that the whole school lost, each in their own way, is in no pattern"
   }
 
   for found in school.real_patterns() { expect found.days.all(part => not part.1.has(day)) }
+}
+
+// So is this.
+test "a child who looks in for part of a half day stays a long absence, with every date" (
+  seed: Int,
+  ways: [Number; 5],
+) {
+  school = drawn_school.draw(seed)
+  away = school.real_patterns().filter(found => found.kind is :long_absence)
+  var visited = copy school
+  for found in away {
+    (name, days) = found.days[0]
+    edit child = visited.children.first_where(other => other.name == name) else panic("it's drawn")
+    for day in days.filter(number => school.openings[number] is :full_day) {
+      edit seat = child.seats[day]
+      way = ways[day % 5]
+      seat.halves = if way % 2 == 0 { [:unexplained, :present] } else { [:present, :excused] }
+      (seat.late, seat.early) = if way % 4 < 2 { (30m, 0m) } else { (0m, 30m) }
+    }
+  }
+
+  expect visited.real_patterns().filter(found => found.kind is :long_absence) == away
 }
