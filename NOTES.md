@@ -47,6 +47,8 @@ The rest:
 - An arrival before a half day begins only cancels an earlier pickup, unless it starts a stay.
 - Lateness is measured to the child's first arrival in that half day. A pickup as a half day starts isn't during it, and nothing cuts short a half for which school was closed.
 - A school day on which a child wasn't enrolled is still one of `long_absence`'s ten.
+- A day that wasn't missed, but has no half that brings the child back, is one of the ten, and not one of the five. So a child who comes in for a little of both halves drops off `long_absence` on the sixth such day, and is then a `short_days`.
+- If the whole class is sent home before a child has had a whole half day, that day neither ends their `long_absence` nor adds to it.
 - A follow-up may name a set-aside day, a day of any age, or a day of a child who has left. Its 366 dates are counted as they're sent, with repeats. Any principal may withdraw any follow-up, and a child may have any number.
 - Siblings are pupils whose `household` is spelled exactly the same, so it should be a code, and not a surname that two families share.
 - A parent's or a teacher's note is copied only to siblings whose guardian they are, by rules 5 and 6. Any other sibling is passed over without a trace, in the reply or in the limits.

@@ -89,8 +89,10 @@ pub fn Day.is_cut_short(self) -> Bool {
 // Whether the child missed the day, or had it cut short.
 pub fn Day.was_out(self) -> Bool { @is_missed() or @is_cut_short() }
 
-// Whether the child was present for either half.
-pub fn Day.is_attended(self) -> Bool { Session.all.any(session => @status(session) == :present) }
+// Whether the child was present for a half that wasn't cut short.
+pub fn Day.has_whole_half(self) -> Bool { is_whole(@morning) or is_whole(@afternoon) }
+
+fn is_whole(half: Outcome?) -> Bool { half?.status == :present and half?.is_cut_short == false }
 
 // The first and last halves for which school was open.
 pub fn Day.first_session(self) -> Session {

@@ -45,7 +45,9 @@ spec fn is_whole(half: Outcome?) -> Bool {
 }
 
 spec fn was_back_since(days: [Day], date: Date) -> Bool {
-  any day in days { date <= day.date and (is_whole(day.morning) or is_whole(day.afternoon)) }
+  any day in days {
+    date <= day.date and (is_whole(day.morning) or is_whole(day.afternoon))
+  }
 }
 
 // The missed days on and after which the child hasn't been back, even on a set-aside day.

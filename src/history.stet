@@ -136,18 +136,18 @@ pub fn History.within(self, dates: [Date]) -> History {
 
 pub fn History.missed_count(self) -> Int { @days.count(day => day.is_missed()) }
 
-// The days missed since the last on which the child was present, even if that one is set aside.
-pub fn History.missed_since_last_seen(self) -> List<Day> {
+// The days missed since the child last had a whole half day, even if that one is set aside.
+pub fn History.missed_since_last_back(self) -> List<Day> {
   @days.filter(day => {
     day.is_missed()
-      and not is_seen_from(day.date, @days)
-      and not is_seen_from(day.date, @days_set_aside)
+      and not is_back_from(day.date, @days)
+      and not is_back_from(day.date, @days_set_aside)
   })
 }
 
-fn is_seen_from(first: Date, days: [Day]) -> Bool {
+fn is_back_from(first: Date, days: [Day]) -> Bool {
   // The latest days are the likeliest, so this starts with them.
-  days.find_last_where(day => day.is_attended() and first <= day.date) is not none
+  days.find_last_where(day => day.has_whole_half() and first <= day.date) is not none
 }
 
 spec fn is_same_absence(day: Day, other: Day) -> Bool {

@@ -254,7 +254,7 @@ fn long_absence(child: History, school_days: [Date]) -> Pattern? {
     pattern.is_about(child) and pattern.names(child.pupil) and pattern.kind is :long_absence
   }
 
-  missed = child.missed_since_last_seen()
+  missed = child.missed_since_last_back()
   prove identical(missed, habits.days_gone(child))
   if missed.size < min_long_absence_days { return none }
 

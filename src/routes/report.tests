@@ -231,6 +231,8 @@ test "a child is listed from their fifth day away, until they come back" {
     expect oak.listed("10-12") == ["Ada long_absence 1: 10-05 10-06 10-08 10-09 10-12"]
 
     oak.record_movement("Ada", "10-13", "arrival", "14:00")
+    expect oak.listed("10-13") == ["Ada long_absence 1: 10-05 10-06 10-08 10-09 10-12 10-13"]
+    oak.record_movement("Ada", "10-13", "arrival", "13:15")
     expect oak.listed("10-13").is_empty()
   })
 }
