@@ -92,3 +92,63 @@ test "on a set-aside day too, it takes a whole half day to end a long absence" {
     expect oak.listed("10-27") == if is_back { [] } else { [adas_long_absence(away)] }
   })
 }
+
+fn Autumn.sign_out(self, name: Str, dates: [Text], from: Str, until: Str) {
+  for date in dates {
+    @record_movement(name, date, "pickup", from)
+    @record_movement(name, date, "arrival", until)
+  }
+}
+
+fn short_days(name: Str, dates: [Text]) -> Text {
+  "{name} short_days {dates.size}: {dates.join(" ")}"
+}
+
+test "a child who is signed out for nearly all of every day is listed" {
+  with_class_of_thirty(oak => {
+    every_day = school_days("09-02", "10-27")
+    oak.sign_out("Ben", every_day, "09:05", "13:00")
+    oak.sign_out("Ben", every_day, "13:05", "15:25")
+    expect every_day.size == 40 and oak.listed("10-27") == [short_days("Ben", every_day)]
+  })
+}
+
+test "time signed out adds up within a half day, and only between its bells" {
+  with_class_of_thirty(oak => {
+    oak.sign_out("Ada", six_days, "10:00", "10:30")
+    oak.sign_out("Ben", six_days, "10:00", "10:29")
+    oak.sign_out("Cy", six_days, "10:00", "10:15")
+    oak.sign_out("Cy", six_days, "11:00", "11:15")
+    oak.sign_out("Dee", six_days, "11:45", "13:15")
+    for name in thirty_names[..4] { expect oak.totals(name) == [80, 0, 0, 0] }
+    expect oak.listed("10-27").sorted() == [short_days("Ada", six_days), short_days("Cy", six_days)]
+
+    expect oak.follow_up("Ada", ["09-02"]).status() == 201
+    refusal = oak.follow_up("Ben", ["09-02"])
+    expect refusal.status() == 409 and refusal.text_at("error") == "not_missed"
+  })
+}
+
+test "going home at lunch cuts an unmarked afternoon short, but not an absent one" {
+  with_class_of_thirty(oak => {
+    for date in six_days {
+      for name in ["Ada", "Ben"] { oak.record_movement(name, date, "pickup", "12:00") }
+      oak.mark_half(["Ada"], date, "afternoon", "unmarked")
+    }
+
+    expect oak.totals("Ada") == [74, 0, 0, 6] and oak.totals("Ben") == [74, 0, 6, 0]
+    expect oak.listed("10-27") == [short_days("Ada", six_days)]
+  })
+}
+
+test "a wholly unmarked day can be cut short, but is no pattern's date" {
+  with_adas_five_late_days(oak => {
+    oak.mark(thirty_names, ["10-27"], "unmarked")
+    oak.record_movement("Ada", "10-27", "pickup", "08:45")
+    expect oak.totals("Ada") == [78, 0, 0, 2] and oak.listed("10-27").is_empty()
+    expect oak.follow_up("Ada", ["10-27"]).status() == 201
+
+    for name in thirty_names[1..10] { oak.record_movement(name, "10-27", "pickup", "08:45") }
+    expect oak.set_aside() == ["2026-10-27: 10 of 30"]
+  })
+}
