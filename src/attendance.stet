@@ -41,6 +41,9 @@ pub fn Reports.outcome(self, calendar: Calendar, date: Date, session: Session) -
     }
   }
 
+  // Nor is any of that day cut short.
+  claim if result is some(settled) and not @movements.has(date) { not settled.is_cut_short }
+
   // A child whom the office saw during the half day, or whose stay covers it, is present.
   claim if calendar.hours(date, session) is some(bells) and @movements.get(date) is some(log) {
     if facts.has_stay_over(bells, log)

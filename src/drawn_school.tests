@@ -19,9 +19,16 @@ pub table Opening | open_halves: List<Session> {
 }
 
 // `class` is none if the child isn't enrolled. `halves` has a status for each session, open or not.
-// They come `late` for the first open half that they're present for, and leave the last one
-// `early`.
-pub data Seat { class: Text?, halves: [Status; 2], late: Duration, early: Duration }
+// They come `late` for the first open half that they're present for. In the last one, they're
+// signed out for an `errand`, and then go home `early`.
+pub data Seat {
+  class: Text?,
+  halves: [Status; 2],
+  late: Duration = 0m,
+  errand: Duration = 0m,
+  early: Duration = 0m,
+}
+
 pub data Child { name: Text, household: Text?, seats: List<Seat> }
 
 // `openings` are the days of the school's only term. `year` is the dates that the report covers.
@@ -84,6 +91,7 @@ fn draw_child(edit rng: Rng, name: Str, earlier: School) -> Child {
         draw_half(edit rng, is_out, unmarked_percent, present_percent),
       ],
       late: draw_time_lost(edit rng, time_lost_percent),
+      errand: if chance(edit rng, time_lost_percent) { [1m, 29m, 30m][rng.below(3)] } else { 0m },
       early: draw_time_lost(edit rng, time_lost_percent),
     })
   }
@@ -139,6 +147,11 @@ fn Seat.movements(self, opening: Opening) -> List<Movement> {
   var log = List<Movement>()
   if bells.first() is some(hours) and @late > 0m {
     log.push(Movement { kind: :arrival, time: hours.starts.plus(@late) })
+  }
+
+  if bells.last() is some(hours) and @errand > 0m {
+    log.push(Movement { kind: :pickup, time: hours.starts.plus(1h) })
+    log.push(Movement { kind: :arrival, time: hours.starts.plus(1h + @errand) })
   }
 
   if bells.last() is some(hours) and @early > 0m {

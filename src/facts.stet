@@ -56,6 +56,25 @@ pub spec fn has_stay_over(hours: Hours, movements: [Movement]) -> Bool {
   }
 }
 
+spec fn Movement.ms(self) -> Int { @time.ms_since_midnight() }
+
+// A child is signed out from a pickup until their next arrival, if there is one.
+spec fn is_signed_out(movements: [Movement], ms: Int) -> Bool {
+  any left in movements {
+    left.kind is :pickup
+      and left.ms() <= ms
+      and every back in movements { not (back.kind is :arrival and left.ms() <= back.ms() <= ms) }
+  }
+}
+
+// Goes through the milliseconds from `from` up to `to`, which are counted from midnight.
+spec fn ms_signed_out(movements: [Movement], from: Int, to: Int) -> Int {
+  decreases to - from
+
+  if to <= from { return 0 }
+  ms_signed_out(movements, from, to - 1) + if is_signed_out(movements, to - 1) { 1 } else { 0 }
+}
+
 // `movements` are all of the child's for that day, in any order.
 pub fn settle(hours: Hours, mark: Mark?, movements: [Movement], has_note: Bool) -> Outcome {
   // An unmarked register never makes a child absent, and a marked one is never ignored.
@@ -87,6 +106,19 @@ pub fn settle(hours: Hours, mark: Mark?, movements: [Movement], has_note: Bool) 
   }
 
   claim if has_note { result.status is not :unexplained } else { result.status is not :excused }
+
+  // It's cut short just if they were 30 minutes late, or else weren't absent, but were signed out
+  // for 30 minutes of it in all.
+  spec starts = hours.starts.ms_since_midnight()
+  spec half_an_hour = 30 * 60_000
+  spec came_soon = any came in movements {
+    came.kind is :arrival and starts < came.ms() < starts + half_an_hour
+  }
+
+  claim result.is_cut_short
+    == ((result.late and not came_soon)
+      or (result.status is :present | :unmarked
+        and ms_signed_out(movements, starts, hours.ends.ms_since_midnight()) >= half_an_hour))
 
   settled = settled_mark(hours, mark, movements)
   Outcome {

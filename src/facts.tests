@@ -43,7 +43,7 @@ test "a pickup overrules a later present mark, but leaves an unmarked register a
 
 test "a child who comes back is present, and is only late if they missed the start" {
   expect settle(morning, :present, [pickup("10:00"), arrival("11:00")], false)
-    == Outcome { status: :present, late: false, conflict: false }
+    == Outcome { status: :present, late: false, conflict: false, is_cut_short: true }
   expect day_with(:present, [arrival("12:30"), pickup("10:00")]) == (:present, :present)
   expect settle(afternoon, :present, [pickup("10:00"), arrival("14:00")], false).late
   expect day_with(:present, [pickup("10:00"), arrival("11:00"), pickup("12:30")]).1 == :unexplained
@@ -128,39 +128,60 @@ test "every log of up to four movements settles as it does when it's replayed in
   }
 }
 
-test "lateness is measured to the first arrival, and an early pickup has to be the last movement" {
+test "lateness is measured to the first arrival, and doesn't add to the time signed out" {
   cases: List<(List<Movement>, Bool)> = [
     ([arrival("09:30")], true),
     ([arrival("09:29:59")], false),
     ([arrival("12:00")], false),
-    ([arrival("09:10"), pickup("10:00"), arrival("11:00")], false),
+    ([arrival("09:10"), pickup("10:40"), arrival("11:00")], false),
+    ([arrival("09:10"), pickup("10:00"), arrival("11:00")], true),
     ([pickup("11:30")], true),
     ([pickup("11:30:01")], false),
+    ([pickup("11:40"), pickup("11:45")], false),
     ([pickup("09:00")], false),
     ([pickup("10:00"), arrival("10:00")], false),
-    ([pickup("10:00"), arrival("16:00")], false),
+    ([pickup("10:00"), arrival("16:00")], true),
   ]
 
   for (log, is_cut_short) in cases {
-    expect (log, cuts_short(morning, log)) == (log, is_cut_short)
+    expect (log, settle(morning, :present, log, false).is_cut_short) == (log, is_cut_short)
   }
 }
 
-// README.md's rule for a morning from 09:00 to 12:00, in terms of the replay.
-fn replay_cuts_short(movements: [Movement]) -> Bool {
-  early = movements.filter(movement => movement.time < at("09:30"))
-  is_very_late = replay(morning, none, movements).late and not replay(morning, none, early).late
-  last = movements.sorted_by(other => (other.time, other.kind is :arrival)).last() else return false
-  is_very_late or (last.kind is :pickup and at("09:00") < last.time <= at("11:30"))
+const morning_minutes = List.filled_by(180, i => at("09:00").plus(i * 1m))
+
+// Looks at where the child is in each minute of the morning.
+fn replay_minutes_out(movements: [Movement]) -> Int {
+  var is_out = false, minutes = 0, next = 0
+  log = movements.sorted_by(other => (other.time, other.kind is :arrival))
+  for now in morning_minutes {
+    while log.get(next) is some(movement) and movement.time <= now {
+      is_out = movement.kind is :pickup
+      next += 1
+    }
+
+    if is_out { minutes += 1 }
+  }
+
+  minutes
 }
 
 test "every log of up to four movements cuts a half day short just if it does in the replay" {
+  set_time_limit(120s)
   clocks = ["08:30", "09:00", "09:29", "09:30", "11:30", "11:31", "12:00", "12:30"]
   choices = clocks.map(arrival) + clocks.map(pickup)
+  half_past_nine = at("09:30")
   for length in 0..=4 {
     for number in 0..choices.size.pow(length) {
       log = List.filled_by(length, i => choices[number / choices.size.pow(i) % choices.size])
-      expect (log, cuts_short(morning, log)) == (log, replay_cuts_short(log))
+      early = log.filter(movement => movement.time < half_past_nine)
+      is_very_late = replay(morning, none, log).late and not replay(morning, none, early).late
+      is_long_out = replay_minutes_out(log) >= 30
+      for mark in [none, some(Mark.present), some(Mark.absent)] {
+        is_absent = replay(morning, mark, log).status is :unexplained
+        expect (log, mark, settle(morning, mark, log, false).is_cut_short)
+          == (log, mark, is_very_late or (is_long_out and not is_absent))
+      }
     }
   }
 }

@@ -28,11 +28,18 @@ fn School.missed(self, child: Child, days: [Int]) -> List<Int> {
   days.filter(day => @halves(child, day).any(status => is_absence(status)))
 }
 
+// Whether the child went home in the morning, and nobody marked them for the afternoon.
+fn School.is_gone_unmarked(self, child: Child, day: Int) -> Bool {
+  @halves(child, day) == [:present, :unmarked] and child.seats[day].early > 0m
+}
+
 // `i` is a position in `halves`.
 fn School.is_half_cut_short(self, child: Child, day: Int, i: Int) -> Bool {
   (seat, halves) = (child.seats[day], @halves(child, day))
   (halves.find(:present) == i and seat.late >= 30m)
-    or (halves.find_last_where(status => status == :present) == i and seat.early >= 30m)
+    or (halves.find_last_where(status => status == :present) == i
+      and seat.errand + seat.early >= 30m)
+    or (i == 1 and @is_gone_unmarked(child, day))
 }
 
 fn School.was_cut_short(self, child: Child, day: Int) -> Bool {
@@ -283,6 +290,9 @@ test "leaving one half of a day unmarked adds nothing to any pattern" (seed: Int
   for edit child in marked.children {
     for day in school.school_days() {
       if school.halves(child, day).all(status => status == :unmarked) { continue }
+
+      // The office's record shows that the child wasn't there, so it can't be marked as present.
+      if school.is_gone_unmarked(child, day) { continue }
       for edit status in child.seats[day].halves {
         if status == :unmarked { status = :present }
       }
@@ -357,11 +367,17 @@ test "a day that the whole school lost, each in their own way, is in no pattern"
   day = days[days_ago % days.size]
   for i, edit child in school.children {
     child.household = "home {i % 3}"
-    seat = Seat { class: "oak", halves: [:present, :present], late: 0m, early: 0m }
-    child.seats[day] = match ways[i % 5] % 3 {
+    seat = Seat { class: "oak", halves: [:present, :present] }
+    child.seats[day] = match ways[i % 5] % 5 {
       0 => Seat { ..seat, halves: [:excused, :unexplained] }
       1 => Seat { ..seat, late: 30m }
-      else => Seat { ..seat, early: 30m }
+      2 => Seat { ..seat, early: 30m }
+      3 if school.openings[day] is :full_day => Seat {
+        ..seat,
+        halves: [:present, :unmarked],
+        early: 1m,
+      }
+      else => Seat { ..seat, errand: 30m }
     }
   }
 
