@@ -18,6 +18,7 @@ None.
 12. Only the principal can see follow-ups, or tell that there are any, and they change no child's record.
 13. A note and the copies that its reply lists are saved together or not at all, even in a crash.
 14. Withdrawing a note, or one of its copies, leaves the others as they were.
+15. A day with no arrival or pickup for my child is never cut short.
 
 ## Other rules
 SPEC.md leaves these open, and the owner has settled them:
@@ -45,7 +46,8 @@ The rest:
 - Marks and movements are refused for future dates, closed days and children who weren't enrolled. Notes may be for any dates.
 - A register with one bad line saves nothing. Children whom it leaves out keep their marks.
 - An arrival before a half day begins only cancels an earlier pickup, unless it starts a stay.
-- Lateness is measured to the child's first arrival in that half day. A pickup as a half day starts isn't during it, and nothing cuts short a half for which school was closed.
+- A wholly unmarked day is cut short if the child was signed out for it. It then counts toward setting the day aside, and a follow-up may name it.
+- Lateness is measured to the child's first arrival in that half day, and doesn't add to the time signed out. A pickup as a half day starts isn't during it, and nothing cuts short a half for which school was closed.
 - A school day on which a child wasn't enrolled is still one of `long_absence`'s ten.
 - A day that wasn't missed, but has no half that brings the child back, is one of the ten, and not one of the five. So a child who comes in for a little of both halves drops off `long_absence` on the sixth such day, and is then a `short_days`.
 - If the whole class is sent home before a child has had a whole half day, that day neither ends their `long_absence` nor adds to it.

@@ -121,11 +121,12 @@ pub fn settle(hours: Hours, mark: Mark?, movements: [Movement], has_note: Bool) 
         and ms_signed_out(movements, starts, hours.ends.ms_since_midnight()) >= half_an_hour))
 
   settled = settled_mark(hours, mark, movements)
+  status = status_of(settled, has_note)
   Outcome {
-    status: status_of(settled, has_note),
+    status,
     late: movements.any(came => came.is_late(hours, movements)),
     conflict: mark is not none and settled != mark,
-    is_cut_short: cuts_short(hours, movements),
+    is_cut_short: cuts_short(hours, status, movements),
   }
 }
 
@@ -201,20 +202,67 @@ fn time_between(earlier: TimeOfDay, later: TimeOfDay) -> Duration {
   Duration.from_ms(later.ms_since_midnight() - earlier.ms_since_midnight())
 }
 
-// Whether the child was 30 minutes late for these hours, or went home 30 minutes before their end.
-fn cuts_short(hours: Hours, movements: [Movement]) -> Bool {
-  // It takes a record from between the bells, so the child is present for that half day.
-  claim if result {
-    any seen in movements { hours.starts < seen.time < hours.ends }
-  }
-
+// Lateness and time signed out don't add up, and an absent half day is missed instead.
+fn cuts_short(hours: Hours, status: Status, movements: [Movement]) -> Bool {
+  if movements.is_empty() or status.is_absent() { return false }
   came_much_later = movements.any(came => {
     came.is_late(hours, movements) and time_between(hours.starts, came.time) >= min_time_lost
   })
 
-  left_much_earlier = movements.max_by(movement => movement.order()) is some(last)
-    and last.kind is :pickup
-    and last.shows_presence(hours)
-    and time_between(last.time, hours.ends) >= min_time_lost
-  came_much_later or left_much_earlier
+  came_much_later or time_signed_out(hours, movements) >= min_time_lost
+}
+
+// Adds up the part of these hours that lies between each pickup and whatever comes next.
+fn time_signed_out(hours: Hours, movements: [Movement]) -> Duration {
+  claim result == Duration.from_ms(
+    ms_signed_out(movements, hours.starts.ms_since_midnight(), hours.ends.ms_since_midnight())
+  )
+
+  log = movements.sorted_by(movement => movement.order())
+  (starts, ends) = (hours.starts.ms_since_midnight(), hours.ends.ms_since_midnight())
+  var total = 0, since = starts, is_out = false
+  for done, movement in log {
+    invariant since == if done == 0 { starts } else { max(starts, min(log[done - 1].ms(), ends)) }
+    invariant is_out == (done > 0 and log[done - 1].kind is :pickup)
+    invariant total == ms_signed_out(movements, starts, since)
+
+    until = movement.time.ms_since_midnight().clamp(starts, ends)
+    prove every ms in since..until { is_signed_out(movements, ms) == is_out } by {
+      latest_decides(movements, log, done, ms)
+    }
+
+    proof adds_a_stretch(movements, starts, since, until, is_out)
+    if is_out { total += until - since }
+    since = until
+    is_out = movement.kind is :pickup
+  }
+
+  prove every ms in since..ends { is_signed_out(movements, ms) == is_out } by {
+    latest_decides(movements, log, log.size, ms)
+  }
+
+  proof adds_a_stretch(movements, starts, since, ends, is_out)
+  if is_out { total += ends - since }
+  Duration.from_ms(total)
+}
+
+// Between two movements of a log that's in order, the earlier one says where the child is.
+proof fn latest_decides(movements: [Movement], log: [Movement], done: Int, ms: Int) {
+  require is_permutation(log, movements), 0 <= done <= log.size
+  require every j in 0..log.size {
+    every i in 0..j { log[i].order() <= log[j].order() }
+  }
+
+  require done == 0 or log[done - 1].ms() <= ms, done == log.size or ms < log[done].ms()
+  claim is_signed_out(movements, ms) == (done > 0 and log[done - 1].kind is :pickup)
+}
+
+proof fn adds_a_stretch(movements: [Movement], from: Int, since: Int, until: Int, is_out: Bool) {
+  require from <= since <= until
+  require every ms in since..until { is_signed_out(movements, ms) == is_out }
+  claim ms_signed_out(movements, from, until)
+    == ms_signed_out(movements, from, since) + if is_out { until - since } else { 0 }
+  decreases until - since
+
+  if since < until { adds_a_stretch(movements, from, since, until - 1, is_out) }
 }
