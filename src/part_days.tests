@@ -2,6 +2,7 @@
 // 27, which is the 40th school day.
 import server/scenarios
 import ./autumn { Autumn, school_days, thirty_names, with_class_of_thirty }
+import ./scene
 
 with scenarios
 
@@ -150,5 +151,19 @@ test "a wholly unmarked day can be cut short, but is no pattern's date" {
 
     for name in thirty_names[1..10] { oak.record_movement(name, "10-27", "pickup", "08:45") }
     expect oak.set_aside() == ["2026-10-27: 10 of 30"]
+  })
+}
+
+test "an arrival or a pickup in the small hours is refused" {
+  with_class_of_thirty(oak => {
+    path = oak.path("Ada", "movements")
+    for (kind, time) in [("pickup", "03:15"), ("arrival", "05:59")] {
+      refusal = oak.head.post(path, scene.movement_form("2026-10-27", kind, time))
+      expect refusal.status() == 409 and refusal.text_at("error") == "too_early"
+    }
+
+    expect oak.head.get(path).json_at("movements") == "[]" and oak.totals("Ada") == [80, 0, 0, 0]
+    oak.record_movement("Ada", "10-27", "arrival", "06:00")
+    oak.record_movement("Ada", "10-27", "pickup", "23:00")
   })
 }
