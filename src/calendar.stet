@@ -64,6 +64,26 @@ pub fn Calendar.is_school_day(self, date: Date) -> Bool {
   Session.all.any(session => @hours(date, session) is not none)
 }
 
+const max_time_before_school = 3h
+
+// Whether this is so long before the term's morning that it's likelier to be a slip, such as 03:15
+// for 15:15. Closures make no difference.
+pub fn Calendar.is_too_early(self, date: Date, time: TimeOfDay) -> Bool {
+  // The route and its stored rule both rely on this, so the rule's proof alone wouldn't see a slip.
+  claim result == any term in @terms {
+    term.first <= date <= term.last
+      and time.ms_since_midnight() + 3 * 3_600_000 < term.morning.starts.ms_since_midnight()
+  }
+
+  @terms.any(term => {
+    term.includes(date) and time_between(time, term.morning.starts) > max_time_before_school
+  })
+}
+
+pub fn time_between(earlier: TimeOfDay, later: TimeOfDay) -> Duration {
+  Duration.from_ms(later.ms_since_midnight() - earlier.ms_since_midnight())
+}
+
 fn is_weekend(date: Date) -> Bool { date.weekday() > 5 }
 
 // The school days on each side of a holiday. A side is none if it's outside the dates searched.

@@ -1,7 +1,7 @@
 // What teachers, the office and parents report, and how it settles one half day for one child.
 import json { Json }
 import time { Date, TimeOfDay }
-import ./calendar { Hours, Session }
+import ./calendar { Hours, Session, time_between }
 
 pub type Mark = present | absent
 
@@ -197,10 +197,6 @@ fn Movement.is_late(self, hours: Hours, movements: [Movement]) -> Bool {
 }
 
 const min_time_lost = 30m
-
-fn time_between(earlier: TimeOfDay, later: TimeOfDay) -> Duration {
-  Duration.from_ms(later.ms_since_midnight() - earlier.ms_since_midnight())
-}
 
 // Lateness and time signed out don't add up, and an absent half day is missed instead.
 fn cuts_short(hours: Hours, status: Status, movements: [Movement]) -> Bool {

@@ -130,6 +130,15 @@ pub State is saved_state.Stored {
     kept_movements = tx.keeps_rule("only the office records arrivals and pickups", by_office)
     proved require kept_movements
 
+    // Those that are already saved stay, even if their term's bells change.
+    are_timely = movements.all_changes(before.movements, ((id, date, _), _, saved) => {
+      movement = saved?.read(private_rows.read_as(id)) else return true
+      not after.calendar().is_too_early(date, movement.time)
+    })
+
+    kept_timely = tx.keeps_rule("no movement is saved long before its term's morning", are_timely)
+    proved require kept_timely
+
     by_own_guardian = notes.all_changes(before.notes, ((id, _), _, _) => {
       row = pupils.get(id) else return false
       pupil = row.read(private_rows.read_as(id)) else return false

@@ -86,6 +86,25 @@ test "only the office records arrivals and pickups" {
   expect is_for_office_only(state => state.movements.put(("ada", on("2027-01-04"), "1"), pickup))
 }
 
+test "no movement is saved long before its term's morning, but one that's there may stay or go" {
+  (time, is_timely) = each(("00:00", false), ("05:59:59", false), ("06:00", true), ("23:59", true))
+  movement = Private("ada", Movement { kind: each(facts.Direction.all), time: samples.at(time) })
+  date = on("2027-01-04")
+  expect is_allowed("olive", :office, state => state.movements.put(("ada", date, "1"), movement))
+    == is_timely
+
+  var before = small_school()
+  before.movements.put(("ada", date, "1"), movement)
+  arrival = Private("ada", Movement { kind: :arrival, time: samples.at("09:10") })
+  expect passes_rules(
+    before,
+    "olive",
+    :office,
+    state => state.movements.put(("ada", date, "2"), arrival),
+  )
+  expect passes_rules(before, "olive", :office, state => state.movements.remove(("ada", date, "1")))
+}
+
 fn may_write_note(author: Str, role: Role) -> Bool {
   is_allowed(author, role, state => state.notes.put(("ada", "1"), note_by(author, "Flu")))
 }
