@@ -43,7 +43,7 @@ The rest:
 - Attendance is worked out on each read, so correcting the calendar or an enrollment changes the past. Marks for days that no longer count are kept, and ignored.
 - A `PUT` replaces the whole record, so a pupil who changes class has to be sent with their earlier enrollments too.
 - Records and patterns stop at today. Both of today's halves count from midnight, and a record covers at most 4,000 days.
-- Marks and movements are refused for future dates, closed days and children who weren't enrolled. Notes may be for any dates.
+- Marks and movements are refused for future dates, closed days and children who weren't enrolled. Those refusals come before `too_early`. Notes may be for any dates.
 - A register with one bad line saves nothing. Children whom it leaves out keep their marks.
 - An arrival before a half day begins only cancels an earlier pickup, unless it starts a stay.
 - A wholly unmarked day is cut short if the child was signed out for it. It then counts toward setting the day aside, and a follow-up may name it.

@@ -45,9 +45,14 @@ fn create(caller: Staff<Text>, request: Request, id: Str, form: MovementForm) ->
     access.permit_office_work(tx)
     pupil = access.file(state, access.writer_for(tx), id).pupil
     if form.date > today { fail refusals.future_date() }
-    if not state.calendar().is_school_day(form.date) { fail refusals.school_closed() }
+    calendar = state.calendar()
+    if not calendar.is_school_day(form.date) { fail refusals.school_closed() }
     if pupil.class_on(form.date) is none {
       fail error.conflict("the child wasn't enrolled that day", code: "not_on_roll")
+    }
+
+    if calendar.is_too_early(form.date, form.time) {
+      fail error.conflict("that's over three hours before school starts", code: "too_early")
     }
 
     if state.movements.count_under((id, form.date)) >= max_per_day {

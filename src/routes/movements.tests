@@ -95,3 +95,34 @@ test "a stay takes an arrival and the very next pickup" {
     expect days.all(halves => halves == "unexplained, unexplained")
   })
 }
+
+// The refusal's code, or "saved".
+fn School.try_pickup(self, date: Str, time: Str) -> Text {
+  reply = @office.post("/pupils/{@ada}/movements", movement_form(date, "pickup", time))
+  if reply.status() == 201 { "saved" } else { reply.text_at("error") }
+}
+
+test "a movement is too early by its term's morning bell, even if that morning is closed" {
+  with_school(school => {
+    closure = `{"first":"2027-02-25","last":"2027-02-25","session":"morning","kind":"unplanned"}`
+    expect school.office.post("/closures", closure).status() == 201
+    expect ["05:59:59", "06:00"].map(time => school.try_pickup("2027-02-25", time))
+      == ["too_early", "saved"]
+    expect school.try_pickup("2027-02-28", "03:15") == "school_closed"
+  })
+}
+
+test "moving the bell moves the limit, and a movement that's already saved still counts" {
+  with_school(school => {
+    term = "/terms/{school.office.get("/calendar").text_at("terms.0.id")}"
+    spring = scene.term_form("2027-01-04", "2027-03-25")
+    expect school.office.put(term, spring.replace("09:00", "02:00")).status() == 200
+    expect school.try_pickup("2027-02-25", "00:00") == "saved"
+
+    expect school.office.put(term, spring).status() == 200
+    expect school.try_pickup("2027-02-26", "00:00") == "too_early"
+    for date in ["2027-02-25", "2027-02-26"] { school.mark([school.ada], date, "present") }
+    expect school.adas_day("2027-02-25") == "unexplained unexplained"
+    expect school.adas_day("2027-02-26") == "present present"
+  })
+}
