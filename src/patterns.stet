@@ -309,6 +309,7 @@ fn short_days(child: History, school_days: [Date]) -> Pattern? {
   recent = child.within(school_days.last_items(short_days_lookback))
   prove recent.days == habits.lately(child.days, school_days, 40)
   days = recent.days.filter(day => day.is_cut_short())
+  prove days.size == recent.days.count(day => day.has_short_half())
   if days.size < min_short_days { return none }
   Pattern {
     kind: :short_days,
