@@ -125,6 +125,19 @@ fn add_class(api: web.Client, number: Int, school_days: [Date]) -> Text {
   pupils[0]
 }
 
+// The child gets as many movements as a day may have, which sign them out for 2 minutes at a time.
+fn add_errands(api: web.Client, pupil: Str, dates: [Date]) {
+  _ = tasks.map_index(dates.size, max_tasks: 20, day => {
+    for i in 0..50 {
+      form = json.object()
+        .put("date", dates[day])
+        .put("kind", if i % 2 == 0 { "pickup" } else { "arrival" })
+        .put("time", "{10 + i / 30}:{(2 * i % 60).zero_pad(2)}")
+      _ = api.post_json<Created>("/pupils/{pupil}/movements", form.finish())
+    }
+  })
+}
+
 fn check_report(api: web.Client) {
   began = Clock.monotonic()
   report = api.get_json<Report>("/patterns?as_of={last_day}&limit=1000")
@@ -140,6 +153,7 @@ fn check_report(api: web.Client) {
   if planted != [
     "4/0 long_absence 207",
     "6/0 frequent_absence 8",
+    "10/0 short_days 40",
     "8/0 short_days 6",
     "0/0 repeated_weekday 5",
     "2/0 3/0 siblings_together 3",
@@ -231,6 +245,7 @@ fn main() {
     _ = api.post_json<Created>("/pupils/{first_seats[8]}/movements", arrival.finish())
   }
 
+  add_errands(api, first_seats[10], school_days.filter(date => date >= terms_of(2026)[0].0))
   _ = exec.stop(server, :kill, 0s)
   server = start()
   check_longest_record(api, first_seats[0], school_days)
