@@ -33,8 +33,8 @@ SPEC.md leaves these open, and the owner has settled them:
 - "Recurring" means README.md's thresholds, which haven't been tried on a real school's data. One unbroken absence is a pattern only as a `long_absence`, while it lasts, and lateness only as `short_days`. A child who misses the same four days of every week has no weekday that stands out.
 - Staff hand over a code, since there's no mail. So the office could sign in as a parent, and the principal as anyone, by using a new code themselves. That ends the person's own password.
 - Records are kept for good. No route erases a pupil, and one who was added by mistake is given no enrollments.
-- Registers without an `idempotency-key` have no daily limit. The reply to a write with one is kept in memory for a day, and an account's 2,000 registers of 30 children take about 5 MB. Once memory is half full, a retried register, or a note that's long or has many copies, may get 409 `already_done` in place of its first reply.
-- No memory is reserved for anyone. One account's keys don't fill a server of `80M`, but many accounts' keys can, and so can records, of which the office may save any number. From about three quarters full, writes get 507 and logins can fail, until keys expire or `STET_MEMORY` is raised.
+- Registers without an `idempotency-key` have no daily limit. The reply to a write with one is kept in memory for a day, and an account's 2,000 registers of 30 children take 5 to 10 MB, or more if their names are long. Once memory is half full, a retried register, or a note that's long or has many copies, may get 409 `already_done` in place of its first reply.
+- No memory is reserved for anyone. One account's keys can't fill a server of `80M` by themselves. But many accounts' keys can, and so can records, of which the office may save any number. From about three quarters full, writes get 507 and logins can fail, until keys expire or `STET_MEMORY` is raised.
 - Shutting an account out doesn't shut out those who joined by its codes, since most of them are honest. So if a thief has already used a code, that account needs a new code too.
 
 The rest:
