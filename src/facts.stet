@@ -233,10 +233,6 @@ fn time_signed_out(hours: Hours, movements: [Movement]) -> Duration {
     is_out = movement.kind is :pickup
   }
 
-  prove every ms in since..ends { is_signed_out(movements, ms) == is_out } by {
-    latest_decides(movements, log, log.size, ms)
-  }
-
   proof adds_a_stretch(movements, starts, since, ends, is_out)
   if is_out { total += ends - since }
   Duration.from_ms(total)

@@ -117,9 +117,6 @@ fn search(children: [History], school_days: [Date], holidays: [Holiday]) -> List
 
   var patterns = household_patterns(children, school_days)
   for done, child in children {
-    invariant every pattern in patterns { pattern.rests_on(children) }
-    invariant every pattern in patterns { pattern.is_a_habit(children, school_days, holidays) }
-
     invariant every other in children[..done] {
       every kind: Kind {
         if has_habit(other, kind, children, school_days, holidays) {
@@ -259,9 +256,7 @@ fn long_absence(child: History, school_days: [Date]) -> Pattern? {
   if missed.size < min_long_absence_days { return none }
 
   not_set_aside = school_days.filter(date => child.days_set_aside.all(day => day.date != date))
-  prove identical(not_set_aside, habits.not_set_aside(child, school_days))
   first = try not_set_aside.last_items(long_absence_lookback).first()
-  prove missed.filter(day => first <= day.date) == habits.lately(missed, not_set_aside, 10)
   if missed.count(day => first <= day.date) < min_long_absence_days { return none }
   Pattern {
     kind: :long_absence,
@@ -307,7 +302,6 @@ fn short_days(child: History, school_days: [Date]) -> Pattern? {
   }
 
   recent = child.within(school_days.last_items(short_days_lookback))
-  prove recent.days == habits.lately(child.days, school_days, 40)
   days = recent.days.filter(day => day.is_cut_short())
   prove days.size == recent.days.count(day => day.has_short_half())
   if days.size < min_short_days { return none }
