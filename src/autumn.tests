@@ -2,9 +2,9 @@
 import json
 import time { Date }
 import server/scenarios { Reply, TestClient }
-import ./roster { Enrollment }
+import ./forms { class_form, follow_up_form, marks_form, movement_form, pupil_form, term_form }
 import ./samples { on, stay_in }
-import ./scene { Person, add_person, marks_form }
+import ./scene { Person, add_person, log_in, with_server }
 
 const six_names: List<Text> = ["Ada", "Ben", "Cy", "Dee", "Eve", "Fay"]
 pub const thirty_names = six_names + List.filled_by(24, i => "Child {i + 7}")
@@ -19,7 +19,7 @@ pub data Autumn {
 }
 
 pub fn school_days(first: Str, last: Str) -> List<Text> {
-  on("2026-{first}").through(on("2026-{last}")).filter(date => date.weekday() <= 5).map(short)
+  on(first).through(on(last)).filter(date => date.weekday() <= 5).map(short)
 }
 
 fn short(date: Date) -> Text { "{date}".trim_prefix("2026-") }
@@ -31,18 +31,17 @@ pub fn with_class_of_thirty(run: fn(Autumn)) { with_class(thirty_names, [], run)
 
 // Everyone is marked present until the end of October.
 fn with_class(names: [Text], siblings: [Str], run: fn(Autumn)) {
-  scene.with_server(() => {
-    head = scene.log_in("head")
+  with_server(() => {
+    head = log_in("head")
     (teacher, guardian) = (add_person(head, "tess", "teacher"), add_person(head, "pat", "parent"))
-    expect head.post("/terms", scene.term_form("2026-09-02", "2026-12-18")).status() == 201
-    class = head.post("/classes", scene.class_form("Oak", [teacher.id])).text_at("id")
+    expect head.post("/terms", term_form("2026-09-02", "2026-12-18")).status() == 201
+    class = head.post("/classes", class_form("Oak", [teacher.id])).text_at("id")
     var autumn = Autumn { head, teacher, guardian, class, ids: Map() }
     for name in names {
-      stays: List<Enrollment> = [stay_in(class, "2026-09-02")]
       guardians: List<Text> = if name == "Dee" { [guardian.id] } else { [] }
-      var form = json.object().put("name", name).put("guardians", guardians)
-      if siblings.has(name) { form = form.put("household", "Okafor") }
-      autumn.ids[name] = head.post("/pupils", form.put("enrollments", stays).finish()).text_at("id")
+      household: Text? = if siblings.has(name) { "Okafor" } else { none }
+      form = pupil_form(name, guardians, [stay_in(class, "2026-09-02")], household)
+      autumn.ids[name] = head.post("/pupils", form).text_at("id")
     }
 
     autumn.mark(names, school_days("09-02", "10-30"), "present")
@@ -65,7 +64,7 @@ pub fn Autumn.mark(self, children: [Text], dates: [Text], mark: Str) {
 }
 
 pub fn Autumn.record_movement(self, name: Str, date: Str, kind: Str, time: Str) {
-  form = scene.movement_form("2026-{date}", kind, time)
+  form = movement_form(date, kind, time)
   expect @head.post(@path(name, "movements"), form).status() == 201
 }
 
@@ -88,10 +87,6 @@ pub fn Autumn.listed(self, as_of: Str) -> List<Text> {
   })
 }
 
-pub fn follow_up_form(dates: List<Text>, text: Str = "Rang home") -> Text {
-  json.object().put("dates", dates).put("text", text).finish()
-}
-
 pub fn Autumn.follow_up(self, name: Str, dates: [Text]) -> Reply {
-  @head.post(@path(name, "follow-ups"), follow_up_form(dates.map(date => "2026-{date}")))
+  @head.post(@path(name, "follow-ups"), follow_up_form(dates))
 }

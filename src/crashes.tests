@@ -1,16 +1,18 @@
 // Crashes, power cuts and disk faults during follow-ups, notes with copies, and the changes that
 // take something away or alter which days count. main.tests has the same for new marks, movements
 // and notes.
-import server/scenarios { Call, anonymous, power_loss, start, wait }
-import ./autumn { follow_up_form }
-import ./family { note_form, with_family }
+import server/scenarios { Call, TestClient, anonymous, power_loss, start, wait }
+import ./family { with_family }
+import ./forms {
+  class_form, family_note_form, fever, follow_up_form, marks_form, movement_form, pupil_form,
+  term_form,
+}
 import ./samples { stay_in }
-import ./scene { School, class_form, marks_form, movement_form, pupil_form, with_school }
+import ./scene { School, log_in, with_key, with_school }
 
 with scenarios
 
 const friday = "2027-02-26"
-const fever = `{"first":"2027-02-26","text":"A fever"}`
 const snow = `{"first":"2027-02-26","last":"2027-02-26","kind":"unplanned"}`
 
 // `look` gives `before` until the change is made, and `after` from then on. A change that wasn't
@@ -25,7 +27,7 @@ fn expect_kept(change: Call, status: Int, before: Str, after: Str, look: fn() ->
   expect seen == after or (seen == before and reply.end != :status(status))
 
   // A failed sync only shows once something has been written after it.
-  expect scene.invite(scene.log_in("head"), "newcomer", "parent").status() == 201
+  expect scene.invite(log_in("head"), "newcomer", "parent").status() == 201
   power_loss()
   start([])
   expect look() == seen
@@ -34,8 +36,9 @@ fn expect_kept(change: Call, status: Int, before: Str, after: Str, look: fn() ->
   expect look() == after
 }
 
-fn School.office_call(self, method: Str, path: Str, body: Str = "") -> Call {
-  @office.with_header("idempotency-key", "change").new_request(method, path, body)
+// Each test makes one change, and sends it more than once.
+fn change_by(client: TestClient, method: Str, path: Str, body: Str = "") -> Call {
+  with_key(client, "change").new_request(method, path, body)
 }
 
 // The status of each page about Ada, for her parent.
@@ -64,7 +67,7 @@ test "whatever fails, a guardian who was taken off a child stays off" {
   set_time_limit(5m)
   with_absence(school => {
     form = pupil_form("Ada", [], [stay_in(school.oak, "2027-01-04")])
-    change = school.office_call("PUT", "/pupils/{school.ada}", form)
+    change = change_by(school.office, "PUT", "/pupils/{school.ada}", form)
     expect_kept(change, 200, "200 200 200 200", "404 404 404 404", () => school.parents_access())
   })
 }
@@ -72,7 +75,7 @@ test "whatever fails, a guardian who was taken off a child stays off" {
 test "whatever fails, an account that was shut out stays out" {
   set_time_limit(5m)
   with_absence(school => {
-    change = school.office_call("DELETE", "/people/{school.parent.id}")
+    change = change_by(school.office, "DELETE", "/people/{school.parent.id}")
     expect_kept(change, 204, "200 200 200 200 200", "401 401 401 401 403", () => {
       login = anonymous().post("/login", "name=pat&password=pat+password", :form)
       "{school.parents_access()} {login.status()}"
@@ -83,7 +86,7 @@ test "whatever fails, an account that was shut out stays out" {
 test "whatever fails, a teacher who was taken off a class stays off" {
   set_time_limit(5m)
   with_absence(school => {
-    change = school.office_call("PUT", "/classes/{school.oak}", class_form("Oak", []))
+    change = change_by(school.office, "PUT", "/classes/{school.oak}", class_form("Oak", []))
     expect_kept(change, 200, "200", "403", () => {
       "{school.teacher.client.get(school.register(friday, "morning")).status()}"
     })
@@ -95,7 +98,7 @@ test "whatever fails, a note that was withdrawn stays withdrawn" {
   with_absence(school => {
     (pat, path) = (school.parent.client, "/pupils/{school.ada}/notes")
     id = pat.post(path, fever).text_at("id")
-    change = pat.with_header("idempotency-key", "change").new_request("DELETE", "{path}/{id}", "")
+    change = change_by(pat, "DELETE", "{path}/{id}")
     expect_kept(change, 204, "1 note, 0 2 0 0", "0 note, 0 0 2 0", () => {
       "{pat.get(path).int_at("notes.size")} note, {school.fridays_totals()}"
     })
@@ -105,8 +108,12 @@ test "whatever fails, a note that was withdrawn stays withdrawn" {
 test "whatever fails, a note and its copies are saved together, and once" {
   set_time_limit(5m)
   with_family(family => {
-    pat = family.pat.client.with_header("idempotency-key", "change")
-    change = pat.new_request("POST", family.notes_path("Eve"), note_form("10-13", "10-13"))
+    change = change_by(
+      family.pat.client,
+      "POST",
+      family.notes_path("Eve"),
+      family_note_form("10-13", "10-13"),
+    )
     expect_kept(
       change,
       201,
@@ -126,7 +133,7 @@ test "whatever fails, a mark that was taken back stays so" {
   set_time_limit(5m)
   with_absence(school => {
     form = marks_form([school.ada], "unmarked")
-    change = school.office_call("POST", school.register(friday, "morning"), form)
+    change = change_by(school.office, "POST", school.register(friday, "morning"), form)
     expect_kept(change, 200, "0 0 2 0", "0 0 1 1", () => school.fridays_totals())
   })
 }
@@ -136,7 +143,7 @@ test "whatever fails, an arrival that was removed stays removed" {
   with_absence(school => {
     path = "/pupils/{school.ada}/movements"
     id = school.office.post(path, movement_form(friday, "arrival", "09:30")).text_at("id")
-    change = school.office_call("DELETE", "{path}/{id}")
+    change = change_by(school.office, "DELETE", "{path}/{id}")
     expect_kept(change, 204, "1 0 1 0", "0 0 2 0", () => school.fridays_totals())
   })
 }
@@ -145,7 +152,7 @@ test "whatever fails, a new pupil is enrolled once" {
   set_time_limit(5m)
   with_absence(school => {
     form = pupil_form("Cy", [school.parent.id], [stay_in(school.oak, friday)])
-    expect_kept(school.office_call("POST", "/pupils", form), 201, "1 of 2", "2 of 3", () => {
+    expect_kept(change_by(school.office, "POST", "/pupils", form), 201, "1 of 2", "2 of 3", () => {
       own = school.parent.client.get("/pupils").int_at("pupils.size")
       "{own} of {school.office.get(school.register(friday, "morning")).int_at("pupils.size")}"
     })
@@ -161,7 +168,7 @@ test "whatever fails, a child who changes class is in just one" {
       [school.parent.id],
       [stay_in(school.oak, "2027-01-04", "2027-02-25"), stay_in(elm, friday)],
     )
-    change = school.office_call("PUT", "/pupils/{school.ada}", form)
+    change = change_by(school.office, "PUT", "/pupils/{school.ada}", form)
     expect_kept(change, 200, "[2, 0] 0 0 2 0", "[1, 1] 0 0 2 0", () => {
       rolls = [school.oak, elm].map(class => {
         school.office.get("/classes/{class}/registers/{friday}/morning").int_at("pupils.size")
@@ -179,7 +186,7 @@ fn School.closures_and_totals(self) -> Text {
 test "whatever fails, a closure is saved once" {
   set_time_limit(5m)
   with_absence(school => {
-    change = school.office_call("POST", "/closures", snow)
+    change = change_by(school.office, "POST", "/closures", snow)
     expect_kept(
       change,
       201,
@@ -194,7 +201,7 @@ test "whatever fails, a closure that was removed stays removed" {
   set_time_limit(5m)
   with_absence(school => {
     id = school.office.post("/closures", snow).text_at("id")
-    change = school.office_call("DELETE", "/closures/{id}")
+    change = change_by(school.office, "DELETE", "/closures/{id}")
     expect_kept(
       change,
       204,
@@ -209,7 +216,7 @@ test "whatever fails, a term that was cut short stays so" {
   set_time_limit(5m)
   with_absence(school => {
     id = school.office.get("/calendar").text_at("terms.0.id")
-    change = school.office_call("PUT", "/terms/{id}", scene.term_form("2027-01-04", "2027-02-25"))
+    change = change_by(school.office, "PUT", "/terms/{id}", term_form("2027-01-04", "2027-02-25"))
     expect_kept(change, 200, "0 0 2 0", "0 0 0 0", () => school.fridays_totals())
   })
 }
@@ -222,8 +229,8 @@ fn School.follow_ups_and_totals(self) -> Text {
 test "whatever fails, a follow-up is saved once" {
   set_time_limit(5m)
   with_absence(school => {
-    head = school.head.with_header("idempotency-key", "change")
-    change = head.new_request("POST", "/pupils/{school.ada}/follow-ups", follow_up_form([friday]))
+    change =
+      change_by(school.head, "POST", "/pupils/{school.ada}/follow-ups", follow_up_form([friday]))
     expect_kept(
       change,
       201,
@@ -239,8 +246,7 @@ test "whatever fails, a follow-up that was withdrawn stays withdrawn" {
   with_absence(school => {
     path = "/pupils/{school.ada}/follow-ups"
     id = school.head.post(path, follow_up_form([friday])).text_at("id")
-    change =
-      school.head.with_header("idempotency-key", "change").new_request("DELETE", "{path}/{id}", "")
+    change = change_by(school.head, "DELETE", "{path}/{id}")
     expect_kept(
       change,
       204,

@@ -1,15 +1,14 @@
 // Tests that cover every route at once. A single route's tests are beside it, in routes/.
-import json
 import tasks
 import server/access_test { Customer }
 import server/request_search
 import server/scenarios { Reply }
-import ./autumn
+import ./forms {
+  class_form, fever, follow_up_form, marks_form, movement_form, note_form, pupil_form, term_form,
+}
 import ./roster { Enrollment }
 import ./samples { stay_in }
-import ./scene { School, add_person, log_in, marks_form, movement_form, with_school, with_server }
-
-const fever = `{"first":"2027-02-26","text":"A fever"}`
+import ./scene { School, add_person, enroll, log_in, with_key, with_school, with_server }
 
 // The teacher, the office and a parent each report one thing about Ada's Friday.
 fn report_friday(school: School) -> List<Reply> {
@@ -27,10 +26,7 @@ fn report_friday(school: School) -> List<Reply> {
     (school.parent.client, "/pupils/{school.ada}/notes", "{fever}"),
   ]
 
-  tasks.map(
-    calls,
-    ((client, path, body)) => client.with_header("idempotency-key", "friday").post(path, body),
-  )
+  tasks.map(calls, ((client, path, body)) => with_key(client, "friday").post(path, body))
 }
 
 test "whatever fails, what was acknowledged is kept, and a retry doesn't save it twice"
@@ -57,7 +53,7 @@ test "whatever fails, what was acknowledged is kept, and a retry doesn't save it
 fn with_calendar(run: fn()) {
   with_server(() => {
     head = log_in("head")
-    spring = scene.term_form("2027-01-04", "2027-03-25")
+    spring = term_form("2027-01-04", "2027-03-25")
     expect head.put("/terms/{head.post("/terms", spring).text_at("id")}", spring).status() == 200
     run()
   })
@@ -69,21 +65,21 @@ fn set_up_family(name: Str) -> Customer {
   teacher = add_person(head, "{name}-teacher", "teacher")
   (parent, spare) =
     (add_person(head, name, "parent"), add_person(head, "{name}-spare", "principal"))
-  class = head.post("/classes", scene.class_form(name, [teacher.id])).text_at("id")
-  child = scene.enroll(head, name, [parent.id], class)
+  class = head.post("/classes", class_form(name, [teacher.id])).text_at("id")
+  child = enroll(head, name, [parent.id], class)
   stays: List<Enrollment> = [
     stay_in(class, "2026-09-01", "2026-12-18"),
     stay_in(class, "2027-01-04"),
   ]
-  expect head.put("/pupils/{child}", scene.pupil_form(name, [parent.id], stays)).status() == 200
-  note = json.object().put("first", "2027-02-26").put("text", "{name} has a fever").finish()
+  expect head.put("/pupils/{child}", pupil_form(name, [parent.id], stays)).status() == 200
+  note = note_form("2027-02-26", "{name} has a fever")
   register = "/classes/{class}/registers/2027-02-26/afternoon"
   expect teacher.client.post(register, marks_form([child], "absent")).status() == 200
   expect head.post("/pupils/{child}/movements", movement_form("2027-02-26", "pickup", "11:00"))
       .status()
     == 201
   expect parent.client.post("/pupils/{child}/notes", note).status() == 201
-  follow_up = autumn.follow_up_form(["2027-02-26"], "Rang {name}")
+  follow_up = follow_up_form(["2027-02-26"], "Rang {name}")
   expect head.post("/pupils/{child}/follow-ups", follow_up).status() == 201
 
   // Without these, the test would try the two routes on the spare, and end that session early.

@@ -2,7 +2,7 @@
 // 27, which is the 40th school day.
 import server/scenarios
 import ./autumn { Autumn, school_days, thirty_names, with_class_of_thirty }
-import ./scene
+import ./forms { movement_form }
 
 with scenarios
 
@@ -158,7 +158,7 @@ test "an arrival or a pickup in the small hours is refused" {
   with_class_of_thirty(oak => {
     path = oak.path("Ada", "movements")
     for (kind, time) in [("pickup", "03:15"), ("arrival", "05:59")] {
-      refusal = oak.head.post(path, scene.movement_form("2026-10-27", kind, time))
+      refusal = oak.head.post(path, movement_form("2026-10-27", kind, time))
       expect refusal.status() == 409 and refusal.text_at("error") == "too_early"
     }
 

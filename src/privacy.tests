@@ -1,12 +1,10 @@
 // Whatever happens to other children or to follow-ups, Ada's parent gets the same reply from every
 // route.
 // server/two_worlds can't do this here, since its search outgrows the test runner's limits.
-import json
 import server/scenarios { Reply, TestClient }
-import ./autumn { follow_up_form }
-import ./roster { Enrollment }
+import ./forms { follow_up_form, marks_form, movement_form, pupil_form }
 import ./samples { stay_in }
-import ./scene { Person, School, add_person, marks_form, movement_form, with_school }
+import ./scene { Person, School, add_person, enroll, with_key, with_school }
 
 with scenarios
 
@@ -23,16 +21,6 @@ data Hidden {
   follow_up: Text = "unused",
 }
 
-fn family_form(name: Str, household: Str, guardians: List<Text>, stay: Enrollment) -> Text {
-  stays: List<Enrollment> = [stay]
-  json.object()
-    .put("name", name)
-    .put("household", household)
-    .put("guardians", guardians)
-    .put("enrollments", stays)
-    .finish()
-}
-
 // A body that this route would accept from someone who may use it.
 fn School.body_for(self, route: Str, hidden: Hidden) -> Text {
   if route.ends_with("/notes") { return cold }
@@ -40,7 +28,7 @@ fn School.body_for(self, route: Str, hidden: Hidden) -> Text {
   if route.ends_with("/follow-ups") { return follow_up_form([dates[0]]) }
   if route.contains("/registers/") { return marks_form([hidden.child], "present") }
   if route.starts_with("/pupils") {
-    return family_form("Cy", "Okafor", [@parent.id], stay_in(@oak, "2027-01-04"))
+    return pupil_form("Cy", [@parent.id], [stay_in(@oak, "2027-01-04")], "Okafor")
   }
 
   "\{}"
@@ -78,7 +66,7 @@ fn School.try_route(
 // end.
 fn School.all_that_pat_sees(self, hidden: Hidden, key: Str) -> List<Text> {
   (pat, notes) = (@parent.client, "/pupils/{@ada}/notes")
-  written = pat.with_header("idempotency-key", key).post(notes, cold)
+  written = with_key(pat, key).post(notes, cold)
   with_copies = pat.post(notes, shared_cold)
   expect written.status() == 201 and with_copies.json_at("copies") == "[]"
   var seen: List<Text> = [summary(written), summary(with_copies)]
@@ -113,7 +101,7 @@ type Changes = List<Change> where it.size <= 6
 data Others { sam: Person, ids: List<Text>, hidden: Hidden = Hidden {}, last_note: Text? = none }
 
 fn School.add_sibling(self, sam: Person) -> Text {
-  form = family_form("Cy", "Okafor", [sam.id], stay_in(@oak, "2027-01-04"))
+  form = pupil_form("Cy", [sam.id], [stay_in(@oak, "2027-01-04")], "Okafor")
   @office.post("/pupils", form).text_at("id")
 }
 
@@ -132,7 +120,7 @@ fn Others.make(edit self, school: School, change: Change, key: Str) {
     }
     :note(other) => {
       // Pat's next write has the same key.
-      author = (if other is :cy { @sam.client } else { office }).with_header("idempotency-key", key)
+      author = with_key(if other is :cy { @sam.client } else { office }, key)
       @hidden.child = @ids[Int(other)]
       @hidden.note = author.post("/pupils/{@hidden.child}/notes", cold).text_at("id")
       @last_note = "/pupils/{@hidden.child}/notes/{@hidden.note}"
@@ -143,7 +131,7 @@ fn Others.make(edit self, school: School, change: Change, key: Str) {
     :rewrite(other, is_sibling, has_left) => {
       @hidden.child = @ids[Int(other)]
       stay = stay_in(school.oak, "2027-01-04", if has_left { dates[2] } else { none })
-      form = family_form("Renamed", if is_sibling { "Okafor" } else { "Smith" }, [@sam.id], stay)
+      form = pupil_form("Renamed", [@sam.id], [stay], if is_sibling { "Okafor" } else { "Smith" })
       expect office.put("/pupils/{@hidden.child}", form).status() == 200
     }
     :new_sibling => @hidden.child = school.add_sibling(@sam)
@@ -153,11 +141,11 @@ fn Others.make(edit self, school: School, change: Change, key: Str) {
 fn expect_nothing_shows(changes: [Change]) {
   with_school(school => {
     sam = add_person(school.office, "sam", "parent")
-    ada = family_form(
+    ada = pupil_form(
       "Ada",
-      "Okafor",
       [school.parent.id, sam.id],
-      stay_in(school.oak, "2027-01-04"),
+      [stay_in(school.oak, "2027-01-04")],
+      "Okafor",
     )
     expect school.office.put("/pupils/{school.ada}", ada).status() == 200
     for date in dates { school.mark([school.ada], date, "absent") }
@@ -168,7 +156,7 @@ fn expect_nothing_shows(changes: [Change]) {
     at_first = school.all_that_pat_sees(Hidden {}, "first")
     expect at_first.any(line => line.contains(`"excused":6`))
 
-    di = scene.enroll(school.office, "Di", [], school.oak)
+    di = enroll(school.office, "Di", [], school.oak)
     var others = Others { sam, ids: [school.add_sibling(sam), school.ben, di] }
     for i, change in changes {
       others.make(school, change, "step {i}")
@@ -217,8 +205,7 @@ test "nobody but the principal can tell that a child has a follow-up, or had one
     at_first = school.all_that_others_see(Hidden {}, "first")
 
     // Pat's next write has the same key.
-    (head, path) =
-      (school.head.with_header("idempotency-key", "made"), "/pupils/{school.ada}/follow-ups")
+    (head, path) = (with_key(school.head, "made"), "/pupils/{school.ada}/follow-ups")
     hidden = Hidden { follow_up: head.post(path, follow_up_form([dates[0]])).text_at("id") }
     expect school.all_that_others_see(hidden, "made") == at_first
 

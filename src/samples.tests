@@ -6,7 +6,11 @@ import ./facts { Outcome, Status }
 import ./history { History }
 import ./roster { Enrollment }
 
-pub fn on(date: Str) -> Date { Date.parse(date) else panic("the test's date is valid") }
+// A date without a year, such as "10-05", is in 2026.
+pub fn on(date: Str) -> Date {
+  Date.parse(if date.size == 5 { "2026-{date}" } else { date })
+    else panic("the test's date is valid")
+}
 
 pub fn at(clock: Str) -> TimeOfDay {
   TimeOfDay.parse(clock) else panic("the test's time is valid")

@@ -1,9 +1,9 @@
 // Helpers for the tests that run the real server on a simulated network, disk and clock. A scene
 // starts on Monday 2027-03-01, just after 09:00 UTC.
-import json { Json }
+import json
 import server/scenarios { Reply, TestClient, anonymous, as_user }
+import ./forms { class_form, marks_form, pupil_form, term_form }
 import ./main
-import ./roster { Enrollment }
 import ./samples
 
 pub fn with_server(scene: fn()) {
@@ -14,6 +14,10 @@ pub fn with_server(scene: fn()) {
 pub fn log_in(name: Str) -> TestClient {
   as_user(name)
     .with_login(anonymous().post("/login", "name={name}&password={name}+password", :form))
+}
+
+pub fn with_key(client: TestClient, key: Str) -> TestClient {
+  client.with_header("idempotency-key", key)
 }
 
 pub data Person { id: Text, client: TestClient }
@@ -33,16 +37,6 @@ pub fn add_person(inviter: TestClient, name: Str, role: Str) -> Person {
   invitation = invite(inviter, name, role)
   expect accept(invitation).status() == 204
   Person { id: invitation.text_at("id"), client: log_in(name) }
-}
-
-pub fn term_form(first: Str, last: Str) -> Text { json.encode(samples.term_of(first, last)) }
-
-pub fn class_form(name: Str, teachers: List<Text>) -> Text {
-  json.object().put("name", name).put("teachers", teachers).finish()
-}
-
-pub fn pupil_form(name: Str, guardians: List<Text>, stays: List<Enrollment>) -> Text {
-  json.object().put("name", name).put("guardians", guardians).put("enrollments", stays).finish()
 }
 
 // Ada and Ben have been in Oak since the term began on January 4. `parent` is Ada's.
@@ -73,12 +67,6 @@ pub fn set_up_school() -> School {
 
 pub fn with_school(scene: fn(School)) { with_server(() => scene(set_up_school())) }
 
-data MarkLine is Json { pupil: Text, mark: Text }
-
-pub fn marks_form(pupils: [Text], mark: Str) -> Text {
-  json.object().put("marks", pupils.map(pupil => MarkLine { pupil, mark })).finish()
-}
-
 pub fn School.register(self, date: Str, session: Str) -> Text {
   "/classes/{@oak}/registers/{date}/{session}"
 }
@@ -88,10 +76,6 @@ pub fn School.mark(self, pupils: [Text], date: Str, mark: Str) {
   for session in ["morning", "afternoon"] {
     expect @teacher.client.post(@register(date, session), marks_form(pupils, mark)).status() == 200
   }
-}
-
-pub fn movement_form(date: Str, kind: Str, time: Str) -> Text {
-  json.object().put("date", date).put("kind", kind).put("time", time).finish()
 }
 
 // The status of Ada's morning and afternoon, as her parent sees them.

@@ -1,5 +1,6 @@
 import server/scenarios { anonymous }
-import /src/scene { add_person, class_form, log_in, with_server }
+import /src/forms { class_form }
+import /src/scene { add_person, log_in, with_server }
 
 with scenarios
 

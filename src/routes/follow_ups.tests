@@ -1,7 +1,8 @@
 import tasks
 import server/scenarios
-import /src/autumn { Autumn, dates_at, follow_up_form, with_autumn }
-import /src/scene
+import /src/autumn { Autumn, dates_at, with_autumn }
+import /src/forms { follow_up_form }
+import /src/scene { add_person, with_key }
 
 with scenarios
 
@@ -76,7 +77,7 @@ test "an unknown child or follow-up gets 404, and other accounts get 403 whoever
     expect oak.head.delete("{oak.path("Ada", "follow-ups")}/{id}").status() == 404
     expect try_each_route(oak.head, "/pupils/nobody/follow-ups", id) == [404, 404, 404]
 
-    office = scene.add_person(oak.head, "olive", "office")
+    office = add_person(oak.head, "olive", "office")
     for other in [office, oak.teacher, oak.guardian] {
       for child in [oak.ids["Dee"], oak.ids["Ada"], "nobody"] {
         expect try_each_route(other.client, "/pupils/{child}/follow-ups", id) == [403, 403, 403]
@@ -96,15 +97,12 @@ fn try_each_route(client: scenarios.TestClient, path: Str, id: Str) -> List<Int>
 
 test "follow-ups that are sent at once are each saved, and their retries aren't" {
   with_dees_absence((oak, path) => {
-    _ = tasks.map_index(6, i => post_under(i % 3, oak, path))
+    form = follow_up_form(["09-14"])
+    _ = tasks.map_index(6, i => with_key(oak.head, "{i % 3}").post(path, form))
     expect oak.head.get(path).int_at("follow_ups.size") == 3
 
     oak.mark(["Dee"], ["09-14"], "present")
-    retry = post_under(0, oak, path)
+    retry = with_key(oak.head, "0").post(path, form)
     expect retry.status() == 201 and oak.head.get(path).contains(retry.text_at("id"))
   })
-}
-
-fn post_under(key: Int, oak: Autumn, path: Str) -> scenarios.Reply {
-  oak.head.with_header("idempotency-key", "{key}").post(path, follow_up_form(["2026-09-14"]))
 }

@@ -1,5 +1,6 @@
 import server/scenarios
-import /src/scene { movement_form, pupil_form, School, with_school }
+import /src/forms { movement_form, pupil_form, term_form }
+import /src/scene { School, with_school }
 
 with scenarios
 
@@ -115,7 +116,7 @@ test "a movement is too early by its term's morning bell, even if that morning i
 test "moving the bell moves the limit, and a movement that's already saved still counts" {
   with_school(school => {
     term = "/terms/{school.office.get("/calendar").text_at("terms.0.id")}"
-    spring = scene.term_form("2027-01-04", "2027-03-25")
+    spring = term_form("2027-01-04", "2027-03-25")
     expect school.office.put(term, spring.replace("09:00", "02:00")).status() == 200
     expect school.try_pickup("2027-02-25", "00:00") == "saved"
 

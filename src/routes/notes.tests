@@ -1,12 +1,11 @@
 import tasks
 import server/scenarios { TestClient, day, kill, start, wait }
-import /src/family { Family, copied_to, note_form, with_family }
+import /src/family { Family, copied_to, with_family }
+import /src/forms { class_form, family_note_form, fever, pupil_form }
 import /src/samples
-import /src/scene { School, with_school }
+import /src/scene { School, add_person, with_key, with_school }
 
 with scenarios
-
-const fever = `{"first":"2027-02-26","text":"A fever"}`
 
 test "a note excuses an absence, until it's withdrawn" {
   with_school(school => {
@@ -72,34 +71,35 @@ test "an author who reaches the limit doesn't block anyone else" {
 // Makes these people the guardians of both Ada and Ben.
 fn School.share_children(self, guardians: List<Text>) {
   for id in [@ada, @ben] {
-    form = scene.pupil_form("Child", guardians, [samples.stay_in(@oak, "2027-01-04")])
+    form = pupil_form("Child", guardians, [samples.stay_in(@oak, "2027-01-04")])
     expect @office.put("/pupils/{id}", form).status() == 200
   }
 }
 
-fn post_under(key: Int, author: TestClient, child: Str) -> scenarios.Reply {
-  author.with_header("idempotency-key", "note {key}").post("/pupils/{child}/notes", fever)
+// Sending the same number again is a retry.
+fn send_note(number: Int, author: TestClient, child: Str) -> scenarios.Reply {
+  with_key(author, "note {number}").post("/pupils/{child}/notes", fever)
 }
 
 test "a parent or a teacher gets 200 notes a day, however many they withdraw" {
   set_time_limit(120s)
   with_school(school => {
-    sam = scene.add_person(school.office, "sam", "parent")
+    sam = add_person(school.office, "sam", "parent")
     school.share_children([school.parent.id, school.teacher.id, sam.id])
     (author, children) = (each(school.parent, school.teacher).client, [school.ada, school.ben])
-    replies = List.filled_by(200, i => post_under(i, author, children[i % 2]))
+    replies = List.filled_by(200, i => send_note(i, author, children[i % 2]))
     for i, reply in replies[..199] {
       expect author.delete("/pupils/{children[i % 2]}/notes/{reply.text_at("id")}").status() == 204
     }
 
-    expect post_under(200, author, school.ada).status() == 429
+    expect send_note(200, author, school.ada).status() == 429
     expect author.get("/pupils/{school.ada}/notes").int_at("notes.size") == 0
-    retry = post_under(199, author, school.ben)
+    retry = send_note(199, author, school.ben)
     expect retry.status() == 201 and retry.body == replies[199].body
 
-    expect post_under(0, sam.client, school.ada).status() == 201
+    expect send_note(0, sam.client, school.ada).status() == 201
     for staff in [school.office, school.head] {
-      for i in 0..201 { expect post_under(i, staff, school.ada).status() == 201 }
+      for i in 0..201 { expect send_note(i, staff, school.ada).status() == 201 }
     }
   })
 }
@@ -108,15 +108,15 @@ test "retries and refusals aren't counted, and each note counts for 24 hours" {
   set_time_limit(120s)
   with_school(school => {
     pat = school.parent.client
-    for _ in 0..3 { expect post_under(0, pat, school.ada).status() == 201 }
-    expect post_under(1, pat, school.ben).status() == 404
+    for _ in 0..3 { expect send_note(0, pat, school.ada).status() == 201 }
+    expect send_note(1, pat, school.ben).status() == 404
     wait(12h)
-    for i in 1..200 { expect post_under(i, pat, school.ada).status() == 201 }
+    for i in 1..200 { expect send_note(i, pat, school.ada).status() == 201 }
 
     wait(11h + 59m)
-    expect post_under(200, pat, school.ada).status() == 429
+    expect send_note(200, pat, school.ada).status() == 429
     wait(1m)
-    expect [200, 201].map(i => post_under(i, pat, school.ada).status()) == [201, 429]
+    expect [200, 201].map(i => send_note(i, pat, school.ada).status()) == [201, 429]
   })
 }
 
@@ -124,8 +124,8 @@ test "notes that are sent at once don't get past the daily limit" {
   set_time_limit(120s)
   with_school(school => {
     pat = school.parent.client
-    for i in 0..197 { expect post_under(i, pat, school.ada).status() == 201 }
-    statuses = tasks.map_index(8, i => post_under(197 + i, pat, school.ada).status())
+    for i in 0..197 { expect send_note(i, pat, school.ada).status() == 201 }
+    statuses = tasks.map_index(8, i => send_note(197 + i, pat, school.ada).status())
     expect statuses.sorted() == [201, 201, 201, 429, 429, 429, 429, 429]
     expect pat.get("/pupils/{school.ada}/notes").int_at("notes.size") == 200
   })
@@ -204,7 +204,7 @@ test "a child with no household has no siblings" {
 test "a note is only copied if `siblings` is true" {
   with_family(family => {
     (pat, path) = (family.pat.client, family.notes_path("Eve"))
-    form = note_form("10-13", "10-13", siblings: false)
+    form = family_note_form("10-13", "10-13", siblings: false)
     for body in [form, form.replace(`,"siblings":false`, "")] {
       reply = pat.post(path, body)
       expect reply.status() == 201 and not reply.contains("copies")
@@ -263,7 +263,7 @@ test "a sibling who has too many of the author's notes gets them all refused" {
   with_family(family => {
     office = family.office.client
     family.write_singly(office, "Fay", 1_000)
-    refusal = office.post(family.notes_path("Eve"), note_form("10-13", "10-13"))
+    refusal = office.post(family.notes_path("Eve"), family_note_form("10-13", "10-13"))
     expect refusal.status() == 409 and refusal.text_at("error") == "too_many"
     expect family.note_counts() == [0, 1_000, 0, 0, 0, 0]
     expect copied_to(family.write_note("Eve", "10-13", "10-13")) == "Fay Gus"
@@ -305,8 +305,8 @@ test "notes with copies that are sent at once don't get past the daily limit" {
 
 test "a retry gets the first reply, and copies nothing more" {
   with_family(family => {
-    pat = family.pat.client.with_header("idempotency-key", "bug")
-    call = pat.new_request("POST", family.notes_path("Eve"), note_form("10-13", "10-13"))
+    pat = with_key(family.pat.client, "bug")
+    call = pat.new_request("POST", family.notes_path("Eve"), family_note_form("10-13", "10-13"))
     reply = call.send()
     expect copied_to(reply) == "Fay Gus" and call.send().body == reply.body
 
@@ -321,14 +321,14 @@ test "a retry gets the first reply, and copies nothing more" {
 test "a guardian's note passes over a sibling who isn't theirs, even one whom they teach" {
   with_family(family => {
     role = each("parent", "teacher")
-    sam = scene.add_person(family.head, "sam", role)
+    sam = add_person(family.head, "sam", role)
     for name in ["Eve", "Gus"] { family.rewrite(name, child => child.guardians.push(sam.id)) }
     fays_class = "/classes/{family.children["Fay"].enrollments[0].class}"
     if role == "teacher" {
-      expect family.head.put(fays_class, scene.class_form("Fay", [sam.id])).status() == 200
+      expect family.head.put(fays_class, class_form("Fay", [sam.id])).status() == 200
     }
 
-    form = note_form("10-13", "10-13")
+    form = family_note_form("10-13", "10-13")
     reply = sam.client.post(family.notes_path("Eve"), form)
     expect copied_to(reply) == "Gus" and not reply.contains(family.ids["Fay"])
     expect sam.client.post(family.notes_path("Fay"), form).status() == 404

@@ -1,5 +1,5 @@
 import server/scenarios { anonymous, day, power_loss, start, wait }
-import /src/scene { accept, add_person, log_in, with_server }
+import /src/scene { accept, add_person, log_in, with_school, with_server }
 
 with scenarios
 
@@ -72,7 +72,7 @@ test "a new password ends the old sessions" {
 }
 
 test "a parent who is shut out loses their child's records" {
-  scene.with_school(school => {
+  with_school(school => {
     expect school.office.delete("/people/{school.parent.id}").status() == 204
     for page in ["", "/attendance", "/notes", "/movements"] {
       expect school.parent.client.get("/pupils/{school.ada}{page}").status() == 401
@@ -114,7 +114,7 @@ test "a new code for a forgotten password cancels none of that person's own" {
 }
 
 test "nobody but a principal gets the principal's code" {
-  scene.with_school(school => {
+  with_school(school => {
     path = "/people/{school.head.get("/people").text_at("people.0.id")}/invitation"
     for client in [school.parent.client, school.teacher.client, school.office] {
       expect client.post(path, "").status() == 403

@@ -1,6 +1,7 @@
 import server/scenarios
+import /src/forms { pupil_form }
 import /src/samples { stay_in }
-import /src/scene { add_person, pupil_form, with_school }
+import /src/scene { with_school }
 
 with scenarios
 

@@ -1,7 +1,8 @@
 import tasks
 import server/scenarios { kill, start }
+import /src/forms { class_form, marks_form, pupil_form }
 import /src/samples { stay_in }
-import /src/scene { class_form, marks_form, pupil_form, with_school }
+import /src/scene { with_school }
 
 with scenarios
 

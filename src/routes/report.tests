@@ -1,8 +1,8 @@
 import server/scenarios
 import /src/autumn { Autumn, dates_at, school_days, with_autumn }
-import /src/roster { Enrollment }
+import /src/forms { class_form, marks_form, movement_form, pupil_form, term_form }
 import /src/samples
-import /src/scene { enroll, movement_form, School, with_school }
+import /src/scene { School, enroll, log_in, with_school, with_server }
 
 with scenarios
 
@@ -38,7 +38,7 @@ test "a late arrival that's entered afterward ends a pattern" {
     expect school.head.get("/patterns").int_at("found") == 1  // The afternoon is still absent.
 
     afternoon = school.register(mondays[0], "afternoon")
-    expect school.office.post(afternoon, scene.marks_form([school.ada], "present")).status() == 200
+    expect school.office.post(afternoon, marks_form([school.ada], "present")).status() == 200
     expect school.head.get("/patterns").int_at("found") == 0
   })
 }
@@ -72,14 +72,9 @@ test "the office's households and closures lead to their patterns" {
       "/closures",
       `{"first":"2027-02-15","last":"2027-02-19","kind":"holiday"}`,
     )
-    stays: List<Enrollment> = [samples.stay_in(school.oak, "2027-01-04")]
     twins = ["Cy", "Di"].map(name => {
-      form = json.object()
-        .put("name", name)
-        .put("household", "Okafor")
-        .put("guardians", List<Text>())
-        .put("enrollments", stays)
-      school.office.post("/pupils", form.finish()).text_at("id")
+      form = pupil_form(name, [], [samples.stay_in(school.oak, "2027-01-04")], "Okafor")
+      school.office.post("/pupils", form).text_at("id")
     })
 
     for date in ["2027-01-04", "2027-01-20", "2027-02-12"] { school.mark(twins, date, "absent") }
@@ -93,13 +88,13 @@ test "the office's households and closures lead to their patterns" {
 test "unmarked mornings after two holidays don't make the afternoons a pattern" {
   with_school(school => {
     office = school.office
-    expect office.post("/terms", scene.term_form("2026-09-28", "2026-12-18")).status() == 201
+    expect office.post("/terms", term_form("2026-09-28", "2026-12-18")).status() == 201
     for (first, last) in [("2026-10-02", "2026-10-02"), ("2026-10-26", "2026-10-30")] {
       holiday = json.object().put("first", first).put("last", last).put("kind", "holiday")
       expect office.post("/closures", holiday.finish()).status() == 201
     }
 
-    form = scene.pupil_form("Cy", [], [samples.stay_in(school.oak, "2026-09-28")])
+    form = pupil_form("Cy", [], [samples.stay_in(school.oak, "2026-09-28")])
     cy = office.post("/pupils", form).text_at("id")
     record = office.get("/pupils/{cy}/attendance?to=2026-11-06")
     for i in 0..record.int_at("days.size") {
@@ -109,7 +104,7 @@ test "unmarked mornings after two holidays don't make the afternoons a pattern" 
     for (morning, found) in [("present", 0), ("unmarked", 0), ("absent", 1)] {
       for date in ["2026-10-05", "2026-11-02"] {
         for (session, mark) in [("morning", morning), ("afternoon", "absent")] {
-          posted = office.post(school.register(date, session), scene.marks_form([cy], mark))
+          posted = office.post(school.register(date, session), marks_form([cy], mark))
           expect posted.status() == 200
         }
       }
@@ -136,8 +131,8 @@ test "missing a holiday's eve counts from that day on, and not just once the wee
 
 test "missing the day after a holiday counts for as long as that day is in the report's year" {
   with_school(school => {
-    expect school.office.post("/terms", scene.term_form("2026-02-23", "2026-07-17")).status() == 201
-    form = scene.pupil_form("Cy", [], [samples.stay_in(school.oak, "2026-02-23")])
+    expect school.office.post("/terms", term_form("2026-02-23", "2026-07-17")).status() == 201
+    form = pupil_form("Cy", [], [samples.stay_in(school.oak, "2026-02-23")])
     cy = school.office.post("/pupils", form).text_at("id")
     school.mark([cy], "2026-02-24", "present")
     for date in ["2026-02-23", "2026-07-17"] { school.mark([cy], date, "absent") }
@@ -155,13 +150,12 @@ test "missing the day after a holiday counts for as long as that day is in the r
 data AutumnClass { head: scenarios.TestClient, id: Text, pupils: List<Text> }
 
 fn with_autumn_class(names: [Str], test_class: fn(AutumnClass)) {
-  scene.with_server(() => {
-    head = scene.log_in("head")
-    expect head.post("/terms", scene.term_form("2026-09-02", "2026-12-18")).status() == 201
-    id = head.post("/classes", scene.class_form("Class", [])).text_at("id")
+  with_server(() => {
+    head = log_in("head")
+    expect head.post("/terms", term_form("2026-09-02", "2026-12-18")).status() == 201
+    id = head.post("/classes", class_form("Class", [])).text_at("id")
     pupils = names.map(name => {
-      head.post("/pupils", scene.pupil_form(name, [], [samples.stay_in(id, "2026-09-02")]))
-        .text_at("id")
+      head.post("/pupils", pupil_form(name, [], [samples.stay_in(id, "2026-09-02")])).text_at("id")
     })
 
     test_class(AutumnClass { head, id, pupils })
@@ -170,7 +164,7 @@ fn with_autumn_class(names: [Str], test_class: fn(AutumnClass)) {
 
 fn AutumnClass.mark_first_child(self, date: Str, sessions: [Str], mark: Str) {
   for session in sessions {
-    form = scene.marks_form(@pupils[..1], mark)
+    form = marks_form(@pupils[..1], mark)
     expect @head.post("/classes/{@id}/registers/{date}/{session}", form).status() == 200
   }
 }
@@ -207,7 +201,7 @@ test "a class is listed while at least a tenth of its half days are unmarked" {
 test "the most unmarked classes come first, then by id, and the limit cuts none" {
   with_school(school => {
     others = ["Elm", "Ash"].map(name => {
-      school.office.post("/classes", scene.class_form(name, [])).text_at("id")
+      school.office.post("/classes", class_form(name, [])).text_at("id")
     })
 
     for class in others.sorted().reversed() { _ = enroll(school.office, "Cy", [], class) }

@@ -1,5 +1,6 @@
 import server/scenarios
-import /src/scene { add_person, log_in, term_form, with_server }
+import /src/forms { term_form }
+import /src/scene { add_person, log_in, with_server }
 
 with scenarios
 
