@@ -8,7 +8,8 @@ import ./forms {
   term_form,
 }
 import ./samples { stay_in }
-import ./scene { School, log_in, with_key, with_school }
+import ./scene { log_in, with_key }
+import ./school { School, with_school }
 
 with scenarios
 
@@ -44,21 +45,13 @@ fn change_by(client: TestClient, method: Str, path: Str, body: Str = "") -> Call
 // The status of each page about Ada, for her parent.
 fn School.parents_access(self) -> Text {
   ["", "/attendance", "/notes", "/movements"]
-    .map(page => "{@parent.client.get("/pupils/{@ada}{page}").status()}")
-    .join(" ")
-}
-
-// Ada's present, excused, unexplained and unmarked half days on that Friday.
-fn School.fridays_totals(self) -> Text {
-  record = @parent.client.get("/pupils/{@ada}/attendance?from={friday}&to={friday}")
-  ["present", "excused", "unexplained", "unmarked"]
-    .map(status => "{record.int_at("totals.{status}")}")
+    .map(page => "{@parent.client.get("{@path("Ada")}{page}").status()}")
     .join(" ")
 }
 
 fn with_absence(scene: fn(School)) {
   with_school(school => {
-    school.mark([school.ada], friday, "absent")
+    school.mark(["Ada"], [friday], "absent")
     scene(school)
   })
 }
@@ -67,7 +60,7 @@ test "whatever fails, a guardian who was taken off a child stays off" {
   set_time_limit(5m)
   with_absence(school => {
     form = pupil_form("Ada", [], [stay_in(school.oak, "2027-01-04")])
-    change = change_by(school.office, "PUT", "/pupils/{school.ada}", form)
+    change = change_by(school.office, "PUT", school.path("Ada"), form)
     expect_kept(change, 200, "200 200 200 200", "404 404 404 404", () => school.parents_access())
   })
 }
@@ -96,11 +89,11 @@ test "whatever fails, a teacher who was taken off a class stays off" {
 test "whatever fails, a note that was withdrawn stays withdrawn" {
   set_time_limit(5m)
   with_absence(school => {
-    (pat, path) = (school.parent.client, "/pupils/{school.ada}/notes")
+    (pat, path) = (school.parent.client, school.path("Ada", "notes"))
     id = pat.post(path, fever).text_at("id")
     change = change_by(pat, "DELETE", "{path}/{id}")
-    expect_kept(change, 204, "1 note, 0 2 0 0", "0 note, 0 0 2 0", () => {
-      "{pat.get(path).int_at("notes.size")} note, {school.fridays_totals()}"
+    expect_kept(change, 204, "1 note, [0, 2, 0, 0]", "0 note, [0, 0, 2, 0]", () => {
+      "{pat.get(path).int_at("notes.size")} note, {school.totals("Ada", friday, friday)}"
     })
   })
 }
@@ -132,19 +125,31 @@ test "whatever fails, a note and its copies are saved together, and once" {
 test "whatever fails, a mark that was taken back stays so" {
   set_time_limit(5m)
   with_absence(school => {
-    form = marks_form([school.ada], "unmarked")
+    form = marks_form([school.ids["Ada"]], "unmarked")
     change = change_by(school.office, "POST", school.register(friday, "morning"), form)
-    expect_kept(change, 200, "0 0 2 0", "0 0 1 1", () => school.fridays_totals())
+    expect_kept(
+      change,
+      200,
+      "[0, 0, 2, 0]",
+      "[0, 0, 1, 1]",
+      () => "{school.totals("Ada", friday, friday)}",
+    )
   })
 }
 
 test "whatever fails, an arrival that was removed stays removed" {
   set_time_limit(5m)
   with_absence(school => {
-    path = "/pupils/{school.ada}/movements"
+    path = school.path("Ada", "movements")
     id = school.office.post(path, movement_form(friday, "arrival", "09:30")).text_at("id")
     change = change_by(school.office, "DELETE", "{path}/{id}")
-    expect_kept(change, 204, "1 0 1 0", "0 0 2 0", () => school.fridays_totals())
+    expect_kept(
+      change,
+      204,
+      "[1, 0, 1, 0]",
+      "[0, 0, 2, 0]",
+      () => "{school.totals("Ada", friday, friday)}",
+    )
   })
 }
 
@@ -168,19 +173,19 @@ test "whatever fails, a child who changes class is in just one" {
       [school.parent.id],
       [stay_in(school.oak, "2027-01-04", "2027-02-25"), stay_in(elm, friday)],
     )
-    change = change_by(school.office, "PUT", "/pupils/{school.ada}", form)
-    expect_kept(change, 200, "[2, 0] 0 0 2 0", "[1, 1] 0 0 2 0", () => {
+    change = change_by(school.office, "PUT", school.path("Ada"), form)
+    expect_kept(change, 200, "[2, 0] [0, 0, 2, 0]", "[1, 1] [0, 0, 2, 0]", () => {
       rolls = [school.oak, elm].map(class => {
-        school.office.get("/classes/{class}/registers/{friday}/morning").int_at("pupils.size")
+        school.office.get(school.register(friday, "morning", class)).int_at("pupils.size")
       })
 
-      "{rolls} {school.fridays_totals()}"
+      "{rolls} {school.totals("Ada", friday, friday)}"
     })
   })
 }
 
 fn School.closures_and_totals(self) -> Text {
-  "{@office.get("/calendar").int_at("closures.size")} closure, {@fridays_totals()}"
+  "{@office.get("/calendar").int_at("closures.size")} closure, {@totals("Ada", friday, friday)}"
 }
 
 test "whatever fails, a closure is saved once" {
@@ -190,8 +195,8 @@ test "whatever fails, a closure is saved once" {
     expect_kept(
       change,
       201,
-      "0 closure, 0 0 2 0",
-      "1 closure, 0 0 0 0",
+      "0 closure, [0, 0, 2, 0]",
+      "1 closure, [0, 0, 0, 0]",
       () => school.closures_and_totals(),
     )
   })
@@ -205,8 +210,8 @@ test "whatever fails, a closure that was removed stays removed" {
     expect_kept(
       change,
       204,
-      "1 closure, 0 0 0 0",
-      "0 closure, 0 0 2 0",
+      "1 closure, [0, 0, 0, 0]",
+      "0 closure, [0, 0, 2, 0]",
       () => school.closures_and_totals(),
     )
   })
@@ -217,25 +222,31 @@ test "whatever fails, a term that was cut short stays so" {
   with_absence(school => {
     id = school.office.get("/calendar").text_at("terms.0.id")
     change = change_by(school.office, "PUT", "/terms/{id}", term_form("2027-01-04", "2027-02-25"))
-    expect_kept(change, 200, "0 0 2 0", "0 0 0 0", () => school.fridays_totals())
+    expect_kept(
+      change,
+      200,
+      "[0, 0, 2, 0]",
+      "[0, 0, 0, 0]",
+      () => "{school.totals("Ada", friday, friday)}",
+    )
   })
 }
 
 fn School.follow_ups_and_totals(self) -> Text {
-  count = @head.get("/pupils/{@ada}/follow-ups").int_at("follow_ups.size")
-  "{count} follow-up, {@fridays_totals()}"
+  count = @head.get(@path("Ada", "follow-ups")).int_at("follow_ups.size")
+  "{count} follow-up, {@totals("Ada", friday, friday)}"
 }
 
 test "whatever fails, a follow-up is saved once" {
   set_time_limit(5m)
   with_absence(school => {
     change =
-      change_by(school.head, "POST", "/pupils/{school.ada}/follow-ups", follow_up_form([friday]))
+      change_by(school.head, "POST", school.path("Ada", "follow-ups"), follow_up_form([friday]))
     expect_kept(
       change,
       201,
-      "0 follow-up, 0 0 2 0",
-      "1 follow-up, 0 0 2 0",
+      "0 follow-up, [0, 0, 2, 0]",
+      "1 follow-up, [0, 0, 2, 0]",
       () => school.follow_ups_and_totals(),
     )
   })
@@ -244,14 +255,14 @@ test "whatever fails, a follow-up is saved once" {
 test "whatever fails, a follow-up that was withdrawn stays withdrawn" {
   set_time_limit(5m)
   with_absence(school => {
-    path = "/pupils/{school.ada}/follow-ups"
+    path = school.path("Ada", "follow-ups")
     id = school.head.post(path, follow_up_form([friday])).text_at("id")
     change = change_by(school.head, "DELETE", "{path}/{id}")
     expect_kept(
       change,
       204,
-      "1 follow-up, 0 0 2 0",
-      "0 follow-up, 0 0 2 0",
+      "1 follow-up, [0, 0, 2, 0]",
+      "0 follow-up, [0, 0, 2, 0]",
       () => school.follow_ups_and_totals(),
     )
   })

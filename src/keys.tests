@@ -4,12 +4,13 @@ import server/scenarios { Reply, TestClient, kill, start, wait }
 import ./forms {
   class_form, fever, follow_up_form, marks_form, movement_form, pupil_form, term_form,
 }
-import ./scene { School, log_in, with_key, with_school }
+import ./scene { log_in, with_key }
+import ./school { School, with_school }
 
 with scenarios
 
 fn School.mark_ada(self, client: TestClient, mark: Str) -> Reply {
-  client.post(@register("2027-02-26", "morning"), marks_form([@ada], mark))
+  client.post(@register("2027-02-26", "morning"), marks_form([@ids["Ada"]], mark))
 }
 
 fn School.use_keys(self, client: TestClient, count: Int) {
@@ -26,7 +27,7 @@ fn is_too_many(reply: Reply) -> Bool {
 fn School.everything(self) -> List<Text> {
   ["/people", "/calendar", "/classes", "/pupils"].map(path => @head.get(path).body)
     + ["attendance", "movements", "notes", "follow-ups"].map(page => {
-      @head.get("/pupils/{@ada}/{page}").body
+      @head.get(@path("Ada", "{page}")).body
     })
 }
 
@@ -34,8 +35,7 @@ test "past 2,000 keys, no route saves anything under a new one, even for the pri
   set_time_limit(120s)
   with_school(school => {
     school.use_keys(school.head, 2_000)
-    (head, ada, before) =
-      (with_key(log_in("head"), "new"), "/pupils/{school.ada}", school.everything())
+    (head, ada, before) = (with_key(log_in("head"), "new"), school.path("Ada"), school.everything())
     for reply in [
       school.mark_ada(head, "present"),
       head.post("{ada}/movements", movement_form("2027-02-26", "arrival", "09:40")),
@@ -62,16 +62,16 @@ test "an account's keys run out for it alone, and come back after 24 hours" {
   set_time_limit(120s)
   with_school(school => {
     tess = school.teacher.client
-    expect with_key(tess, "refused").post("/pupils/{school.ada}/notes", fever).status() == 404
+    expect with_key(tess, "refused").post(school.path("Ada", "notes"), fever).status() == 404
     school.use_keys(tess, 1_997)
     replies = tasks.map_index(8, i => school.mark_ada(with_key(tess, "at once {i}"), "absent"))
     expect replies.count(reply => reply.status() == 200) == 3 and replies.count(is_too_many) == 5
 
     expect school.mark_ada(tess, "present").status() == 200
     expect school.mark_ada(with_key(tess, "0"), "absent").text_at("pupils.0.mark") == "absent"
-    expect school.adas_day("2027-02-26") == "present unmarked"
+    expect school.halves("Ada", "2027-02-26") == "present unmarked"
     expect school.mark_ada(with_key(school.office, "0"), "present").status() == 200
-    expect with_key(school.parent.client, "0").post("/pupils/{school.ada}/notes", fever).status()
+    expect with_key(school.parent.client, "0").post(school.path("Ada", "notes"), fever).status()
       == 201
 
     kill()

@@ -8,7 +8,8 @@ import ./forms {
 }
 import ./roster { Enrollment }
 import ./samples { stay_in }
-import ./scene { School, add_person, enroll, log_in, with_key, with_school, with_server }
+import ./scene { add_person, log_in, with_key, with_server }
+import ./school { School, with_school }
 
 // The teacher, the office and a parent each report one thing about Ada's Friday.
 fn report_friday(school: School) -> List<Reply> {
@@ -16,14 +17,14 @@ fn report_friday(school: School) -> List<Reply> {
     (
       school.teacher.client,
       school.register("2027-02-26", "afternoon"),
-      marks_form([school.ada], "present"),
+      marks_form([school.ids["Ada"]], "present"),
     ),
     (
       school.office,
-      "/pupils/{school.ada}/movements",
+      school.path("Ada", "movements"),
       movement_form("2027-02-26", "pickup", "11:00"),
     ),
-    (school.parent.client, "/pupils/{school.ada}/notes", "{fever}"),
+    (school.parent.client, school.path("Ada", "notes"), "{fever}"),
   ]
 
   tasks.map(calls, ((client, path, body)) => with_key(client, "friday").post(path, body))
@@ -34,7 +35,7 @@ test "whatever fails, what was acknowledged is kept, and a retry doesn't save it
   set_time_limit(5m)
   with_school(school => {
     replies = simulate(() => report_friday(school))
-    (office, ada) = (school.office, "/pupils/{school.ada}")
+    (office, ada) = (school.office, school.path("Ada"))
     if replies[0].end is :status(200) {
       expect office.get(school.register("2027-02-26", "afternoon")).text_at("pupils.0.mark")
         == "present"
@@ -46,7 +47,7 @@ test "whatever fails, what was acknowledged is kept, and a retry doesn't save it
     expect report_friday(school).map(reply => reply.status()) == [200, 201, 201]
     expect office.get("{ada}/movements").int_at("movements.size") == 1
     expect office.get("{ada}/notes").int_at("notes.size") == 1
-    expect school.adas_day("2027-02-26") == "present excused"
+    expect school.halves("Ada", "2027-02-26") == "present excused"
   })
 }
 
@@ -66,7 +67,8 @@ fn set_up_family(name: Str) -> Customer {
   (parent, spare) =
     (add_person(head, name, "parent"), add_person(head, "{name}-spare", "principal"))
   class = head.post("/classes", class_form(name, [teacher.id])).text_at("id")
-  child = enroll(head, name, [parent.id], class)
+  child = head.post("/pupils", pupil_form(name, [parent.id], [stay_in(class, "2027-01-04")]))
+    .text_at("id")
   stays: List<Enrollment> = [
     stay_in(class, "2026-09-01", "2026-12-18"),
     stay_in(class, "2027-01-04"),
@@ -131,17 +133,16 @@ test "nothing that a parent reads changes with another child's record" with scen
       "/patterns",
       school.register("2027-02-26", "morning"),
     ]
-    for child in [school.ada, school.ben] {
+    for child in [school.ids["Ada"], school.ids["Ben"]] {
       for page in ["", "/attendance", "/notes", "/movements"] {
         paths.push("/pupils/{child}{page}")
       }
     }
 
     before = paths.map(path => school.parent.client.get(path).body)
-    school.mark([school.ben], "2027-02-26", "absent")
-    pickup = movement_form("2027-02-26", "pickup", "11:00")
-    expect school.office.post("/pupils/{school.ben}/movements", pickup).status() == 201
-    expect school.office.post("/pupils/{school.ben}/notes", fever).status() == 201
+    school.mark(["Ben"], ["2027-02-26"], "absent")
+    school.record_movement("Ben", "2027-02-26", "pickup", "11:00")
+    expect school.office.post(school.path("Ben", "notes"), fever).status() == 201
     expect paths.map(path => school.parent.client.get(path).body) == before
   })
 }

@@ -4,12 +4,13 @@
 import server/scenarios { Reply, TestClient }
 import ./forms { follow_up_form, marks_form, movement_form, pupil_form }
 import ./samples { stay_in }
-import ./scene { Person, School, add_person, enroll, with_key, with_school }
+import ./scene { Person, add_person, with_key }
+import ./school { School, with_school }
 
 with scenarios
 
 // Three Mondays, so that patterns and class-wide days come and go.
-const dates = ["2027-02-01", "2027-02-08", "2027-02-22"]
+const dates: List<Text> = ["2027-02-01", "2027-02-08", "2027-02-22"]
 const cold = `{"first":"2027-02-01","last":"2027-02-22","text":"A cold"}`
 const shared_cold = `{"first":"2027-02-01","last":"2027-02-22","text":"A cold","siblings":true}`
 
@@ -65,15 +66,17 @@ fn School.try_route(
 // are tried too. Pat also writes a note, and one that asks for copies, which are withdrawn at the
 // end.
 fn School.all_that_pat_sees(self, hidden: Hidden, key: Str) -> List<Text> {
-  (pat, notes) = (@parent.client, "/pupils/{@ada}/notes")
+  (pat, notes) = (@parent.client, @path("Ada", "notes"))
   written = with_key(pat, key).post(notes, cold)
   with_copies = pat.post(notes, shared_cold)
   expect written.status() == 201 and with_copies.json_at("copies") == "[]"
   var seen: List<Text> = [summary(written), summary(with_copies)]
   for (method, route) in scenarios.served_routes() {
     if route == "/logout" { continue }
-    for id in [@ada, @oak, hidden.child].first_items(if route.contains(":id") { 3 } else { 1 }) {
-      if method == "POST" and route == "/pupils/:id/notes" and id == @ada { continue }
+    for id in [@ids["Ada"], @oak, hidden.child].first_items(
+      if route.contains(":id") { 3 } else { 1 }
+    ) {
+      if method == "POST" and route == "/pupils/:id/notes" and id == @ids["Ada"] { continue }
       seen.push(@try_route(pat, method, route, id, hidden))
     }
   }
@@ -84,7 +87,12 @@ fn School.all_that_pat_sees(self, hidden: Hidden, key: Str) -> List<Text> {
 }
 
 // Cy is Ada's half brother. Sam is a guardian of both, and Pat only of Ada.
-type Other = cy | ben | di
+table Other | pupil: Str {
+  cy        | "Cy"
+  ben       | "Ben"
+  di        | "Di"
+}
+
 type Monday = Int where 0 <= it < 3
 
 type Change =
@@ -98,30 +106,25 @@ type Change =
 
 type Changes = List<Change> where it.size <= 6
 
-data Others { sam: Person, ids: List<Text>, hidden: Hidden = Hidden {}, last_note: Text? = none }
+data Others { sam: Person, hidden: Hidden = Hidden {}, last_note: Text? = none }
 
-fn School.add_sibling(self, sam: Person) -> Text {
-  form = pupil_form("Cy", [sam.id], [stay_in(@oak, "2027-01-04")], "Okafor")
-  @office.post("/pupils", form).text_at("id")
-}
-
-fn Others.make(edit self, school: School, change: Change, key: Str) {
-  office = school.office
+fn Others.make(edit self, edit school: School, change: Change, key: Str) {
+  office = copy school.office
   match change {
     :mark(other, monday, is_absent) => {
-      @hidden.child = @ids[Int(other)]
-      school.mark([@hidden.child], dates[monday], if is_absent { "absent" } else { "present" })
+      @hidden.child = school.ids[other.pupil]
+      school.mark([other.pupil], [dates[monday]], if is_absent { "absent" } else { "present" })
     }
-    :everyone_is_out(monday) => school.mark(@ids, dates[monday], "absent")
+    :everyone_is_out(monday) => school.mark(["Cy", "Ben", "Di"], [dates[monday]], "absent")
     :pickup(other, monday) => {
-      @hidden.child = @ids[Int(other)]
+      @hidden.child = school.ids[other.pupil]
       form = movement_form(dates[monday], "pickup", "11:00")
       @hidden.movement = office.post("/pupils/{@hidden.child}/movements", form).text_at("id")
     }
     :note(other) => {
       // Pat's next write has the same key.
       author = with_key(if other is :cy { @sam.client } else { office }, key)
-      @hidden.child = @ids[Int(other)]
+      @hidden.child = school.ids[other.pupil]
       @hidden.note = author.post("/pupils/{@hidden.child}/notes", cold).text_at("id")
       @last_note = "/pupils/{@hidden.child}/notes/{@hidden.note}"
     }
@@ -129,37 +132,39 @@ fn Others.make(edit self, school: School, change: Change, key: Str) {
       expect office.delete(path).status() == 204
     }
     :rewrite(other, is_sibling, has_left) => {
-      @hidden.child = @ids[Int(other)]
+      @hidden.child = school.ids[other.pupil]
       stay = stay_in(school.oak, "2027-01-04", if has_left { dates[2] } else { none })
       form = pupil_form("Renamed", [@sam.id], [stay], if is_sibling { "Okafor" } else { "Smith" })
       expect office.put("/pupils/{@hidden.child}", form).status() == 200
     }
-    :new_sibling => @hidden.child = school.add_sibling(@sam)
+    :new_sibling => {
+      school.enroll("Eve", [@sam.id], "Okafor")
+      @hidden.child = school.ids["Eve"]
+    }
   }
 }
 
 fn expect_nothing_shows(changes: [Change]) {
   with_school(school => {
     sam = add_person(school.office, "sam", "parent")
-    ada = pupil_form(
-      "Ada",
-      [school.parent.id, sam.id],
-      [stay_in(school.oak, "2027-01-04")],
-      "Okafor",
-    )
-    expect school.office.put("/pupils/{school.ada}", ada).status() == 200
-    for date in dates { school.mark([school.ada], date, "absent") }
-    for date in ["2027-02-02", "2027-02-09"] { school.mark([school.ada], date, "present") }
-    expect sam.client.post("/pupils/{school.ada}/notes", cold).status() == 201
+    school.rewrite("Ada", ada => {
+      ada.guardians.push(sam.id)
+      ada.household = "Okafor"
+    })
+
+    school.mark(["Ada"], dates, "absent")
+    school.mark(["Ada"], ["2027-02-02", "2027-02-09"], "present")
+    expect sam.client.post(school.path("Ada", "notes"), cold).status() == 201
 
     // This is before Cy and Di exist.
     at_first = school.all_that_pat_sees(Hidden {}, "first")
     expect at_first.any(line => line.contains(`"excused":6`))
 
-    di = enroll(school.office, "Di", [], school.oak)
-    var others = Others { sam, ids: [school.add_sibling(sam), school.ben, di] }
+    school.enroll("Di")
+    school.enroll("Cy", [sam.id], "Okafor")
+    var others = Others { sam }
     for i, change in changes {
-      others.make(school, change, "step {i}")
+      others.make(edit school, change, "step {i}")
       seen = school.all_that_pat_sees(others.hidden, "step {i}")
       expect seen.size == at_first.size
       for at, line in seen { expect line == at_first[at] }
@@ -192,7 +197,7 @@ fn School.all_that_others_see(self, hidden: Hidden, key: Str) -> List<Text> {
   for (method, route) in scenarios.served_routes() {
     if method != "GET" and not route.contains("/follow-ups") { continue }
     for client in [@teacher.client, @office] {
-      for id in [@ada, @oak] { seen.push(@try_route(client, method, route, id, hidden)) }
+      for id in [@ids["Ada"], @oak] { seen.push(@try_route(client, method, route, id, hidden)) }
     }
   }
 
@@ -201,11 +206,11 @@ fn School.all_that_others_see(self, hidden: Hidden, key: Str) -> List<Text> {
 
 test "nobody but the principal can tell that a child has a follow-up, or had one" {
   with_school(school => {
-    school.mark([school.ada], dates[0], "absent")
+    school.mark(["Ada"], [dates[0]], "absent")
     at_first = school.all_that_others_see(Hidden {}, "first")
 
     // Pat's next write has the same key.
-    (head, path) = (with_key(school.head, "made"), "/pupils/{school.ada}/follow-ups")
+    (head, path) = (with_key(school.head, "made"), school.path("Ada", "follow-ups"))
     hidden = Hidden { follow_up: head.post(path, follow_up_form([dates[0]])).text_at("id") }
     expect school.all_that_others_see(hidden, "made") == at_first
 

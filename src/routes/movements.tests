@@ -1,40 +1,39 @@
 import server/scenarios
 import /src/forms { movement_form, pupil_form, term_form }
-import /src/scene { School, with_school }
+import /src/school { School, with_school }
 
 with scenarios
 
 test "a late arrival overrules an absent mark, until the office removes it" {
   with_school(school => {
-    path = "/pupils/{school.ada}/movements"
+    path = school.path("Ada", "movements")
     id = school.office.post(path, movement_form("2027-02-26", "arrival", "09:40")).text_at("id")
-    school.mark([school.ada, school.ben], "2027-02-26", "absent")
+    school.mark(["Ada", "Ben"], ["2027-02-26"], "absent")
     register = school.teacher.client.get(school.register("2027-02-26", "morning"))
     expect register.json_at("pupils.0.settled")
       == `{"status":"present","late":true,"conflict":true}`
     expect register.text_at("pupils.1.settled.status") == "unexplained"
     expect school.parent.client.get(path).text_at("movements.0.id") == id
 
-    expect school.office.delete("/pupils/{school.ben}/movements/{id}").status() == 404
+    expect school.office.delete(school.path("Ben", "movements/{id}")).status() == 404
     expect school.office.delete("{path}/{id}").status() == 204
-    expect school.adas_day("2027-02-26") == "unexplained unexplained"
+    expect school.halves("Ada", "2027-02-26") == "unexplained unexplained"
   })
 }
 
 test "a pickup costs the afternoon only once it's marked, and doesn't reach the next day" {
   with_school(school => {
-    pickup = movement_form("2027-02-25", "pickup", "11:00")
-    expect school.office.post("/pupils/{school.ada}/movements", pickup).status() == 201
-    expect school.adas_day("2027-02-25") == "present unmarked"
-    for date in ["2027-02-25", "2027-02-26"] { school.mark([school.ada], date, "present") }
-    expect school.adas_day("2027-02-25") == "present unexplained"
-    expect school.adas_day("2027-02-26") == "present present"
+    school.record_movement("Ada", "2027-02-25", "pickup", "11:00")
+    expect school.halves("Ada", "2027-02-25") == "present unmarked"
+    school.mark(["Ada"], ["2027-02-25", "2027-02-26"], "present")
+    expect school.halves("Ada", "2027-02-25") == "present unexplained"
+    expect school.halves("Ada", "2027-02-26") == "present present"
   })
 }
 
 test "only the office records movements, on the child's school days so far" {
   with_school(school => {
-    path = "/pupils/{school.ada}/movements"
+    path = school.path("Ada", "movements")
     form = movement_form("2027-03-01", "arrival", "09:00")
     for client in [school.parent.client, school.teacher.client] {
       expect client.post(path, form).status() == 403
@@ -54,12 +53,10 @@ test "only the office records movements, on the child's school days so far" {
 
 // Ben's morning and afternoon after these movements, as in "present late conflict, unexplained".
 fn School.bens_day(self, date: Str, mark: Str, log: [(Str, Str)]) -> Text {
-  @mark([@ben], date, mark)
-  for (kind, time) in log {
-    expect @office.post("/pupils/{@ben}/movements", movement_form(date, kind, time)).status() == 201
-  }
+  @mark(["Ben"], [date], mark)
+  for (kind, time) in log { @record_movement("Ben", date, kind, time) }
 
-  record = @office.get("/pupils/{@ben}/attendance?from={date}&to={date}")
+  record = @office.get(@path("Ben", "attendance?from={date}&to={date}"))
   halves = ["morning", "afternoon"].map(session => {
     half = "days.0.{session}"
     register = @teacher.client.get(@register(date, session))
@@ -79,7 +76,7 @@ test "a child who was signed in from bell to bell is present, marked or not" {
       == "present late conflict, present conflict"
     expect school.bens_day("2027-02-24", "unmarked", [("arrival", "08:55"), ("pickup", "15:45")])
       == "present, present"
-    record = school.office.get("/pupils/{school.ben}/attendance?from=2027-02-22&to=2027-02-24")
+    record = school.office.get(school.path("Ben", "attendance?from=2027-02-22&to=2027-02-24"))
     expect record.json_at("totals") == `{"present":5,"excused":0,"unexplained":1,"unmarked":0}`
   })
 }
@@ -99,7 +96,7 @@ test "a stay takes an arrival and the very next pickup" {
 
 // The refusal's code, or "saved".
 fn School.try_pickup(self, date: Str, time: Str) -> Text {
-  reply = @office.post("/pupils/{@ada}/movements", movement_form(date, "pickup", time))
+  reply = @office.post(@path("Ada", "movements"), movement_form(date, "pickup", time))
   if reply.status() == 201 { "saved" } else { reply.text_at("error") }
 }
 
@@ -122,8 +119,8 @@ test "moving the bell moves the limit, and a movement that's already saved still
 
     expect school.office.put(term, spring).status() == 200
     expect school.try_pickup("2027-02-26", "00:00") == "too_early"
-    for date in ["2027-02-25", "2027-02-26"] { school.mark([school.ada], date, "present") }
-    expect school.adas_day("2027-02-25") == "unexplained unexplained"
-    expect school.adas_day("2027-02-26") == "present present"
+    school.mark(["Ada"], ["2027-02-25", "2027-02-26"], "present")
+    expect school.halves("Ada", "2027-02-25") == "unexplained unexplained"
+    expect school.halves("Ada", "2027-02-26") == "present present"
   })
 }

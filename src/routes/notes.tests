@@ -1,22 +1,19 @@
 import tasks
 import server/scenarios { TestClient, day, kill, start, wait }
 import /src/family { Family, copied_to, with_family }
-import /src/forms { class_form, family_note_form, fever, pupil_form }
-import /src/samples
-import /src/scene { School, add_person, with_key, with_school }
+import /src/forms { class_form, family_note_form, fever }
+import /src/scene { add_person, with_key }
+import /src/school { School, with_school }
 
 with scenarios
 
 test "a note excuses an absence, until it's withdrawn" {
   with_school(school => {
-    path = "/pupils/{school.ada}/notes"
-    for date in ["2027-02-26", "2027-03-01"] {
-      school.mark([school.ada, school.ben], date, "absent")
-    }
-
+    path = school.path("Ada", "notes")
+    school.mark(["Ada", "Ben"], ["2027-02-26", "2027-03-01"], "absent")
     id = school.parent.client.post(path, fever).text_at("id")
-    expect school.adas_day("2027-02-26") == "excused excused"
-    expect school.adas_day("2027-03-01") == "unexplained unexplained"
+    expect school.halves("Ada", "2027-02-26") == "excused excused"
+    expect school.halves("Ada", "2027-03-01") == "unexplained unexplained"
     expect school.office.get(path).text_at("notes.0.text") == "A fever"
 
     register = school.teacher.client.get(school.register("2027-02-26", "morning"))
@@ -25,25 +22,25 @@ test "a note excuses an absence, until it's withdrawn" {
     expect register.text_at("pupils.1.settled.status") == "unexplained"
 
     expect school.parent.client.delete("{path}/{id}").status() == 204
-    expect school.adas_day("2027-02-26") == "unexplained unexplained"
+    expect school.halves("Ada", "2027-02-26") == "unexplained unexplained"
   })
 }
 
 test "a note can come in advance, and waits for the register" {
   with_school(school => {
     dentist = `{"first":"2027-03-02","session":"morning","text":"Dentist"}`
-    expect school.parent.client.post("/pupils/{school.ada}/notes", dentist).status() == 201
+    expect school.parent.client.post(school.path("Ada", "notes"), dentist).status() == 201
     wait(day)
-    expect school.adas_day("2027-03-02") == "unmarked unmarked"
-    school.mark([school.ada], "2027-03-02", "absent")
-    expect school.adas_day("2027-03-02") == "excused unexplained"
+    expect school.halves("Ada", "2027-03-02") == "unmarked unmarked"
+    school.mark(["Ada"], ["2027-03-02"], "absent")
+    expect school.halves("Ada", "2027-03-02") == "excused unexplained"
   })
 }
 
 test "parents write about their own children, and withdraw their own notes" {
   with_school(school => {
-    (pat, path) = (school.parent.client, "/pupils/{school.ada}/notes")
-    expect pat.post("/pupils/{school.ben}/notes", fever).status() == 404
+    (pat, path) = (school.parent.client, school.path("Ada", "notes"))
+    expect pat.post(school.path("Ben", "notes"), fever).status() == 404
     expect pat.post(path, `{"first":"2027-02-26","last":"2027-02-25","text":"Flu"}`).status() == 400
     expect pat.delete("{path}/{school.office.post(path, fever).text_at("id")}").status() == 403
     expect school.office.delete("{path}/{pat.post(path, fever).text_at("id")}").status() == 204
@@ -53,7 +50,7 @@ test "parents write about their own children, and withdraw their own notes" {
 test "an author who reaches the limit doesn't block anyone else" {
   set_time_limit(120s)
   with_school(school => {
-    path = "/pupils/{school.ada}/notes"
+    path = school.path("Ada", "notes")
     for _ in 0..5 {
       for _ in 0..200 {
         expect school.parent.client.post(path, fever).status() == 201
@@ -68,38 +65,35 @@ test "an author who reaches the limit doesn't block anyone else" {
   })
 }
 
-// Makes these people the guardians of both Ada and Ben.
-fn School.share_children(self, guardians: List<Text>) {
-  for id in [@ada, @ben] {
-    form = pupil_form("Child", guardians, [samples.stay_in(@oak, "2027-01-04")])
-    expect @office.put("/pupils/{id}", form).status() == 200
-  }
-}
-
 // Sending the same number again is a retry.
-fn send_note(number: Int, author: TestClient, child: Str) -> scenarios.Reply {
-  with_key(author, "note {number}").post("/pupils/{child}/notes", fever)
+fn School.send_note(self, number: Int, author: TestClient, name: Str) -> scenarios.Reply {
+  with_key(author, "note {number}").post(@path(name, "notes"), fever)
 }
 
 test "a parent or a teacher gets 200 notes a day, however many they withdraw" {
   set_time_limit(120s)
   with_school(school => {
     sam = add_person(school.office, "sam", "parent")
-    school.share_children([school.parent.id, school.teacher.id, sam.id])
-    (author, children) = (each(school.parent, school.teacher).client, [school.ada, school.ben])
-    replies = List.filled_by(200, i => send_note(i, author, children[i % 2]))
-    for i, reply in replies[..199] {
-      expect author.delete("/pupils/{children[i % 2]}/notes/{reply.text_at("id")}").status() == 204
+    children = ["Ada", "Ben"]
+    for name in children {
+      school.rewrite(name, child => child.guardians = [school.parent.id, school.teacher.id, sam.id])
     }
 
-    expect send_note(200, author, school.ada).status() == 429
-    expect author.get("/pupils/{school.ada}/notes").int_at("notes.size") == 0
-    retry = send_note(199, author, school.ben)
+    author = each(school.parent, school.teacher).client
+    replies = List.filled_by(200, i => school.send_note(i, author, children[i % 2]))
+    for i, reply in replies[..199] {
+      expect author.delete(school.path(children[i % 2], "notes/{reply.text_at("id")}")).status()
+        == 204
+    }
+
+    expect school.send_note(200, author, "Ada").status() == 429
+    expect author.get(school.path("Ada", "notes")).int_at("notes.size") == 0
+    retry = school.send_note(199, author, "Ben")
     expect retry.status() == 201 and retry.body == replies[199].body
 
-    expect send_note(0, sam.client, school.ada).status() == 201
+    expect school.send_note(0, sam.client, "Ada").status() == 201
     for staff in [school.office, school.head] {
-      for i in 0..201 { expect send_note(i, staff, school.ada).status() == 201 }
+      for i in 0..201 { expect school.send_note(i, staff, "Ada").status() == 201 }
     }
   })
 }
@@ -108,15 +102,15 @@ test "retries and refusals aren't counted, and each note counts for 24 hours" {
   set_time_limit(120s)
   with_school(school => {
     pat = school.parent.client
-    for _ in 0..3 { expect send_note(0, pat, school.ada).status() == 201 }
-    expect send_note(1, pat, school.ben).status() == 404
+    for _ in 0..3 { expect school.send_note(0, pat, "Ada").status() == 201 }
+    expect school.send_note(1, pat, "Ben").status() == 404
     wait(12h)
-    for i in 1..200 { expect send_note(i, pat, school.ada).status() == 201 }
+    for i in 1..200 { expect school.send_note(i, pat, "Ada").status() == 201 }
 
     wait(11h + 59m)
-    expect send_note(200, pat, school.ada).status() == 429
+    expect school.send_note(200, pat, "Ada").status() == 429
     wait(1m)
-    expect [200, 201].map(i => send_note(i, pat, school.ada).status()) == [201, 429]
+    expect [200, 201].map(i => school.send_note(i, pat, "Ada").status()) == [201, 429]
   })
 }
 
@@ -124,10 +118,10 @@ test "notes that are sent at once don't get past the daily limit" {
   set_time_limit(120s)
   with_school(school => {
     pat = school.parent.client
-    for i in 0..197 { expect send_note(i, pat, school.ada).status() == 201 }
-    statuses = tasks.map_index(8, i => send_note(197 + i, pat, school.ada).status())
+    for i in 0..197 { expect school.send_note(i, pat, "Ada").status() == 201 }
+    statuses = tasks.map_index(8, i => school.send_note(197 + i, pat, "Ada").status())
     expect statuses.sorted() == [201, 201, 201, 429, 429, 429, 429, 429]
-    expect pat.get("/pupils/{school.ada}/notes").int_at("notes.size") == 200
+    expect pat.get(school.path("Ada", "notes")).int_at("notes.size") == 200
   })
 }
 

@@ -1,5 +1,6 @@
 import server/scenarios { anonymous, day, power_loss, start, wait }
-import /src/scene { accept, add_person, log_in, with_school, with_server }
+import /src/scene { accept, add_person, log_in, with_server }
+import /src/school { with_school }
 
 with scenarios
 
@@ -75,7 +76,7 @@ test "a parent who is shut out loses their child's records" {
   with_school(school => {
     expect school.office.delete("/people/{school.parent.id}").status() == 204
     for page in ["", "/attendance", "/notes", "/movements"] {
-      expect school.parent.client.get("/pupils/{school.ada}{page}").status() == 401
+      expect school.parent.client.get("{school.path("Ada")}{page}").status() == 401
     }
 
     expect anonymous().post("/login", "name=pat&password=pat+password", :form).status() == 403

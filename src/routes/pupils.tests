@@ -1,16 +1,16 @@
 import server/scenarios
 import /src/forms { pupil_form }
 import /src/samples { stay_in }
-import /src/scene { with_school }
+import /src/school { with_school }
 
 with scenarios
 
 test "parents see their own children, and nobody else's" {
   with_school(school => {
     expect school.parent.client.get("/pupils").int_at("pupils.size") == 1
-    ada = school.parent.client.get("/pupils/{school.ada}")
+    ada = school.parent.client.get(school.path("Ada"))
     expect ada.text_at("name") == "Ada" and not ada.contains("guardians")
-    expect school.parent.client.get("/pupils/{school.ben}").status() == 404
+    expect school.parent.client.get(school.path("Ben")).status() == 404
     expect school.teacher.client.get("/pupils").int_at("pupils.size") == 0
     expect school.office.get("/pupils").int_at("pupils.size") == 2
   })
@@ -18,7 +18,7 @@ test "parents see their own children, and nobody else's" {
 
 test "access follows the child's guardians, who may be staff" {
   with_school(school => {
-    path = "/pupils/{school.ada}"
+    path = school.path("Ada")
     form = pupil_form("Ada", [school.teacher.id], [stay_in(school.oak, "2027-01-04")])
     expect school.teacher.client.put(path, form).status() == 403
     expect school.office.put(path, form).status() == 200

@@ -1,26 +1,26 @@
 import server/scenarios
-import /src/scene { with_school }
+import /src/school { with_school }
 
 with scenarios
 
 test "a parent reads their own child's record, which stops at today" {
   with_school(school => {
-    school.mark([school.ada], "2027-01-04", "absent")
-    school.mark([school.ada, school.ben], "2027-03-01", "present")
+    school.mark(["Ada"], ["2027-01-04"], "absent")
+    school.mark(["Ada", "Ben"], ["2027-03-01"], "present")
     for query in ["", "?from=2026-09-01&to=2027-07-31"] {
-      record = school.parent.client.get("/pupils/{school.ada}/attendance{query}")
+      record = school.parent.client.get(school.path("Ada", "attendance{query}"))
       expect record.text_at("to") == "2027-03-01" and record.int_at("days.size") == 41
       expect record.json_at("totals") == `{"present":2,"excused":0,"unexplained":2,"unmarked":78}`
     }
 
-    expect school.parent.client.get("/pupils/{school.ben}/attendance").status() == 404
+    expect school.parent.client.get(school.path("Ben", "attendance")).status() == 404
   })
 }
 
 test "a closure that's entered afterward takes its day out, until it's removed" {
   with_school(school => {
-    school.mark([school.ada], "2027-01-13", "absent")
-    path = "/pupils/{school.ada}/attendance?from=2027-01-13&to=2027-01-13"
+    school.mark(["Ada"], ["2027-01-13"], "absent")
+    path = school.path("Ada", "attendance?from=2027-01-13&to=2027-01-13")
     snow = school.office.post(
       "/closures",
       `{"first":"2027-01-13","last":"2027-01-13","kind":"unplanned"}`,
@@ -36,7 +36,7 @@ test "a range can't be backward, in the future or endless" {
     for query in [
       "from=2027-02-02&to=2027-02-01", "from=2027-03-02", "from=0001-01-01", "to=0000-01-01",
     ] {
-      expect school.office.get("/pupils/{school.ada}/attendance?{query}").status() == 400
+      expect school.office.get(school.path("Ada", "attendance?{query}")).status() == 400
     }
   })
 }

@@ -1,22 +1,22 @@
 import server/scenarios
 import /src/autumn { Autumn, dates_at, school_days, with_autumn }
-import /src/forms { class_form, marks_form, movement_form, pupil_form, term_form }
+import /src/forms { class_form, marks_form, pupil_form, term_form }
 import /src/samples
-import /src/scene { School, enroll, log_in, with_school, with_server }
+import /src/scene { log_in, with_server }
+import /src/school { School, with_school }
 
 with scenarios
 
-const mondays = ["2027-02-01", "2027-02-08", "2027-02-22"]
+const mondays: List<Text> = ["2027-02-01", "2027-02-08", "2027-02-22"]
 
-fn miss_mondays(school: School, pupils: [Text]) {
-  school.mark(pupils, "2027-02-02", "present")
-  school.mark(pupils, "2027-02-09", "present")
-  for date in mondays { school.mark(pupils, date, "absent") }
+fn miss_mondays(school: School, names: [Text]) {
+  school.mark(names, ["2027-02-02", "2027-02-09"], "present")
+  school.mark(names, mondays, "absent")
 }
 
 test "the principal alone gets patterns, with the dates behind each" {
   with_school(school => {
-    miss_mondays(school, [school.ada, school.ben])
+    miss_mondays(school, ["Ada", "Ben"])
     report = school.head.get("/patterns?limit=1")
     expect report.int_at("found") == 2 and report.int_at("patterns.size") == 1
     expect report.text_at("patterns.0.kind") == "repeated_weekday"
@@ -32,23 +32,20 @@ test "the principal alone gets patterns, with the dates behind each" {
 
 test "a late arrival that's entered afterward ends a pattern" {
   with_school(school => {
-    miss_mondays(school, [school.ada])
-    arrival = movement_form(mondays[0], "arrival", "09:15")
-    expect school.office.post("/pupils/{school.ada}/movements", arrival).status() == 201
+    miss_mondays(school, ["Ada"])
+    school.record_movement("Ada", mondays[0], "arrival", "09:15")
     expect school.head.get("/patterns").int_at("found") == 1  // The afternoon is still absent.
 
-    afternoon = school.register(mondays[0], "afternoon")
-    expect school.office.post(afternoon, marks_form([school.ada], "present")).status() == 200
+    school.mark_half(["Ada"], mondays[0], "afternoon", "present")
     expect school.head.get("/patterns").int_at("found") == 0
   })
 }
 
 test "a whole day's stay that's entered afterward ends a pattern" {
   with_school(school => {
-    miss_mondays(school, [school.ada])
+    miss_mondays(school, ["Ada"])
     for (kind, time, found) in [("arrival", "08:55", 1), ("pickup", "15:45", 0)] {
-      form = movement_form(mondays[0], kind, time)
-      expect school.office.post("/pupils/{school.ada}/movements", form).status() == 201
+      school.record_movement("Ada", mondays[0], kind, time)
       expect school.head.get("/patterns").int_at("found") == found
     }
   })
@@ -56,13 +53,14 @@ test "a whole day's stay that's entered afterward ends a pattern" {
 
 test "a class-wide day is set aside from patterns, but stays in the child's record" {
   with_school(school => {
-    miss_mondays(school, [school.ada])
-    school.mark([school.ben, enroll(school.office, "Cy", [], school.oak)], mondays[1], "absent")
+    miss_mondays(school, ["Ada"])
+    school.enroll("Cy")
+    school.mark(["Ben", "Cy"], [mondays[1]], "absent")
     report = json.decode<ReportView>(school.head.get("/patterns").body)
     expect report.found == 0
     expect report.set_aside
       == [SetAsideView { date: samples.on(mondays[1]), class: school.oak, out: 3, enrolled: 3 }]
-    expect school.adas_day(mondays[1]) == "unexplained unexplained"
+    expect school.halves("Ada", mondays[1]) == "unexplained unexplained"
   })
 }
 
@@ -72,13 +70,10 @@ test "the office's households and closures lead to their patterns" {
       "/closures",
       `{"first":"2027-02-15","last":"2027-02-19","kind":"holiday"}`,
     )
-    twins = ["Cy", "Di"].map(name => {
-      form = pupil_form(name, [], [samples.stay_in(school.oak, "2027-01-04")], "Okafor")
-      school.office.post("/pupils", form).text_at("id")
-    })
-
-    for date in ["2027-01-04", "2027-01-20", "2027-02-12"] { school.mark(twins, date, "absent") }
-    for date in ["2027-01-05", "2027-01-21"] { school.mark(twins, date, "present") }
+    twins: List<Text> = ["Cy", "Di"]
+    for name in twins { school.enroll(name, household: "Okafor") }
+    school.mark(twins, ["2027-01-04", "2027-01-20", "2027-02-12"], "absent")
+    school.mark(twins, ["2027-01-05", "2027-01-21"], "present")
     report = json.decode<ReportView>(school.head.get("/patterns").body)
     expect report.patterns.map(pattern => (pattern.kind, pattern.pupils.size, pattern.dates.size))
       == [("siblings_together", 2, 3), ("stretched_holidays", 1, 2), ("stretched_holidays", 1, 2)]
@@ -87,26 +82,23 @@ test "the office's households and closures lead to their patterns" {
 
 test "unmarked mornings after two holidays don't make the afternoons a pattern" {
   with_school(school => {
-    office = school.office
+    office = copy school.office
     expect office.post("/terms", term_form("2026-09-28", "2026-12-18")).status() == 201
     for (first, last) in [("2026-10-02", "2026-10-02"), ("2026-10-26", "2026-10-30")] {
       holiday = json.object().put("first", first).put("last", last).put("kind", "holiday")
       expect office.post("/closures", holiday.finish()).status() == 201
     }
 
-    form = pupil_form("Cy", [], [samples.stay_in(school.oak, "2026-09-28")])
-    cy = office.post("/pupils", form).text_at("id")
-    record = office.get("/pupils/{cy}/attendance?to=2026-11-06")
+    school.enroll("Cy", first: "2026-09-28")
+    record = office.get(school.path("Cy", "attendance?to=2026-11-06"))
     for i in 0..record.int_at("days.size") {
-      school.mark([cy], record.text_at("days.{i}.date"), "present")
+      school.mark(["Cy"], [record.text_at("days.{i}.date")], "present")
     }
 
     for (morning, found) in [("present", 0), ("unmarked", 0), ("absent", 1)] {
       for date in ["2026-10-05", "2026-11-02"] {
-        for (session, mark) in [("morning", morning), ("afternoon", "absent")] {
-          posted = office.post(school.register(date, session), marks_form([cy], mark))
-          expect posted.status() == 200
-        }
+        school.mark_half(["Cy"], date, "morning", morning)
+        school.mark_half(["Cy"], date, "afternoon", "absent")
       }
 
       expect school.head.get("/patterns?as_of=2026-11-06").int_at("found") == found
@@ -118,8 +110,8 @@ test "missing a holiday's eve counts from that day on, and not just once the wee
   with_school(school => {
     half_term = `{"first":"2027-02-15","last":"2027-02-19","kind":"holiday"}`
     expect school.office.post("/closures", half_term).status() == 201
-    school.mark([school.ada], "2027-01-05", "present")
-    for date in ["2027-01-04", "2027-02-12"] { school.mark([school.ada], date, "absent") }
+    school.mark(["Ada"], ["2027-01-05"], "present")
+    school.mark(["Ada"], ["2027-01-04", "2027-02-12"], "absent")
 
     found = [11, 12, 13, 14, 15].map(day => {
       school.head.get("/patterns?as_of=2027-02-{day}").int_at("found")
@@ -132,10 +124,9 @@ test "missing a holiday's eve counts from that day on, and not just once the wee
 test "missing the day after a holiday counts for as long as that day is in the report's year" {
   with_school(school => {
     expect school.office.post("/terms", term_form("2026-02-23", "2026-07-17")).status() == 201
-    form = pupil_form("Cy", [], [samples.stay_in(school.oak, "2026-02-23")])
-    cy = school.office.post("/pupils", form).text_at("id")
-    school.mark([cy], "2026-02-24", "present")
-    for date in ["2026-02-23", "2026-07-17"] { school.mark([cy], date, "absent") }
+    school.enroll("Cy", first: "2026-02-23")
+    school.mark(["Cy"], ["2026-02-24"], "present")
+    school.mark(["Cy"], ["2026-02-23", "2026-07-17"], "absent")
 
     // The year that ends on the 22nd begins on 2026-02-23.
     found = [19, 20, 21, 22, 23].map(day => {
@@ -200,11 +191,8 @@ test "a class is listed while at least a tenth of its half days are unmarked" {
 
 test "the most unmarked classes come first, then by id, and the limit cuts none" {
   with_school(school => {
-    others = ["Elm", "Ash"].map(name => {
-      school.office.post("/classes", class_form(name, [])).text_at("id")
-    })
-
-    for class in others.sorted().reversed() { _ = enroll(school.office, "Cy", [], class) }
+    others = ["Elm", "Ash"].map(name => school.add_class(name))
+    for class in others.sorted().reversed() { school.enroll("Child in {class}", class: class) }
     report = school.head.get("/patterns?limit=1")
     listed =
       List.filled_by(report.int_at("unmarked.size"), i => report.text_at("unmarked.{i}.class"))
