@@ -1,8 +1,9 @@
 // The school that scenes work with. Its children go by their names, and dates are written as for
 // `samples.on`.
 import json
+import time { Date }
 import server/scenarios { Reply, TestClient }
-import ./forms { PupilFields, class_form, marks_form, movement_form, term_form }
+import ./forms { PupilFields, class_form, follow_up_form, marks_form, movement_form, term_form }
 import ./roster { Enrollment }
 import ./samples { on, stay_in }
 import ./scene { Person, add_person, log_in, with_server }
@@ -41,6 +42,34 @@ pub fn with_school(scene: fn(edit School)) {
     scene(edit school)
   })
 }
+
+// The autumn of 2026, which is over. Oak has no children yet.
+pub fn with_autumn(scene: fn(edit School)) { with_term("2026-09-02", "2026-12-18", scene) }
+
+const six_names: List<Text> = ["Ada", "Ben", "Cy", "Dee", "Eve", "Fay"]
+pub const thirty_names = six_names + List.filled_by(24, i => "Child {i + 7}")
+
+pub fn with_class_of_six(scene: fn(edit School)) { with_class(six_names, scene) }
+
+pub fn with_class_of_thirty(scene: fn(edit School)) { with_class(thirty_names, scene) }
+
+// That autumn, with everyone marked present until the end of October. Dee is Pat's.
+fn with_class(names: [Text], scene: fn(edit School)) {
+  with_autumn(school => {
+    for name in names {
+      school.enroll(name, if name == "Dee" { [school.parent.id] } else { [] })
+    }
+
+    school.mark(names, school_days("09-02", "10-30"), "present")
+    scene(edit school)
+  })
+}
+
+pub fn school_days(first: Str, last: Str) -> List<Text> {
+  on(first).through(on(last)).filter(date => date.weekday() <= 5).map(short)
+}
+
+fn short(date: Date) -> Text { "{date}".trim_prefix("2026-") }
 
 // Returns the class's id.
 pub fn School.add_class(self, name: Str) -> Text {
@@ -113,4 +142,36 @@ pub fn School.halves(self, name: Str, date: Str) -> Text {
 pub fn School.totals(self, name: Str, first: Str, last: Str) -> List<Int> {
   record = @attendance(name, first, last)
   ["present", "excused", "unexplained", "unmarked"].map(status => record.int_at("totals.{status}"))
+}
+
+pub fn School.report(self, as_of: Str, more: Str = "") -> Reply {
+  @head.get("/patterns?as_of={on(as_of)}{more}")
+}
+
+pub fn dates_at(reply: Reply, field: Str) -> Text {
+  json.decode<List<Date>>(reply.json_at(field)).map(short).join(" ")
+}
+
+// Each pattern's first child, kind, occasions and dates.
+pub fn School.listed(self, as_of: Str) -> List<Text> {
+  report = @report(as_of)
+  List.filled_by(report.int_at("found"), i => {
+    (name, kind) =
+      (report.text_at("patterns.{i}.pupils.0.name"), report.text_at("patterns.{i}.kind"))
+    occasions = report.int_at("patterns.{i}.occasions")
+    "{name} {kind} {occasions}: {dates_at(report, "patterns.{i}.dates")}"
+  })
+}
+
+pub fn School.follow_up(self, name: Str, dates: [Text]) -> Reply {
+  @head.post(@path(name, "follow-ups"), follow_up_form(dates))
+}
+
+// Each day that's set aside, as in "2026-10-27: 10 of 30".
+pub fn School.set_aside(self, as_of: Str) -> List<Text> {
+  report = @report(as_of)
+  List.filled_by(report.int_at("set_aside.size"), i => {
+    (out, enrolled) = (report.int_at("set_aside.{i}.out"), report.int_at("set_aside.{i}.enrolled"))
+    "{report.text_at("set_aside.{i}.date")}: {out} of {enrolled}"
+  })
 }

@@ -1,9 +1,7 @@
 import server/scenarios
-import /src/autumn { Autumn, dates_at, school_days, with_autumn }
-import /src/forms { class_form, marks_form, pupil_form, term_form }
+import /src/forms { term_form }
 import /src/samples
-import /src/scene { log_in, with_server }
-import /src/school { School, with_school }
+import /src/school { School, dates_at, school_days, with_autumn, with_class_of_six, with_school }
 
 with scenarios
 
@@ -137,55 +135,28 @@ test "missing the day after a holiday counts for as long as that day is in the r
   })
 }
 
-// A class whose children are all enrolled from the first day of the autumn term.
-data AutumnClass { head: scenarios.TestClient, id: Text, pupils: List<Text> }
-
-fn with_autumn_class(names: [Str], test_class: fn(AutumnClass)) {
-  with_server(() => {
-    head = log_in("head")
-    expect head.post("/terms", term_form("2026-09-02", "2026-12-18")).status() == 201
-    id = head.post("/classes", class_form("Class", [])).text_at("id")
-    pupils = names.map(name => {
-      head.post("/pupils", pupil_form(name, [], [samples.stay_in(id, "2026-09-02")])).text_at("id")
-    })
-
-    test_class(AutumnClass { head, id, pupils })
-  })
-}
-
-fn AutumnClass.mark_first_child(self, date: Str, sessions: [Str], mark: Str) {
-  for session in sessions {
-    form = marks_form(@pupils[..1], mark)
-    expect @head.post("/classes/{@id}/registers/{date}/{session}", form).status() == 200
-  }
-}
-
-fn AutumnClass.unmarked(self, as_of: Str) -> Text {
-  @head.get("/patterns?as_of={as_of}").json_at("unmarked").replace(@id, "it")
+fn School.unmarked(self, as_of: Str) -> Text {
+  @report(as_of).json_at("unmarked").replace(@oak, "oak")
 }
 
 test "a class whose teacher marks only the absences has no patterns, but is listed as unmarked" {
-  with_autumn_class(["Ada", "Ben"], oak => {
-    for date in ["09-07", "09-14", "09-21", "09-28", "10-05", "10-12", "10-19"] {
-      oak.mark_first_child("2026-{date}", ["morning", "afternoon"], "absent")
-    }
-
-    expect oak.head.get("/patterns?as_of=2026-10-20").int_at("found") == 0
-    expect oak.unmarked("2026-10-20") == `[{"class":"it","unmarked":126,"half_days":140}]`
-    expect oak.unmarked("2026-11-06") == `[{"class":"it","unmarked":148,"half_days":160}]`
+  with_autumn(school => {
+    for name in ["Ada", "Ben"] { school.enroll(name) }
+    school.mark(["Ada"], ["09-07", "09-14", "09-21", "09-28", "10-05", "10-12", "10-19"], "absent")
+    expect school.report("10-20").int_at("found") == 0
+    expect school.unmarked("10-20") == `[{"class":"oak","unmarked":126,"half_days":140}]`
+    expect school.unmarked("11-06") == `[{"class":"oak","unmarked":148,"half_days":160}]`
   })
 }
 
 test "a class is listed while at least a tenth of its half days are unmarked" {
-  with_autumn_class(["Cy"], elm => {
-    for day in ["02", "04", "07", "08", "09"] {
-      elm.mark_first_child("2026-09-{day}", ["morning", "afternoon"], "present")
-    }
-
-    elm.mark_first_child("2026-09-03", ["afternoon"], "present")
-    expect elm.unmarked("2026-09-01") == "[]"
-    expect elm.unmarked("2026-09-08") == `[{"class":"it","unmarked":1,"half_days":10}]`
-    expect elm.unmarked("2026-09-09") == "[]"
+  with_autumn(school => {
+    school.enroll("Cy")
+    school.mark(["Cy"], ["09-02", "09-04", "09-07", "09-08", "09-09"], "present")
+    school.mark_half(["Cy"], "09-03", "afternoon", "present")
+    expect school.unmarked("09-01") == "[]"
+    expect school.unmarked("09-08") == `[{"class":"oak","unmarked":1,"half_days":10}]`
+    expect school.unmarked("09-09") == "[]"
   })
 }
 
@@ -201,34 +172,35 @@ test "the most unmarked classes come first, then by id, and the limit cuts none"
 }
 
 test "a child is listed from their fifth day away, until they come back" {
-  with_autumn([], oak => {
-    oak.mark(["Ada"], school_days("10-05", "10-30"), "absent")
+  with_class_of_six(school => {
+    school.mark(["Ada"], school_days("10-05", "10-30"), "absent")
     note = `{"first":"2026-10-05","last":"2026-10-30","text":"Unwell"}`
-    expect oak.head.post(oak.path("Ada", "notes"), note).status() == 201
-    expect oak.listed("10-08").is_empty()
-    expect oak.listed("10-09") == ["Ada long_absence 1: 10-05 10-06 10-07 10-08 10-09"]
+    expect school.head.post(school.path("Ada", "notes"), note).status() == 201
+    expect school.listed("10-08").is_empty()
+    expect school.listed("10-09") == ["Ada long_absence 1: 10-05 10-06 10-07 10-08 10-09"]
 
-    oak.mark(["Ada"], ["10-07"], "unmarked")
-    expect oak.listed("10-09").is_empty()
-    expect oak.listed("10-12") == ["Ada long_absence 1: 10-05 10-06 10-08 10-09 10-12"]
+    school.mark(["Ada"], ["10-07"], "unmarked")
+    expect school.listed("10-09").is_empty()
+    expect school.listed("10-12") == ["Ada long_absence 1: 10-05 10-06 10-08 10-09 10-12"]
 
-    oak.record_movement("Ada", "10-13", "arrival", "14:00")
-    expect oak.listed("10-13") == ["Ada long_absence 1: 10-05 10-06 10-08 10-09 10-12 10-13"]
-    oak.record_movement("Ada", "10-13", "arrival", "13:15")
-    expect oak.listed("10-13").is_empty()
+    school.record_movement("Ada", "10-13", "arrival", "14:00")
+    expect school.listed("10-13") == ["Ada long_absence 1: 10-05 10-06 10-08 10-09 10-12 10-13"]
+    school.record_movement("Ada", "10-13", "arrival", "13:15")
+    expect school.listed("10-13").is_empty()
   })
 }
 
 test "a set-aside day isn't part of a long absence, but being present on it ends one" {
-  with_autumn([], oak => {
-    oak.mark(["Ada"], school_days("10-05", "10-12"), "absent")
-    oak.mark(["Ben", "Cy"], ["10-07"], "absent")
-    expect oak.listed("10-09").is_empty()
-    expect oak.listed("10-12") == ["Ada long_absence 1: 10-05 10-06 10-08 10-09 10-12"]
+  with_class_of_six(school => {
+    school.mark(["Ada"], school_days("10-05", "10-12"), "absent")
+    school.mark(["Ben", "Cy"], ["10-07"], "absent")
+    expect school.listed("10-09").is_empty()
+    expect school.listed("10-12") == ["Ada long_absence 1: 10-05 10-06 10-08 10-09 10-12"]
 
-    oak.mark(["Ada"], ["10-07"], "present")
-    oak.mark(["Dee"], ["10-07"], "absent")
-    expect oak.listed("10-12").is_empty() and oak.report("10-12").int_at("set_aside.size") == 1
+    school.mark(["Ada"], ["10-07"], "present")
+    school.mark(["Dee"], ["10-07"], "absent")
+    expect school.listed("10-12").is_empty()
+      and school.report("10-12").int_at("set_aside.size") == 1
   })
 }
 
@@ -237,36 +209,36 @@ const bens_days: List<Text> = [
 ]
 
 test "a child who misses 16 of 80 half days on four occasions is listed, and at 15 isn't" {
-  with_autumn([], oak => {
-    oak.mark(["Ben"], bens_days, "absent")
-    expect oak.listed("10-27") == ["Ben frequent_absence 4: {bens_days.join(" ")}"]
-    oak.mark_half(["Ben"], "10-20", "afternoon", "present")
-    expect oak.listed("10-27").is_empty()
+  with_class_of_six(school => {
+    school.mark(["Ben"], bens_days, "absent")
+    expect school.listed("10-27") == ["Ben frequent_absence 4: {bens_days.join(" ")}"]
+    school.mark_half(["Ben"], "10-20", "afternoon", "present")
+    expect school.listed("10-27").is_empty()
   })
 }
 
 // The last arrival and the last pickup are at these times.
-fn cut_cys_days_short(oak: Autumn, arrival: Str = "09:30", pickup: Str = "15:00") {
-  for date in ["09-07", "09-14"] { oak.record_movement("Cy", date, "arrival", "09:30") }
-  for date in ["09-11", "09-18"] { oak.record_movement("Cy", date, "pickup", "15:00") }
-  oak.record_movement("Cy", "09-21", "arrival", arrival)
-  oak.record_movement("Cy", "09-25", "pickup", pickup)
+fn cut_cys_days_short(school: School, arrival: Str = "09:30", pickup: Str = "15:00") {
+  for date in ["09-07", "09-14"] { school.record_movement("Cy", date, "arrival", "09:30") }
+  for date in ["09-11", "09-18"] { school.record_movement("Cy", date, "pickup", "15:00") }
+  school.record_movement("Cy", "09-21", "arrival", arrival)
+  school.record_movement("Cy", "09-25", "pickup", pickup)
 }
 
 test "a child who loses half an hour on six days is listed, unless they came back" {
-  with_autumn([], oak => {
-    cut_cys_days_short(oak)
-    expect oak.listed("09-25") == ["Cy short_days 6: 09-07 09-11 09-14 09-18 09-21 09-25"]
-    oak.record_movement("Cy", "09-18", "arrival", "15:10")
-    expect oak.listed("09-25").is_empty()
+  with_class_of_six(school => {
+    cut_cys_days_short(school)
+    expect school.listed("09-25") == ["Cy short_days 6: 09-07 09-11 09-14 09-18 09-21 09-25"]
+    school.record_movement("Cy", "09-18", "arrival", "15:10")
+    expect school.listed("09-25").is_empty()
   })
 }
 
 test "29 minutes don't cut a day short" {
   (arrival, pickup) = each(("09:29", "15:00"), ("09:30", "15:01"))
-  with_autumn([], oak => {
-    cut_cys_days_short(oak, arrival, pickup)
-    expect oak.listed("09-25").is_empty()
+  with_class_of_six(school => {
+    cut_cys_days_short(school, arrival, pickup)
+    expect school.listed("09-25").is_empty()
   })
 }
 
@@ -277,70 +249,71 @@ fn counts(report: scenarios.Reply) -> (Int, Int) {
 const dees_mondays: List<Text> = ["09-14", "09-21", "09-28"]
 
 test "a pattern that's followed up makes room for the next, until it has a new date" {
-  with_autumn([], oak => {
-    oak.mark(["Ada"], school_days("10-21", "10-30"), "absent")
-    oak.mark(["Ben"], bens_days, "absent")
-    cut_cys_days_short(oak)
-    oak.mark(["Dee"], dees_mondays, "absent")
-    expect oak.listed("10-27").map(line => Text(line.cut(':').0)) == [
+  with_class_of_six(school => {
+    school.mark(["Ada"], school_days("10-21", "10-30"), "absent")
+    school.mark(["Ben"], bens_days, "absent")
+    cut_cys_days_short(school)
+    school.mark(["Dee"], dees_mondays, "absent")
+    expect school.listed("10-27").map(line => Text(line.cut(':').0)) == [
       "Ada long_absence 1",
       "Ben frequent_absence 4",
       "Cy short_days 6",
       "Dee repeated_weekday 3",
     ]
 
-    expect oak.follow_up("Ada", school_days("10-21", "10-27")).status() == 201
-    short_list = oak.report("10-27", "&limit=1")
+    expect school.follow_up("Ada", school_days("10-21", "10-27")).status() == 201
+    short_list = school.report("10-27", "&limit=1")
     expect short_list.text_at("patterns.0.pupils.0.name") == "Ben" and counts(short_list) == (3, 1)
     expect short_list.int_at("patterns.size") == 1
 
-    everything = oak.report("10-27", "&all=true")
+    everything = school.report("10-27", "&all=true")
     expect everything.text_at("patterns.0.pupils.0.name") == "Ada" and counts(everything) == (4, 1)
     expect everything.json_at("patterns.0.pupils.0.new_dates") == "[]"
-    expect counts(oak.report("10-27", "&all=false")) == (3, 1)
+    expect counts(school.report("10-27", "&all=false")) == (3, 1)
 
-    expect oak.listed("10-28")[0] == "Ada long_absence 1: 10-21 10-22 10-23 10-26 10-27 10-28"
-    expect dates_at(oak.report("10-28"), "patterns.0.pupils.0.new_dates") == "10-28"
+    expect school.listed("10-28")[0] == "Ada long_absence 1: 10-21 10-22 10-23 10-26 10-27 10-28"
+    expect dates_at(school.report("10-28"), "patterns.0.pupils.0.new_dates") == "10-28"
 
-    expect oak.follow_up("Ben", bens_days).status() == 201
-    expect oak.follow_up("Cy", ["09-07", "09-11", "09-14", "09-18", "09-21", "09-25"]).status()
+    expect school.follow_up("Ben", bens_days).status() == 201
+    expect school.follow_up("Cy", ["09-07", "09-11", "09-14", "09-18", "09-21", "09-25"]).status()
       == 201
-    expect oak.listed("10-27") == ["Dee repeated_weekday 3: 09-14 09-21 09-28"]
+    expect school.listed("10-27") == ["Dee repeated_weekday 3: 09-14 09-21 09-28"]
   })
 }
 
 test "a correction or a withdrawal brings a pattern back, with all its dates" {
-  with_autumn([], oak => {
-    oak.mark(["Dee"], dees_mondays, "absent")
-    first = oak.follow_up("Dee", dees_mondays).text_at("id")
-    expect counts(oak.report("09-30")) == (0, 1)
+  with_class_of_six(school => {
+    school.mark(["Dee"], dees_mondays, "absent")
+    first = school.follow_up("Dee", dees_mondays).text_at("id")
+    expect counts(school.report("09-30")) == (0, 1)
 
-    oak.mark(["Dee"], ["09-07"], "absent")
-    expect oak.listed("09-30") == ["Dee repeated_weekday 4: 09-07 09-14 09-21 09-28"]
-    expect dates_at(oak.report("09-30"), "patterns.0.pupils.0.new_dates") == "09-07"
+    school.mark(["Dee"], ["09-07"], "absent")
+    expect school.listed("09-30") == ["Dee repeated_weekday 4: 09-07 09-14 09-21 09-28"]
+    expect dates_at(school.report("09-30"), "patterns.0.pupils.0.new_dates") == "09-07"
 
-    expect oak.follow_up("Dee", ["09-07"]).status() == 201
-    expect counts(oak.report("09-30")) == (0, 1)
+    expect school.follow_up("Dee", ["09-07"]).status() == 201
+    expect counts(school.report("09-30")) == (0, 1)
     scenarios.kill()
     scenarios.start([])
-    expect counts(oak.report("09-30")) == (0, 1)
+    expect counts(school.report("09-30")) == (0, 1)
 
-    expect oak.head.delete(oak.path("Dee", "follow-ups/{first}")).status() == 204
-    expect dates_at(oak.report("09-30"), "patterns.0.pupils.0.new_dates") == "09-14 09-21 09-28"
+    expect school.head.delete(school.path("Dee", "follow-ups/{first}")).status() == 204
+    expect dates_at(school.report("09-30"), "patterns.0.pupils.0.new_dates") == "09-14 09-21 09-28"
   })
 }
 
 test "siblings stay on the list until each one's dates are followed up" {
-  with_autumn(["Eve", "Fay"], oak => {
+  with_class_of_six(school => {
+    for name in ["Eve", "Fay"] { school.rewrite(name, child => child.household = "Okafor") }
     dates: List<Text> = ["09-08", "09-16", "09-24"]
-    oak.mark(["Eve", "Fay"], dates, "absent")
-    expect oak.follow_up("Eve", dates).status() == 201
-    expect oak.listed("09-25") == ["Eve siblings_together 3: 09-08 09-16 09-24"]
-    report = oak.report("09-25")
+    school.mark(["Eve", "Fay"], dates, "absent")
+    expect school.follow_up("Eve", dates).status() == 201
+    expect school.listed("09-25") == ["Eve siblings_together 3: 09-08 09-16 09-24"]
+    report = school.report("09-25")
     expect [0, 1].map(i => dates_at(report, "patterns.0.pupils.{i}.new_dates"))
       == ["", "09-08 09-16 09-24"]
 
-    expect oak.follow_up("Fay", dates).status() == 201
-    expect counts(oak.report("09-25")) == (0, 1)
+    expect school.follow_up("Fay", dates).status() == 201
+    expect counts(school.report("09-25")) == (0, 1)
   })
 }
