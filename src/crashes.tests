@@ -2,14 +2,13 @@
 // take something away or alter which days count. main.tests has the same for new marks, movements
 // and notes.
 import server/scenarios { Call, TestClient, anonymous, power_loss, start, wait }
-import ./family { with_family }
 import ./forms {
   class_form, family_note_form, fever, follow_up_form, marks_form, movement_form, pupil_form,
   term_form,
 }
 import ./samples { stay_in }
 import ./scene { log_in, with_key }
-import ./school { School, with_school }
+import ./school { School, with_family, with_school }
 
 with scenarios
 
@@ -100,11 +99,11 @@ test "whatever fails, a note that was withdrawn stays withdrawn" {
 
 test "whatever fails, a note and its copies are saved together, and once" {
   set_time_limit(5m)
-  with_family(family => {
+  with_family(school => {
     change = change_by(
-      family.pat.client,
+      school.parent.client,
       "POST",
-      family.notes_path("Eve"),
+      school.path("Eve", "notes"),
       family_note_form("10-13", "10-13"),
     )
     expect_kept(
@@ -112,12 +111,12 @@ test "whatever fails, a note and its copies are saved together, and once" {
       201,
       "[0, 0, 0, 0, 0, 0]",
       "[1, 1, 1, 0, 0, 0]",
-      () => "{family.note_counts()}",
+      () => "{school.note_counts()}",
     )
 
     reply = change.send()
     for i, name in ["Fay", "Gus"] {
-      expect family.notes(name).text_at("notes.0.id") == reply.text_at("copies.{i}.note")
+      expect school.notes(name).text_at("notes.0.id") == reply.text_at("copies.{i}.note")
     }
   })
 }

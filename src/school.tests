@@ -65,6 +65,25 @@ fn with_class(names: [Text], scene: fn(edit School)) {
   })
 }
 
+// That autumn, with six children who are all Pat's, each in a class of their own. Eve, Fay and Gus
+// are of the household H1, Hal is of H2, and Ida and Jo have none. Gus starts on October 12.
+pub fn with_family(scene: fn(edit School)) {
+  with_autumn(school => {
+    for name in ["Eve", "Fay", "Gus", "Hal", "Ida", "Jo"] {
+      (class, first) = (school.add_class(name), if name == "Gus" { "10-12" } else { "09-02" })
+      school.enroll(name, [school.parent.id], household_of(name), class, first)
+    }
+
+    scene(edit school)
+  })
+}
+
+table household_of(name: Str) -> Str? {
+  "Eve" or "Fay" or "Gus" => "H1"
+  "Hal"                   => "H2"
+  else                    => none
+}
+
 pub fn school_days(first: Str, last: Str) -> List<Text> {
   on(first).through(on(last)).filter(date => date.weekday() <= 5).map(short)
 }
@@ -81,7 +100,7 @@ pub fn School.enroll(
   edit self,
   name: Str,
   guardians: List<Text> = [],
-  household: Text? = none,
+  household: Str? = none,
   class: Str? = none,
   first: Str? = none,
 ) {
@@ -142,6 +161,13 @@ pub fn School.halves(self, name: Str, date: Str) -> Text {
 pub fn School.totals(self, name: Str, first: Str, last: Str) -> List<Int> {
   record = @attendance(name, first, last)
   ["present", "excused", "unexplained", "unmarked"].map(status => record.int_at("totals.{status}"))
+}
+
+pub fn School.notes(self, name: Str) -> Reply { @office.get(@path(name, "notes")) }
+
+// How many notes each child has, in the order in which they were enrolled.
+pub fn School.note_counts(self) -> List<Int> {
+  @ids.keys().map(name => @notes(name).int_at("notes.size"))
 }
 
 pub fn School.report(self, as_of: Str, more: Str = "") -> Reply {

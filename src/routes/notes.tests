@@ -1,9 +1,8 @@
 import tasks
 import server/scenarios { TestClient, day, kill, start, wait }
-import /src/family { Family, copied_to, with_family }
 import /src/forms { class_form, family_note_form, fever }
 import /src/scene { add_person, with_key }
-import /src/school { School, with_school }
+import /src/school { School, with_family, with_school }
 
 with scenarios
 
@@ -125,31 +124,37 @@ test "notes that are sent at once don't get past the daily limit" {
   })
 }
 
-// Eve, Fay and Hal are out on October 5 and 6, and Pat writes about Eve and her siblings.
-fn Family.catch_bug(self) -> scenarios.Reply {
-  for name in ["Eve", "Fay", "Hal"] { @mark_absent(name, ["10-05", "10-06"]) }
+// Pat writes a note about this child and their siblings.
+fn School.write_note(self, name: Str, first: Str, last: Str) -> scenarios.Reply {
+  @parent.client.post(@path(name, "notes"), family_note_form(first, last))
+}
+
+// The names in the `copies` of a note that was accepted.
+fn copied_to(reply: scenarios.Reply) -> Text {
+  expect reply.status() == 201
+  List.filled_by(reply.int_at("copies.size"), i => reply.text_at("copies.{i}.name")).join(" ")
+}
+
+// Eve, Fay and Hal are absent on October 5 and 6, and Pat writes about Eve and her siblings.
+fn School.catch_bug(self) -> scenarios.Reply {
+  for name in ["Eve", "Fay", "Hal"] { @mark([name], ["10-05", "10-06"], "absent") }
   @write_note("Eve", "10-05", "10-06")
 }
 
-// How many of those four half days have this status.
-fn Family.total(self, name: Str, status: Str) -> Int {
-  @record(name, "10-05", "10-06").int_at("totals.{status}")
-}
-
 test "a note is copied to the siblings who are enrolled, and excuses them too" {
-  with_family(family => {
-    reply = family.catch_bug()
-    expect copied_to(reply) == "Fay" and reply.text_at("copies.0.pupil") == family.ids["Fay"]
-    expect family.total("Eve", "excused") == 4 and family.total("Fay", "excused") == 4
-    expect family.total("Hal", "unexplained") == 4
-    expect family.note_counts() == [1, 1, 0, 0, 0, 0]
+  with_family(school => {
+    reply = school.catch_bug()
+    expect copied_to(reply) == "Fay" and reply.text_at("copies.0.pupil") == school.ids["Fay"]
+    for name in ["Eve", "Fay"] { expect school.totals(name, "10-05", "10-06") == [0, 4, 0, 0] }
+    expect school.totals("Hal", "10-05", "10-06") == [0, 0, 4, 0]
+    expect school.note_counts() == [1, 1, 0, 0, 0, 0]
 
     expect reply.text_at("id") != reply.text_at("copies.0.note")
     for (name, id) in [("Eve", "id"), ("Fay", "copies.0.note")] {
-      expect family.notes(name).json_at("notes.0")
+      expect school.notes(name).json_at("notes.0")
         == json.object()
           .put("id", reply.text_at(id))
-          .put("author", family.pat.id)
+          .put("author", school.parent.id)
           .put("first", "2026-10-05")
           .put("last", "2026-10-06")
           .put("text", "A bug")
@@ -159,45 +164,44 @@ test "a note is copied to the siblings who are enrolled, and excuses them too" {
 }
 
 test "a sibling has to be enrolled on one of the dates, and the named child on none" {
-  with_family(family => {
-    reply = family.write_note("Eve", "10-09", "10-12")
+  with_family(school => {
+    reply = school.write_note("Eve", "10-09", "10-12")
     expect copied_to(reply) == "Fay Gus"
     expect reply.text_at("copies.0.pupil") < reply.text_at("copies.1.pupil")
-    expect copied_to(family.write_note("Gus", "10-05", "10-05")) == "Eve Fay"
-    expect family.note_counts() == [2, 2, 2, 0, 0, 0]
+    expect copied_to(school.write_note("Gus", "10-05", "10-05")) == "Eve Fay"
+    expect school.note_counts() == [2, 2, 2, 0, 0, 0]
   })
 }
 
 test "the office's copies are in its name, for the same half day, and only excuse an absence" {
-  with_family(family => {
-    family.mark_absent("Eve", ["10-13"])
-    family.mark_half("Fay", "10-13", "morning", "present")
-    family.mark_half("Fay", "10-13", "afternoon", "absent")
+  with_family(school => {
+    school.mark(["Eve"], ["10-13"], "absent")
+    school.mark_half(["Fay"], "10-13", "morning", "present")
+    school.mark_half(["Fay"], "10-13", "afternoon", "absent")
     form = `{"first":"2026-10-13","session":"morning","text":"Dentist","siblings":true}`
-    expect copied_to(family.office.client.post(family.notes_path("Eve"), form)) == "Fay Gus"
-    for (name, morning, afternoon) in [
-      ("Eve", "excused", "unexplained"),
-      ("Fay", "present", "unexplained"),
-      ("Gus", "unmarked", "unmarked"),
+    expect copied_to(school.office.post(school.path("Eve", "notes"), form)) == "Fay Gus"
+    olive = school.head.get("/people").text_at("people.1.id")
+    for (name, halves) in [
+      ("Eve", "excused unexplained"),
+      ("Fay", "present unexplained"),
+      ("Gus", "unmarked unmarked"),
     ] {
-      expect family.notes(name).text_at("notes.0.author") == family.office.id
-      record = family.record(name, "10-13", "10-13")
-      expect record.text_at("days.0.morning.status") == morning
-      expect record.text_at("days.0.afternoon.status") == afternoon
+      expect school.notes(name).text_at("notes.0.author") == olive
+      expect school.halves(name, "10-13") == halves
     }
   })
 }
 
 test "a child with no household has no siblings" {
-  with_family(family => {
-    expect family.write_note("Ida", "10-13", "10-13").json_at("copies") == "[]"
-    expect family.note_counts() == [0, 0, 0, 0, 1, 0]
+  with_family(school => {
+    expect school.write_note("Ida", "10-13", "10-13").json_at("copies") == "[]"
+    expect school.note_counts() == [0, 0, 0, 0, 1, 0]
   })
 }
 
 test "a note is only copied if `siblings` is true" {
-  with_family(family => {
-    (pat, path) = (family.pat.client, family.notes_path("Eve"))
+  with_family(school => {
+    (pat, path) = (school.parent.client, school.path("Eve", "notes"))
     form = family_note_form("10-13", "10-13", siblings: false)
     for body in [form, form.replace(`,"siblings":false`, "")] {
       reply = pat.post(path, body)
@@ -208,124 +212,127 @@ test "a note is only copied if `siblings` is true" {
       expect pat.post(path, form.replace("false", value)).status() == 400
     }
 
-    expect family.note_counts() == [2, 0, 0, 0, 0, 0]
+    expect school.note_counts() == [2, 0, 0, 0, 0, 0]
   })
 }
 
 test "a copy outlasts the note, and a change of household" {
-  with_family(family => {
-    id = family.catch_bug().text_at("id")
-    fays = family.notes("Fay").body
-    expect family.pat.client.delete("{family.notes_path("Eve")}/{id}").status() == 204
-    expect family.total("Eve", "unexplained") == 4 and family.total("Fay", "excused") == 4
+  with_family(school => {
+    id = school.catch_bug().text_at("id")
+    fays = school.notes("Fay").body
+    expect school.parent.client.delete("{school.path("Eve", "notes")}/{id}").status() == 204
+    expect school.totals("Eve", "10-05", "10-06") == [0, 0, 4, 0]
+    expect school.totals("Fay", "10-05", "10-06") == [0, 4, 0, 0]
 
-    family.rewrite("Fay", fay => fay.household = "H2")
-    expect family.notes("Fay").body == fays and family.note_counts() == [0, 1, 0, 0, 0, 0]
+    school.rewrite("Fay", fay => fay.household = "H2")
+    expect school.notes("Fay").body == fays and school.note_counts() == [0, 1, 0, 0, 0, 0]
   })
 }
 
 test "withdrawing a copy leaves the note and the other copy" {
-  with_family(family => {
-    id = family.write_note("Eve", "10-13", "10-13").text_at("copies.0.note")
-    others = ["Eve", "Gus"].map(name => family.notes(name).body)
-    expect family.pat.client.delete("{family.notes_path("Eve")}/{id}").status() == 404
-    expect family.pat.client.delete("{family.notes_path("Fay")}/{id}").status() == 204
-    expect family.note_counts() == [1, 0, 1, 0, 0, 0]
-    expect ["Eve", "Gus"].map(name => family.notes(name).body) == others
+  with_family(school => {
+    id = school.write_note("Eve", "10-13", "10-13").text_at("copies.0.note")
+    others = ["Eve", "Gus"].map(name => school.notes(name).body)
+    expect school.parent.client.delete("{school.path("Eve", "notes")}/{id}").status() == 404
+    expect school.parent.client.delete("{school.path("Fay", "notes")}/{id}").status() == 204
+    expect school.note_counts() == [1, 0, 1, 0, 0, 0]
+    expect ["Eve", "Gus"].map(name => school.notes(name).body) == others
   })
 }
 
-fn Family.write_singly(self, author: TestClient, name: Str, count: Size) {
-  for _ in 0..count { expect author.post(@notes_path(name), fever).status() == 201 }
+fn School.write_singly(self, author: TestClient, name: Str, count: Size) {
+  for _ in 0..count {
+    expect author.post(@path(name, "notes"), fever).status() == 201
+  }
 }
 
 test "each copy counts toward the daily limit, and notes that don't all fit use up nothing" {
   set_time_limit(120s)
-  with_family(family => {
-    family.write_singly(family.pat.client, "Hal", 198)
-    refusal = family.write_note("Eve", "10-13", "10-13")
+  with_family(school => {
+    school.write_singly(school.parent.client, "Hal", 198)
+    refusal = school.write_note("Eve", "10-13", "10-13")
     expect refusal.status() == 429 and refusal.text_at("error") == "too_many"
-    expect family.note_counts() == [0, 0, 0, 198, 0, 0]
+    expect school.note_counts() == [0, 0, 0, 198, 0, 0]
 
-    expect copied_to(family.write_note("Eve", "10-05", "10-05")) == "Fay"
-    expect family.pat.client.post(family.notes_path("Hal"), fever).status() == 429
+    expect copied_to(school.write_note("Eve", "10-05", "10-05")) == "Fay"
+    expect school.parent.client.post(school.path("Hal", "notes"), fever).status() == 429
   })
 }
 
 test "a sibling who has too many of the author's notes gets them all refused" {
   set_time_limit(120s)
-  with_family(family => {
-    office = family.office.client
-    family.write_singly(office, "Fay", 1_000)
-    refusal = office.post(family.notes_path("Eve"), family_note_form("10-13", "10-13"))
+  with_family(school => {
+    office = school.office
+    school.write_singly(office, "Fay", 1_000)
+    refusal = office.post(school.path("Eve", "notes"), family_note_form("10-13", "10-13"))
     expect refusal.status() == 409 and refusal.text_at("error") == "too_many"
-    expect family.note_counts() == [0, 1_000, 0, 0, 0, 0]
-    expect copied_to(family.write_note("Eve", "10-13", "10-13")) == "Fay Gus"
+    expect school.note_counts() == [0, 1_000, 0, 0, 0, 0]
+    expect copied_to(school.write_note("Eve", "10-13", "10-13")) == "Fay Gus"
   })
 }
 
 test "a full sibling uses up none of the day's notes, and is no obstacle once passed over" {
   set_time_limit(120s)
-  with_family(family => {
-    pat = family.pat.client
+  with_family(school => {
+    pat = school.parent.client
     for _ in 0..5 {
-      family.write_singly(pat, "Gus", 200)
-      expect family.write_note("Eve", "10-13", "10-13").status() == 429
+      school.write_singly(pat, "Gus", 200)
+      expect school.write_note("Eve", "10-13", "10-13").status() == 429
       wait(day)
     }
 
-    family.write_singly(pat, "Hal", 196)
-    expect family.write_note("Eve", "10-13", "10-13").status() == 409
-    expect copied_to(family.write_note("Eve", "10-05", "10-05")) == "Fay"
-    family.rewrite("Gus", gus => gus.guardians = [])
-    expect copied_to(family.write_note("Eve", "10-13", "10-13")) == "Fay"
-    expect pat.post(family.notes_path("Hal"), fever).status() == 429
-    expect family.note_counts() == [2, 2, 1_000, 196, 0, 0]
+    school.write_singly(pat, "Hal", 196)
+    expect school.write_note("Eve", "10-13", "10-13").status() == 409
+    expect copied_to(school.write_note("Eve", "10-05", "10-05")) == "Fay"
+    school.rewrite("Gus", gus => gus.guardians = [])
+    expect copied_to(school.write_note("Eve", "10-13", "10-13")) == "Fay"
+    expect pat.post(school.path("Hal", "notes"), fever).status() == 429
+    expect school.note_counts() == [2, 2, 1_000, 196, 0, 0]
   })
 }
 
 test "notes with copies that are sent at once don't get past the daily limit" {
   set_time_limit(120s)
-  with_family(family => {
-    family.write_singly(family.pat.client, "Hal", 192)
+  with_family(school => {
+    school.write_singly(school.parent.client, "Hal", 192)
     statuses = tasks.map(
       ["Eve", "Fay", "Gus", "Eve", "Fay"],
-      name => family.write_note(name, "10-13", "10-13").status(),
+      name => school.write_note(name, "10-13", "10-13").status(),
     )
     expect statuses.sorted() == [201, 201, 429, 429, 429]
-    expect family.note_counts() == [2, 2, 2, 192, 0, 0]
+    expect school.note_counts() == [2, 2, 2, 192, 0, 0]
   })
 }
 
 test "a retry gets the first reply, and copies nothing more" {
-  with_family(family => {
-    pat = with_key(family.pat.client, "bug")
-    call = pat.new_request("POST", family.notes_path("Eve"), family_note_form("10-13", "10-13"))
+  with_family(school => {
+    pat = with_key(school.parent.client, "bug")
+    call = pat.new_request("POST", school.path("Eve", "notes"), family_note_form("10-13", "10-13"))
     reply = call.send()
     expect copied_to(reply) == "Fay Gus" and call.send().body == reply.body
 
     kill()
     start([])
-    family.rewrite("Hal", hal => hal.household = "H1")
+    school.rewrite("Hal", hal => hal.household = "H1")
     expect call.send().body == reply.body
-    expect family.note_counts() == [1, 1, 1, 0, 0, 0]
+    expect school.note_counts() == [1, 1, 1, 0, 0, 0]
   })
 }
 
 test "a guardian's note passes over a sibling who isn't theirs, even one whom they teach" {
-  with_family(family => {
+  with_family(school => {
     role = each("parent", "teacher")
-    sam = add_person(family.head, "sam", role)
-    for name in ["Eve", "Gus"] { family.rewrite(name, child => child.guardians.push(sam.id)) }
-    fays_class = "/classes/{family.children["Fay"].enrollments[0].class}"
+    sam = add_person(school.head, "sam", role)
+    for name in ["Eve", "Gus"] { school.rewrite(name, child => child.guardians.push(sam.id)) }
+    fays_class = "/classes/{school.class_of("Fay")}"
     if role == "teacher" {
-      expect family.head.put(fays_class, class_form("Fay", [sam.id])).status() == 200
+      expect school.head.put(fays_class, class_form("Fay", [sam.id])).status() == 200
     }
 
     form = family_note_form("10-13", "10-13")
-    reply = sam.client.post(family.notes_path("Eve"), form)
-    expect copied_to(reply) == "Gus" and not reply.contains(family.ids["Fay"])
-    expect sam.client.post(family.notes_path("Fay"), form).status() == 404
-    expect family.note_counts() == [1, 0, 1, 0, 0, 0]
+    reply = sam.client.post(school.path("Eve", "notes"), form)
+    expect copied_to(reply) == "Gus" and not reply.contains(school.ids["Fay"])
+    expect sam.client.post(school.path("Fay", "notes"), form).status() == 404
+    expect school.note_counts() == [1, 0, 1, 0, 0, 0]
   })
 }
