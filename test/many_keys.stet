@@ -1,15 +1,12 @@
 // Has one teacher use up their idempotency keys on a built server that has little memory, and
 // checks that everyone else can carry on, even after a restart.
-import exec
 import json { Json }
-import settings
 import web
+import ./built_server {
+  Created, Line, anonymous, day_of, log_in, pupil_form, start, stop, term_form,
+}
 
-data Created is Json { id: Text }
 data Invitation is Json { id: Text, code: Text }
-data Session is Json { token: Text }
-data Stay is Json { class: Text, first: Text }
-data Line is Json { pupil: Text, mark: Text }
 data Register is Json { pupils: List<Line> }
 data Person { id: Text, api: web.Client }
 
@@ -22,40 +19,7 @@ data School {
   pupils: List<Text>,
 }
 
-const term = `{"name":"Autumn","first":"2026-09-02","last":"2026-12-18",`
-  + `"morning":{"starts":"09:00","ends":"12:00"},"afternoon":{"starts":"13:00","ends":"15:30"}}`
-
-fn start() -> exec.Child {
-  program = settings.program("PROGRAM") else panic("PROGRAM isn't set")
-  options = exec.Start {
-    output: :pipe,
-    overrides: exec.any_environment(),
-    error: :inherit,
-    settings: [
-      exec.EnvVar { name: "PRINCIPAL_NAME", value: "head" },
-      exec.EnvVar { name: "PRINCIPAL_PASSWORD", value: "head password" },
-      exec.EnvVar { name: "STET_MEMORY", value: "80M" },
-    ],
-  }
-
-  :started(server) = exec.start(program, options) else panic("the server didn't start")
-  if Exec.stream(server, :output)?.next() is none { panic("the server didn't start") }
-  server
-}
-
-fn stop(take server: exec.Child) {
-  if exec.stop(server, :term, 30s) is not :exited(0) { panic("the server didn't stop cleanly") }
-}
-
-fn server_url() -> Url { settings.url("URL") else panic("URL isn't set") }
-
-fn anonymous() -> web.Client { web.Client { site: web.site(server_url()) } }
-
-fn log_in(name: Str) -> web.Client {
-  form = json.object().put("name", name).put("password", "{name} password")
-  token = anonymous().post_json<Session>("/login", form.finish()).token
-  web.Client { ..anonymous(), auth: web.bearer_from_secret(copy token, server_url()) }
-}
+const memory: Setting = "80M"
 
 fn add_person(head: web.Client, name: Str, role: Str) -> Person {
   invitation = head.post_json<Invitation>(
@@ -71,13 +35,12 @@ fn set_up_school() -> School {
   head = log_in("head")
   (tess, tom) = (add_person(head, "tess", "teacher"), add_person(head, "tom", "teacher"))
   pat = add_person(head, "pat", "parent")
-  _ = head.post_json<Created>("/terms", term)
-  (teachers, guardians): (List<Text>, List<Text>) = ([tess.id, tom.id], [pat.id])
+  first = day_of(2026, 9, 2)
+  _ = head.post_json<Created>("/terms", term_form(first, day_of(2026, 12, 18)))
+  teachers: List<Text> = [tess.id, tom.id]
   oak = json.object().put("name", "Oak").put("teachers", teachers)
   class = head.post_json<Created>("/classes", oak.finish()).id
-  stays: List<Stay> = [Stay { class, first: "2026-09-02" }]
-  child = json.object().put("name", "Ada").put("guardians", guardians).put("enrollments", stays)
-  form = child.finish()
+  form = pupil_form("Ada", class, first, guardians: [pat.id])
   pupils = List.filled_by(30, _ => head.post_json<Created>("/pupils", form).id)
   School { teacher: tess.api, other_teacher: tom.api, parent: pat.api, class, pupils }
 }
@@ -117,7 +80,7 @@ fn School.check_others_carry_on(self, key: Str) {
 }
 
 fn main() {
-  var server = start()
+  var server = start(memory)
   school = set_up_school()
   for key in 0..2_000 {
     if school.mark(school.teacher, "present", "{key}").status != 200 {
@@ -136,7 +99,7 @@ fn main() {
 
   school.check_others_carry_on("before the restart")
   stop(server)
-  server = start()
+  server = start(memory)
   school.check_next_key_is_refused()
   school.check_others_carry_on("after the restart")
   stop(server)

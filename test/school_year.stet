@@ -7,14 +7,11 @@ import settings
 import tasks
 import time { Date }
 import web
+import ./built_server { Created, Line, day_of, log_in, pupil_form, start, stop, term_form }
 
 const class_count = 21
 const class_size = 30
 
-data Created is Json { id: Text }
-data Session is Json { token: Text }
-data Line is Json { pupil: Text, mark: Text }
-data Stay is Json { class: Text, first: Date }
 data Child { name: Text }
 data Pattern { kind: Text, dates: List<Date>, pupils: List<Child> }
 data NoteCopy { pupil: Text }
@@ -32,10 +29,6 @@ data Report is Json {
 
 data Totals { present: Int, excused: Int, unexplained: Int, unmarked: Int }
 data Record is Json { totals: Totals }
-
-fn day_of(year: Int, month: Int, day: Int) -> Date {
-  Date.of(year, month, day) else panic("that's a date")
-}
 
 const last_day = day_of(2026, 7, 17)
 const flu_day = day_of(2026, 6, 22)
@@ -66,32 +59,9 @@ fn is_planted_absence(class: Int, seat: Int, date: Date) -> Bool {
   }
 }
 
-fn start() -> exec.Child {
-  program = settings.program("PROGRAM") else panic("PROGRAM isn't set")
-  options = exec.Start {
-    output: :pipe,
-    overrides: exec.any_environment(),
-    error: :inherit,
-    settings: [
-      exec.EnvVar { name: "PRINCIPAL_NAME", value: "head" },
-      exec.EnvVar { name: "PRINCIPAL_PASSWORD", value: "head password" },
-    ],
-  }
-
-  :started(server) = exec.start(program, options) else panic("the server didn't start")
-  if Exec.stream(server, :output)?.next() is none { panic("the server didn't start") }
-  server
-}
-
 // Returns the term's school days.
 fn add_term(api: web.Client, first: Date, last: Date) -> List<Date> {
-  form = json.object()
-    .put("name", "Term")
-    .put("first", first)
-    .put("last", last)
-    .object("morning", json.object().put("starts", "09:00").put("ends", "12:00"))
-    .object("afternoon", json.object().put("starts", "13:00").put("ends", "15:30"))
-  _ = api.post_json<Created>("/terms", form.finish())
+  _ = api.post_json<Created>("/terms", term_form(first, last))
   first.through(last).filter(date => date.weekday() <= 5)
 }
 
@@ -100,13 +70,8 @@ fn add_term(api: web.Client, first: Date, last: Date) -> List<Date> {
 fn add_class(api: web.Client, number: Int, school_days: [Date]) -> Text {
   class = api.post_json<Created>("/classes", `{"name":"Class","teachers":[]}`).id
   pupils = List.filled_by(class_size, seat => {
-    stays: List<Stay> = [Stay { class, first: school_days[0] }]
-    form = json.object()
-      .put("name", "{number}/{seat}")
-      .put("household", "{number / 2}/{seat}")
-      .put("guardians", List<Text>())
-      .put("enrollments", stays)
-    api.post_json<Created>("/pupils", form.finish()).id
+    form = pupil_form("{number}/{seat}", class, school_days[0], household: "{number / 2}/{seat}")
+    api.post_json<Created>("/pupils", form).id
   })
 
   var rng = random.new(number)
@@ -207,13 +172,7 @@ fn check_follow_ups(api: web.Client, pupil: Str, school_days: [Date]) {
 // A household has no limit, so this one is as large as the school, and has the longest names.
 fn check_copies(api: web.Client) {
   class = api.post_json<Created>("/classes", `{"name":"Class","teachers":[]}`).id
-  stays: List<Stay> = [Stay { class, first: last_day }]
-  form = json.object()
-    .put("name", "a".repeat(200))
-    .put("household", "everyone")
-    .put("guardians", List<Text>())
-    .put("enrollments", stays)
-    .finish()
+  form = pupil_form("a".repeat(200), class, last_day, household: "everyone")
   pupils = List.filled_by(class_count * class_size, _ => api.post_json<Created>("/pupils", form).id)
   note = json.object()
     .put("first", "0001-01-01")
@@ -228,11 +187,9 @@ fn check_copies(api: web.Client) {
 }
 
 fn main() {
-  url = settings.url("URL") else panic("URL isn't set")
   years = settings.int("YEARS", 1, 10) else 1
-  var api = web.Client { site: web.site(url) }, server = start()
-  token = api.post_json<Session>("/login", `{"name":"head","password":"head password"}`).token
-  api.auth = web.bearer_from_secret(copy token, url)
+  var server = start()
+  api = log_in("head")
 
   var school_days = List<Date>()
   for year in 2027 - years..2027 {
@@ -252,5 +209,5 @@ fn main() {
   check_report(api)
   check_follow_ups(api, first_seats[4], school_days)
   check_copies(api)
-  if exec.stop(server, :term, 30s) is not :exited(0) { panic("the server didn't stop cleanly") }
+  stop(server)
 }
