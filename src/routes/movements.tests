@@ -1,6 +1,6 @@
 import server/scenarios
 import /src/forms { movement_form, pupil_form, term_form }
-import /src/school { School, with_school }
+import /src/school { School, with_class_of_thirty, with_school }
 
 with scenarios
 
@@ -91,6 +91,21 @@ test "a stay takes an arrival and the very next pickup" {
     ]
 
     expect days.all(halves => halves == "unexplained, unexplained")
+  })
+}
+
+test "an arrival or a pickup in the small hours is refused" {
+  with_class_of_thirty(school => {
+    path = school.path("Ada", "movements")
+    for (kind, time) in [("pickup", "03:15"), ("arrival", "05:59")] {
+      refusal = school.head.post(path, movement_form("2026-10-27", kind, time))
+      expect refusal.status() == 409 and refusal.text_at("error") == "too_early"
+    }
+
+    expect school.head.get(path).json_at("movements") == "[]"
+      and school.totals("Ada", "09-02", "10-27") == [80, 0, 0, 0]
+    school.record_movement("Ada", "10-27", "arrival", "06:00")
+    school.record_movement("Ada", "10-27", "pickup", "23:00")
   })
 }
 

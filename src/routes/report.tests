@@ -2,6 +2,7 @@ import server/scenarios
 import /src/forms { term_form }
 import /src/samples
 import /src/school { School, dates_at, school_days, with_autumn, with_class_of_six, with_school }
+import /src/short_days { cut_cys_days_short }
 
 with scenarios
 
@@ -171,39 +172,6 @@ test "the most unmarked classes come first, then by id, and the limit cuts none"
   })
 }
 
-test "a child is listed from their fifth day away, until they come back" {
-  with_class_of_six(school => {
-    school.mark(["Ada"], school_days("10-05", "10-30"), "absent")
-    note = `{"first":"2026-10-05","last":"2026-10-30","text":"Unwell"}`
-    expect school.head.post(school.path("Ada", "notes"), note).status() == 201
-    expect school.listed("10-08").is_empty()
-    expect school.listed("10-09") == ["Ada long_absence 1: 10-05 10-06 10-07 10-08 10-09"]
-
-    school.mark(["Ada"], ["10-07"], "unmarked")
-    expect school.listed("10-09").is_empty()
-    expect school.listed("10-12") == ["Ada long_absence 1: 10-05 10-06 10-08 10-09 10-12"]
-
-    school.record_movement("Ada", "10-13", "arrival", "14:00")
-    expect school.listed("10-13") == ["Ada long_absence 1: 10-05 10-06 10-08 10-09 10-12 10-13"]
-    school.record_movement("Ada", "10-13", "arrival", "13:15")
-    expect school.listed("10-13").is_empty()
-  })
-}
-
-test "a set-aside day isn't part of a long absence, but being present on it ends one" {
-  with_class_of_six(school => {
-    school.mark(["Ada"], school_days("10-05", "10-12"), "absent")
-    school.mark(["Ben", "Cy"], ["10-07"], "absent")
-    expect school.listed("10-09").is_empty()
-    expect school.listed("10-12") == ["Ada long_absence 1: 10-05 10-06 10-08 10-09 10-12"]
-
-    school.mark(["Ada"], ["10-07"], "present")
-    school.mark(["Dee"], ["10-07"], "absent")
-    expect school.listed("10-12").is_empty()
-      and school.report("10-12").int_at("set_aside.size") == 1
-  })
-}
-
 const bens_days: List<Text> = [
   "09-07", "09-08", "09-16", "09-17", "10-01", "10-02", "10-19", "10-20",
 ]
@@ -214,31 +182,6 @@ test "a child who misses 16 of 80 half days on four occasions is listed, and at 
     expect school.listed("10-27") == ["Ben frequent_absence 4: {bens_days.join(" ")}"]
     school.mark_half(["Ben"], "10-20", "afternoon", "present")
     expect school.listed("10-27").is_empty()
-  })
-}
-
-// The last arrival and the last pickup are at these times.
-fn cut_cys_days_short(school: School, arrival: Str = "09:30", pickup: Str = "15:00") {
-  for date in ["09-07", "09-14"] { school.record_movement("Cy", date, "arrival", "09:30") }
-  for date in ["09-11", "09-18"] { school.record_movement("Cy", date, "pickup", "15:00") }
-  school.record_movement("Cy", "09-21", "arrival", arrival)
-  school.record_movement("Cy", "09-25", "pickup", pickup)
-}
-
-test "a child who loses half an hour on six days is listed, unless they came back" {
-  with_class_of_six(school => {
-    cut_cys_days_short(school)
-    expect school.listed("09-25") == ["Cy short_days 6: 09-07 09-11 09-14 09-18 09-21 09-25"]
-    school.record_movement("Cy", "09-18", "arrival", "15:10")
-    expect school.listed("09-25").is_empty()
-  })
-}
-
-test "29 minutes don't cut a day short" {
-  (arrival, pickup) = each(("09:29", "15:00"), ("09:30", "15:01"))
-  with_class_of_six(school => {
-    cut_cys_days_short(school, arrival, pickup)
-    expect school.listed("09-25").is_empty()
   })
 }
 

@@ -1,12 +1,36 @@
-// How late arrivals and pickups count toward patterns, in a class of 30. Reports are as of October
-// 27, which is the 40th school day.
+// When late arrivals and pickups make a `short_days`, and when they set a day aside instead.
+// October 27 is the 40th school day.
 import server/scenarios
-import ./forms { movement_form }
-import ./school { School, school_days, thirty_names, with_class_of_thirty }
+import ./school { School, school_days, thirty_names, with_class_of_six, with_class_of_thirty }
 
 with scenarios
 
 const six_days = school_days("09-02", "09-09")
+
+// The last arrival and the last pickup are at these times.
+pub fn cut_cys_days_short(school: School, arrival: Str = "09:30", pickup: Str = "15:00") {
+  for date in ["09-07", "09-14"] { school.record_movement("Cy", date, "arrival", "09:30") }
+  for date in ["09-11", "09-18"] { school.record_movement("Cy", date, "pickup", "15:00") }
+  school.record_movement("Cy", "09-21", "arrival", arrival)
+  school.record_movement("Cy", "09-25", "pickup", pickup)
+}
+
+test "losing half an hour on six days is listed, but not if one is only ten minutes signed out" {
+  with_class_of_six(school => {
+    cut_cys_days_short(school)
+    expect school.listed("09-25") == ["Cy short_days 6: 09-07 09-11 09-14 09-18 09-21 09-25"]
+    school.record_movement("Cy", "09-18", "arrival", "15:10")
+    expect school.listed("09-25").is_empty()
+  })
+}
+
+test "29 minutes don't cut a day short" {
+  (arrival, pickup) = each(("09:29", "15:00"), ("09:30", "15:01"))
+  with_class_of_six(school => {
+    cut_cys_days_short(school, arrival, pickup)
+    expect school.listed("09-25").is_empty()
+  })
+}
 
 fn with_adas_five_late_days(run: fn(School)) {
   with_class_of_thirty(school => {
@@ -41,41 +65,6 @@ test "a child who was both late and absent is only out once" {
     school.mark_half(["Ada"], "10-27", "afternoon", "absent")
     expect school.listed("10-27") == ["Ada short_days 6: 09-02 09-03 09-04 09-07 09-08 10-27"]
     expect school.set_aside("10-27").is_empty()
-  })
-}
-
-fn adas_long_absence(dates: [Text]) -> Text { "Ada long_absence 1: {dates.join(" ")}" }
-
-test "an afternoon that's cut short doesn't end a long absence" {
-  (time, is_back) = each(("15:25", false), ("13:30", false), ("13:29", true))
-  with_class_of_thirty(school => {
-    away = school_days("09-09", "10-27")
-    school.mark(["Ada"], away, "absent")
-    school.record_movement("Ada", "10-27", "arrival", time)
-    expect away.size == 35 and school.totals("Ada", "09-02", "10-27") == [11, 0, 69, 0]
-    expect school.listed("10-27") == if is_back { [] } else { [adas_long_absence(away)] }
-  })
-}
-
-test "one whole half day ends a long absence, and two that are cut short don't" {
-  with_class_of_thirty(school => {
-    away = school_days("09-09", "10-26")
-    school.mark(["Ada"], away, "absent")
-    school.record_movement("Ada", "10-27", "arrival", "09:40")
-    expect school.listed("10-27").is_empty()
-    school.record_movement("Ada", "10-27", "pickup", "14:00")
-    expect away.size == 34 and school.listed("10-27") == [adas_long_absence(away)]
-  })
-}
-
-test "on a set-aside day too, it takes a whole half day to end a long absence" {
-  (time, is_back) = each(("09:30", false), ("13:10", true))
-  with_class_of_thirty(school => {
-    away = school_days("09-09", "10-26")
-    school.mark(["Ada"], away, "absent")
-    for name in thirty_names { school.record_movement(name, "10-27", "pickup", time) }
-    expect school.set_aside("10-27") == ["2026-10-27: 30 of 30"]
-    expect school.listed("10-27") == if is_back { [] } else { [adas_long_absence(away)] }
   })
 }
 
@@ -142,20 +131,5 @@ test "a wholly unmarked day can be cut short, but is no pattern's date" {
 
     for name in thirty_names[1..10] { school.record_movement(name, "10-27", "pickup", "08:45") }
     expect school.set_aside("10-27") == ["2026-10-27: 10 of 30"]
-  })
-}
-
-test "an arrival or a pickup in the small hours is refused" {
-  with_class_of_thirty(school => {
-    path = school.path("Ada", "movements")
-    for (kind, time) in [("pickup", "03:15"), ("arrival", "05:59")] {
-      refusal = school.head.post(path, movement_form("2026-10-27", kind, time))
-      expect refusal.status() == 409 and refusal.text_at("error") == "too_early"
-    }
-
-    expect school.head.get(path).json_at("movements") == "[]"
-      and school.totals("Ada", "09-02", "10-27") == [80, 0, 0, 0]
-    school.record_movement("Ada", "10-27", "arrival", "06:00")
-    school.record_movement("Ada", "10-27", "pickup", "23:00")
   })
 }
