@@ -1,7 +1,6 @@
-// Crashes, power cuts and disk faults during follow-ups, notes with copies, and the changes that
-// take something away or alter which days count. main.tests has the same for new marks, movements
-// and notes.
-import server/scenarios { Call, TestClient, anonymous, power_loss, start, wait }
+// What was acknowledged is kept, through crashes, power cuts and disk faults.
+import tasks
+import server/scenarios { Call, Reply, TestClient, anonymous, power_loss, start, wait }
 import ./forms {
   class_form, family_note_form, fever, follow_up_form, marks_form, movement_form, pupil_form,
   term_form,
@@ -14,6 +13,40 @@ with scenarios
 
 const friday = "2027-02-26"
 const snow = `{"first":"2027-02-26","last":"2027-02-26","kind":"unplanned"}`
+
+// The teacher, the office and a parent each report one thing about Ada's Friday.
+fn report_friday(school: School) -> List<Reply> {
+  calls = [
+    (
+      school.teacher.client,
+      school.register(friday, "afternoon"),
+      marks_form([school.ids["Ada"]], "present"),
+    ),
+    (school.office, school.path("Ada", "movements"), movement_form(friday, "pickup", "11:00")),
+    (school.parent.client, school.path("Ada", "notes"), fever),
+  ]
+
+  tasks.map(calls, ((client, path, body)) => with_key(client, "friday").post(path, body))
+}
+
+test "whatever fails, what was acknowledged is kept, and a retry doesn't save it twice" {
+  set_time_limit(5m)
+  with_school(school => {
+    replies = simulate(() => report_friday(school))
+    (office, ada) = (school.office, school.path("Ada"))
+    if replies[0].end is :status(200) {
+      expect office.get(school.register(friday, "afternoon")).text_at("pupils.0.mark") == "present"
+    }
+
+    if replies[1].end is :status(201) { expect office.get("{ada}/movements").contains("pickup") }
+    if replies[2].end is :status(201) { expect office.get("{ada}/notes").contains("A fever") }
+
+    expect report_friday(school).map(reply => reply.status()) == [200, 201, 201]
+    expect office.get("{ada}/movements").int_at("movements.size") == 1
+    expect office.get("{ada}/notes").int_at("notes.size") == 1
+    expect school.halves("Ada", friday) == "present excused"
+  })
+}
 
 // `look` gives `before` until the change is made, and `after` from then on. A change that wasn't
 // acknowledged may have been made or not, but never in part.
@@ -36,7 +69,7 @@ fn expect_kept(change: Call, status: Int, before: Str, after: Str, look: fn() ->
   expect look() == after
 }
 
-// Each test makes one change, and sends it more than once.
+// Each test below makes one change, and sends it more than once.
 fn change_by(client: TestClient, method: Str, path: Str, body: Str = "") -> Call {
   with_key(client, "change").new_request(method, path, body)
 }

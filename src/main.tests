@@ -1,55 +1,13 @@
 // Tests that cover every route at once. A single route's tests are beside it, in routes/.
-import tasks
 import server/access_test { Customer }
 import server/request_search
-import server/scenarios { Reply }
+import server/scenarios
 import ./forms {
   class_form, fever, follow_up_form, marks_form, movement_form, note_form, pupil_form, term_form,
 }
 import ./roster { Enrollment }
 import ./samples { stay_in }
-import ./scene { add_person, log_in, with_key, with_server }
-import ./school { School, with_school }
-
-// The teacher, the office and a parent each report one thing about Ada's Friday.
-fn report_friday(school: School) -> List<Reply> {
-  calls = [
-    (
-      school.teacher.client,
-      school.register("2027-02-26", "afternoon"),
-      marks_form([school.ids["Ada"]], "present"),
-    ),
-    (
-      school.office,
-      school.path("Ada", "movements"),
-      movement_form("2027-02-26", "pickup", "11:00"),
-    ),
-    (school.parent.client, school.path("Ada", "notes"), "{fever}"),
-  ]
-
-  tasks.map(calls, ((client, path, body)) => with_key(client, "friday").post(path, body))
-}
-
-test "whatever fails, what was acknowledged is kept, and a retry doesn't save it twice"
-    with scenarios {
-  set_time_limit(5m)
-  with_school(school => {
-    replies = simulate(() => report_friday(school))
-    (office, ada) = (school.office, school.path("Ada"))
-    if replies[0].end is :status(200) {
-      expect office.get(school.register("2027-02-26", "afternoon")).text_at("pupils.0.mark")
-        == "present"
-    }
-
-    if replies[1].end is :status(201) { expect office.get("{ada}/movements").contains("pickup") }
-    if replies[2].end is :status(201) { expect office.get("{ada}/notes").contains("A fever") }
-
-    expect report_friday(school).map(reply => reply.status()) == [200, 201, 201]
-    expect office.get("{ada}/movements").int_at("movements.size") == 1
-    expect office.get("{ada}/notes").int_at("notes.size") == 1
-    expect school.halves("Ada", "2027-02-26") == "present excused"
-  })
-}
+import ./scene { add_person, log_in, with_server }
 
 fn with_calendar(run: fn()) {
   with_server(() => {
@@ -123,26 +81,4 @@ test "each route keeps families apart" with scenarios {
 
 test "no sequence of requests breaks a rule" (seed: request_search.Seed) with scenarios {
   request_search.run(with_calendar, seed, set_up_family)
-}
-
-test "nothing that a parent reads changes with another child's record" with scenarios {
-  with_school(school => {
-    var paths: List<Text> = [
-      "/pupils",
-      "/calendar",
-      "/patterns",
-      school.register("2027-02-26", "morning"),
-    ]
-    for child in [school.ids["Ada"], school.ids["Ben"]] {
-      for page in ["", "/attendance", "/notes", "/movements"] {
-        paths.push("/pupils/{child}{page}")
-      }
-    }
-
-    before = paths.map(path => school.parent.client.get(path).body)
-    school.mark(["Ben"], ["2027-02-26"], "absent")
-    school.record_movement("Ben", "2027-02-26", "pickup", "11:00")
-    expect school.office.post(school.path("Ben", "notes"), fever).status() == 201
-    expect paths.map(path => school.parent.client.get(path).body) == before
-  })
 }

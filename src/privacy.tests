@@ -191,6 +191,10 @@ test "a parent learns nothing of their child's sibling, who has another guardian
   ])
 }
 
+test "a parent learns nothing of a classmate" {
+  expect_nothing_shows([:mark(:ben, 0, true), :pickup(:ben, 0), :note(:ben)])
+}
+
 // Pat's replies, and the teacher's and the office's from each read and each route for follow-ups.
 fn School.all_that_others_see(self, hidden: Hidden, key: Str) -> List<Text> {
   var seen = @all_that_pat_sees(hidden, key)
