@@ -6,7 +6,7 @@ import ./attendance { Reports }
 import ./calendar { Calendar, Closure, Session }
 import ./facts { Marks, Movement, Note, Status }
 import ./history { History }
-import ./patterns { Findings }
+import ./patterns { Findings, Kind }
 import ./roster { Enrollment, Pupil }
 import ./samples { term_of, weekday_number }
 
@@ -33,6 +33,38 @@ pub data Child { name: Text, household: Text?, seats: List<Seat> }
 
 // `openings` are the days of the school's only term. `year` is the dates that the report covers.
 pub data School { openings: List<Opening>, children: List<Child>, year: List<Date> = [] }
+
+pub fn School.open_days(self) -> List<Int> {
+  List.filled_by(@openings.size, day => day).filter(day => @openings[day].open_halves.size > 0)
+}
+
+// Those that the report covers.
+pub fn School.school_days(self) -> List<Int> {
+  @open_days().filter(day => @year.has(weekday_number(day)))
+}
+
+// The child's statuses for the halves of this day on which school was open.
+pub fn School.halves(self, child: Child, day: Int) -> List<Status> {
+  @openings[day].open_halves.map(session => child.seats[day].halves[Int(session)])
+}
+
+// Whether the child went home in the morning, and nobody marked them for the afternoon.
+pub fn School.is_gone_unmarked(self, child: Child, day: Int) -> Bool {
+  @halves(child, day) == [:present, :unmarked] and child.seats[day].early > 0m
+}
+
+// `i` is a position in `halves`.
+pub fn School.is_half_cut_short(self, child: Child, day: Int, i: Int) -> Bool {
+  (seat, halves) = (child.seats[day], @halves(child, day))
+  (halves.find(:present) == i and seat.late >= 30m)
+    or (halves.find_last_where(status => status == :present) == i
+      and seat.errand + seat.early >= 30m)
+    or (i == 1 and @is_gone_unmarked(child, day))
+}
+
+pub fn School.was_cut_short(self, child: Child, day: Int) -> Bool {
+  [0, 1].any(i => @is_half_cut_short(child, day, i))
+}
 
 fn chance(edit rng: Rng, percent: Int) -> Bool { rng.below(100) < percent }
 
@@ -191,4 +223,16 @@ pub fn School.findings(self) -> Findings {
   })
 
   patterns.find(schedule, @year, histories)
+}
+
+// A pattern, with each child's days.
+pub data Found { kind: Kind, occasions: Int, days: List<(Text, List<Int>)> }
+
+pub fn School.real_patterns(self) -> List<Found> {
+  numbers = Map.of(@school_days(), day => (weekday_number(day), day))
+  @findings().patterns.map(pattern => Found {
+    kind: pattern.kind,
+    occasions: pattern.occasions,
+    days: pattern.evidence.map(part => (part.pupil, part.days.map(day => numbers[day.date]))),
+  })
 }

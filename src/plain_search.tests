@@ -1,58 +1,24 @@
 // README.md's rules for patterns, written out slowly on numbered days. It mustn't share a helper or
 // a constant with the real search, or one slip would change both.
-import ./drawn_school { Child, School, Seat }
+import ./drawn_school { Child, Found, School }
 import ./facts { Status }
 import ./patterns { Kind, Weekday }
-import ./samples { weekday_number }
-
-// A pattern, with each child's days.
-data Found { kind: Kind, occasions: Int, days: List<(Text, List<Int>)> }
 
 fn is_absence(status: Status?) -> Bool { status == :excused or status == :unexplained }
 
-fn School.open_days(self) -> List<Int> {
-  List.filled_by(@openings.size, day => day).filter(day => @openings[day].open_halves.size > 0)
-}
-
-// Those that the report covers.
-fn School.school_days(self) -> List<Int> {
-  @open_days().filter(day => @year.has(weekday_number(day)))
-}
-
-// The child's statuses for the halves of this day on which school was open.
-fn School.halves(self, child: Child, day: Int) -> List<Status> {
-  @openings[day].open_halves.map(session => child.seats[day].halves[Int(session)])
-}
-
 fn School.missed(self, child: Child, days: [Int]) -> List<Int> {
   days.filter(day => @halves(child, day).any(status => is_absence(status)))
-}
-
-// Whether the child went home in the morning, and nobody marked them for the afternoon.
-fn School.is_gone_unmarked(self, child: Child, day: Int) -> Bool {
-  @halves(child, day) == [:present, :unmarked] and child.seats[day].early > 0m
-}
-
-// `i` is a position in `halves`.
-fn School.is_half_cut_short(self, child: Child, day: Int, i: Int) -> Bool {
-  (seat, halves) = (child.seats[day], @halves(child, day))
-  (halves.find(:present) == i and seat.late >= 30m)
-    or (halves.find_last_where(status => status == :present) == i
-      and seat.errand + seat.early >= 30m)
-    or (i == 1 and @is_gone_unmarked(child, day))
-}
-
-fn School.was_cut_short(self, child: Child, day: Int) -> Bool {
-  [0, 1].any(i => @is_half_cut_short(child, day, i))
 }
 
 fn School.had_whole_half(self, child: Child, day: Int) -> Bool {
   [0, 1].any(i => @halves(child, day).get(i) == :present and not @is_half_cut_short(child, day, i))
 }
 
-fn School.is_set_aside(self, class: Str, day: Int) -> Bool {
-  enrolled = @children.filter(child => child.seats[day].class == class)
-  out = enrolled.filter(child => @missed(child, [day]) == [day] or @was_cut_short(child, day))
+pub fn is_set_aside(school: School, class: Str, day: Int) -> Bool {
+  enrolled = school.children.filter(child => child.seats[day].class == class)
+  out = enrolled.filter(
+    child => school.missed(child, [day]) == [day] or school.was_cut_short(child, day)
+  )
   homes = Set.of(out.map(child => child.household else child.name))
   homes.size > 2 and out.size >= enrolled.size.ceil_div(3)
 }
@@ -62,7 +28,7 @@ fn School.counted(self, child: Child, lookback: Int) -> List<Int> {
   @school_days().last_items(lookback).filter(day => {
     child.seats[day].class is some(class)
       and @halves(child, day).any(status => status != :unmarked)
-      and not @is_set_aside(class, day)
+      and not is_set_aside(self, class, day)
   })
 }
 
@@ -92,7 +58,7 @@ fn School.long_absence(self, child: Child) -> Found? {
   for day in @school_days().reversed() {
     class = child.seats[day].class
     if class is not none and @had_whole_half(child, day) { break }
-    if class is some(name) and @is_set_aside(name, day) { continue }
+    if class is some(name) and is_set_aside(self, name, day) { continue }
     days_back += 1
     if class is none or @missed(child, [day]).is_empty() { continue }
     missed.insert(0, day)
@@ -201,15 +167,6 @@ fn School.plain_patterns(self) -> List<Found> {
     + homes.filter_map(home => @siblings(current.filter(child => child.household == home)))
 }
 
-fn School.real_patterns(self) -> List<Found> {
-  numbers = Map.of(@school_days(), day => (weekday_number(day), day))
-  @findings().patterns.map(pattern => Found {
-    kind: pattern.kind,
-    occasions: pattern.occasions,
-    days: pattern.evidence.map(part => (part.pupil, part.days.map(day => numbers[day.date]))),
-  })
-}
-
 // Returns the patterns that both searches found.
 fn compare_searches(school: School) -> List<Found> {
   (real, plain) = (school.real_patterns(), school.plain_patterns())
@@ -273,135 +230,4 @@ test "the unmarked classes are just those of a plain count, in order" (seed: Int
 test "the counts agree on schools that have none, one and both of their classes listed" {
   sizes = List.filled_by(100, seed => compare_unmarked(drawn_school.draw(seed)))
   for size in 0..=2 { expect sizes.count(other => other == size) >= 10 }
-}
-
-fn School.has_half_marked_day(self, name: Str, from: Int) -> Bool {
-  child = @children.first_where(other => other.name == name) else panic("the child was drawn")
-  @school_days().any(day => {
-    halves = @halves(child, day)
-    day >= from and halves.has(:unmarked) and halves.any(status => status != :unmarked)
-  })
-}
-
-// These two are worded from a family's side, and don't use the plain search.
-test "leaving one half of a day unmarked adds nothing to any pattern" (seed: Int) {
-  school = drawn_school.draw(seed)
-  var marked = copy school
-  for edit child in marked.children {
-    for day in school.school_days() {
-      if school.halves(child, day).all(status => status == :unmarked) { continue }
-
-      // The office's record shows that the child wasn't there, so it can't be marked as present.
-      if school.is_gone_unmarked(child, day) { continue }
-      for edit status in child.seats[day].halves {
-        if status == :unmarked { status = :present }
-      }
-    }
-  }
-
-  kept = marked.real_patterns()
-  first_of_40 = school.school_days().last_items(40).first() else return
-  for found in school.real_patterns() {
-    for (name, days) in found.days {
-      // Being present for the other half of any day since then would have ended a long absence.
-      if found.kind is :long_absence and school.has_half_marked_day(name, from: days[0]) {
-        continue
-      }
-
-      // It would also add to the half days of which a frequent absence needs a fifth.
-      if found.kind is :frequent_absence and school.has_half_marked_day(name, from: first_of_40) {
-        continue
-      }
-
-      expect kept.any(other => {
-        other.kind == found.kind
-          and other.days.any(part => part.0 == name and days.all(day => part.1.has(day)))
-      })
-    }
-  }
-}
-
-test "a note changes no pattern" (seed: Int) {
-  school = drawn_school.draw(seed)
-  var without_notes = copy school
-  for edit child in without_notes.children {
-    for edit seat in child.seats {
-      for edit status in seat.halves {
-        if status == :excused { status = :unexplained }
-      }
-    }
-  }
-
-  expect without_notes.real_patterns() == school.real_patterns()
-}
-
-// Whether the child lost some of that day, while most of their class was in school.
-fn School.may_hold_against(self, name: Str, day: Int, kind: Kind) -> Bool {
-  child = @children.first_where(other => other.name == name) else return false
-  class = child.seats[day].class else return false
-  if @is_set_aside(class, day) { return false }
-  if kind is :short_days { return @was_cut_short(child, day) }
-  @halves(child, day).any(status => is_absence(status))
-}
-
-test "no pattern rests on a set-aside day, or on one that the child didn't lose" (seed: Int) {
-  school = drawn_school.draw(seed)
-  for found in school.real_patterns() {
-    for (name, days) in found.days {
-      expect days.all(day => school.may_hold_against(name, day, found.kind))
-    }
-  }
-}
-
-type Number = Int where 0 <= it < 1_000
-
-// This is worded from a family's side, and doesn't use the plain search.
-test "a day that the whole school lost, each in their own way, is in no pattern" (
-  seed: Int,
-  days_ago: Number,
-  ways: [Number; 5],
-) {
-  var school = drawn_school.draw(seed)
-  days = school.school_days().last_items(40).reversed()
-  if days.is_empty() or school.children.size < 3 { return }
-  day = days[days_ago % days.size]
-  for i, edit child in school.children {
-    child.household = "home {i % 3}"
-    seat = Seat { class: "oak", halves: [:present, :present] }
-    child.seats[day] = match ways[i % 5] % 5 {
-      0 => Seat { ..seat, halves: [:excused, :unexplained] }
-      1 => Seat { ..seat, late: 30m }
-      2 => Seat { ..seat, early: 30m }
-      3 if school.openings[day] is :full_day => Seat {
-        ..seat,
-        halves: [:present, :unmarked],
-        early: 1m,
-      }
-      else => Seat { ..seat, errand: 30m }
-    }
-  }
-
-  for found in school.real_patterns() { expect found.days.all(part => not part.1.has(day)) }
-}
-
-// So is this.
-test "a child who looks in for part of a half day stays a long absence, with every date" (
-  seed: Int,
-  ways: [Number; 5],
-) {
-  school = drawn_school.draw(seed)
-  away = school.real_patterns().filter(found => found.kind is :long_absence)
-  var visited = copy school
-  for found in away {
-    (name, days) = found.days[0]
-    edit child = visited.children.first_where(other => other.name == name) else panic("it's drawn")
-    for day in days.filter(number => school.openings[number] is :full_day) {
-      edit seat = child.seats[day]
-      way = ways[day % 5]
-      seat.halves = if way % 2 == 0 { [:unexplained, :present] } else { [:present, :excused] }
-      (seat.late, seat.early) = if way % 4 < 2 { (30m, 0m) } else { (0m, 30m) }
-    }
-  }
-
-  expect visited.real_patterns().filter(found => found.kind is :long_absence) == away
 }
