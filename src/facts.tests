@@ -78,56 +78,6 @@ test "the order in which the office posted doesn't matter" (
   }
 }
 
-// README.md's rules, by going through the office's log in order. In a tie, the pickup comes first.
-// It mustn't share a helper with `settle`, or one slip would change both.
-fn replay(hours: Hours, mark: Mark?, movements: [Movement]) -> Outcome {
-  var was_seen = false, is_out = false, late = false, previous: Movement? = none
-  for movement in movements.sorted_by(other => (other.time, other.kind is :arrival)) {
-    Movement { kind, time } = movement
-    if previous is some(came) and came.kind is :arrival and kind is :pickup {
-      if came.time <= hours.starts and time >= hours.ends { was_seen = true }
-    }
-
-    previous = movement
-    if kind is :pickup and time <= hours.ends {
-      is_out = true
-      if time > hours.starts { was_seen = true }
-    } else if kind is :arrival and time < hours.ends {
-      is_out = false
-      if time > hours.starts and not was_seen { late = true }
-      if time >= hours.starts { was_seen = true }
-    }
-  }
-
-  if was_seen {
-    return Outcome { status: :present, late, conflict: mark == :absent }
-  }
-
-  match mark {
-    none => Outcome { status: :unmarked, late, conflict: false }
-    some(:absent) => Outcome { status: :unexplained, late, conflict: false }
-    some(:present) => Outcome {
-      status: if is_out { :unexplained } else { :present },
-      late,
-      conflict: is_out,
-    }
-  }
-}
-
-test "every log of up to four movements settles as it does when it's replayed in order" {
-  clocks = ["08:00", "08:30", "09:00", "10:00", "11:00", "12:00", "12:30", "12:45"]
-  choices = clocks.map(arrival) + clocks.map(pickup)
-  for length in 0..=4 {
-    for number in 0..choices.size.pow(length) {
-      log = List.filled_by(length, i => choices[number / choices.size.pow(i) % choices.size])
-      for mark in [none, some(Mark.present), some(Mark.absent)] {
-        shown = Outcome { ..settle(morning, mark, log, false), is_cut_short: false }
-        expect (log, shown) == (log, replay(morning, mark, log))
-      }
-    }
-  }
-}
-
 test "lateness is measured to the first arrival, and doesn't add to the time signed out" {
   cases: List<(List<Movement>, Bool)> = [
     ([arrival("09:30")], true),
@@ -149,38 +99,74 @@ test "lateness is measured to the first arrival, and doesn't add to the time sig
 }
 
 const morning_minutes = List.filled_by(180, i => at("09:00").plus(i * 1m))
+const half_past_nine = at("09:30")
 
-// Looks at where the child is in each minute of the morning.
-fn replay_minutes_out(movements: [Movement]) -> Int {
-  var is_out = false, minutes = 0, next = 0
-  log = movements.sorted_by(other => (other.time, other.kind is :arrival))
+// Looks at where the child is in each minute of the morning. `log` is in order.
+fn replay_minutes_signed_out(log: [Movement]) -> Int {
+  var signed_out = false, minutes = 0, next = 0
   for now in morning_minutes {
     while log.get(next) is some(movement) and movement.time <= now {
-      is_out = movement.kind is :pickup
+      signed_out = movement.kind is :pickup
       next += 1
     }
 
-    if is_out { minutes += 1 }
+    if signed_out { minutes += 1 }
   }
 
   minutes
 }
 
-test "every log of up to four movements cuts a half day short just if it does in the replay" {
+// README.md's rules for a morning, by going through the office's log in order. In a tie, the pickup
+// comes first. It mustn't share a helper with `settle`, or one slip would change both.
+fn replay(mark: Mark?, movements: [Movement]) -> Outcome {
+  log = movements.sorted_by(other => (other.time, other.kind is :arrival))
+  var was_seen = false, signed_out = false, previous: Movement? = none
+  var late = false, is_very_late = false
+  for movement in log {
+    Movement { kind, time } = movement
+    if previous is some(came) and came.kind is :arrival and kind is :pickup {
+      if came.time <= morning.starts and time >= morning.ends { was_seen = true }
+    }
+
+    previous = movement
+    if kind is :pickup and time <= morning.ends {
+      signed_out = true
+      if time > morning.starts { was_seen = true }
+    } else if kind is :arrival and time < morning.ends {
+      signed_out = false
+      if time > morning.starts and not was_seen {
+        (late, is_very_late) = (true, time >= half_past_nine)
+      }
+
+      if time >= morning.starts { was_seen = true }
+    }
+  }
+
+  (status, conflict): (Status, Bool) = match (was_seen, mark) {
+    (true, _) => (:present, mark == :absent)
+    (false, none) => (:unmarked, false)
+    (false, some(:absent)) => (:unexplained, false)
+    (false, some(:present)) => (if signed_out { :unexplained } else { :present }, signed_out)
+  }
+
+  is_cut_short =
+    is_very_late or (status is not :unexplained and replay_minutes_signed_out(log) >= 30)
+  Outcome { status, late, conflict, is_cut_short }
+}
+
+test "every log of up to four movements settles as it does when it's replayed in order" {
   set_time_limit(120s)
-  clocks = ["08:30", "09:00", "09:29", "09:30", "11:30", "11:31", "12:00", "12:30"]
+  clocks = each(
+    ["08:00", "08:30", "09:00", "10:00", "11:00", "12:00", "12:30", "12:45"],  // around the bells
+    ["08:30", "09:00", "09:29", "09:30", "11:30", "11:31", "12:00", "12:30"],  // around 30 minutes
+  )
+
   choices = clocks.map(arrival) + clocks.map(pickup)
-  half_past_nine = at("09:30")
   for length in 0..=4 {
     for number in 0..choices.size.pow(length) {
       log = List.filled_by(length, i => choices[number / choices.size.pow(i) % choices.size])
-      early = log.filter(movement => movement.time < half_past_nine)
-      is_very_late = replay(morning, none, log).late and not replay(morning, none, early).late
-      is_long_out = replay_minutes_out(log) >= 30
       for mark in [none, some(Mark.present), some(Mark.absent)] {
-        is_absent = replay(morning, mark, log).status is :unexplained
-        expect (log, mark, settle(morning, mark, log, false).is_cut_short)
-          == (log, mark, is_very_late or (is_long_out and not is_absent))
+        expect (log, mark, settle(morning, mark, log, false)) == (log, mark, replay(mark, log))
       }
     }
   }
