@@ -72,3 +72,17 @@ test "on a set-aside day too, it takes a whole half day to end a long absence" {
     expect school.listed("10-27") == if is_back { [] } else { [adas_long_absence(missed)] }
   })
 }
+
+test "on the sixth day of coming in for a little of each half, a long absence is short days" {
+  with_class_of_thirty(school => {
+    (missed, visits) = (school_days("09-09", "10-19"), school_days("10-20", "10-27"))
+    school.mark(["Ada"], missed, "absent")
+    for date in visits {
+      school.record_movement("Ada", date, "arrival", "09:40")
+      school.record_movement("Ada", date, "pickup", "14:00")
+    }
+
+    expect missed.size == 29 and school.listed("10-26") == [adas_long_absence(missed)]
+    expect school.listed("10-27") == ["Ada short_days 6: 10-20 10-21 10-22 10-23 10-26 10-27"]
+  })
+}

@@ -49,6 +49,19 @@ test "a day when the whole class went home early is set aside" {
   })
 }
 
+test "a late bus sets its days aside and hides no other pattern, and they may be followed up" {
+  with_class_of_thirty(school => {
+    for date in six_days {
+      for name in thirty_names { school.record_movement(name, date, "arrival", "09:40") }
+    }
+
+    school.mark(["Ada"], ["10-12", "10-19", "10-26"], "absent")
+    expect school.listed("10-27") == ["Ada repeated_weekday 3: 10-12 10-19 10-26"]
+    expect school.set_aside("10-27") == six_days.map(date => "2026-{date}: 30 of 30")
+    expect school.follow_up("Ada", ["09-02"]).status() == 201
+  })
+}
+
 test "children who were late and children who were absent add up to a third of the class" {
   with_adas_five_late_days(school => {
     for name in thirty_names[..5] { school.record_movement(name, "10-27", "arrival", "09:40") }

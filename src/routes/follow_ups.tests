@@ -1,8 +1,9 @@
 import tasks
 import server/scenarios
-import /src/forms { follow_up_form }
-import /src/scene { with_key }
-import /src/school { School, dates_at, with_class_of_six }
+import /src/forms { follow_up_form, movement_form }
+import /src/samples { stay_in }
+import /src/scene { add_person, with_key }
+import /src/school { School, dates_at, with_class_of_six, with_class_of_thirty }
 
 with scenarios
 
@@ -30,6 +31,21 @@ test "follow-ups are listed oldest first, outlast a correction, and can be withd
     withdrawn = "{path}/{first.text_at("id")}"
     expect [0, 1].map(_ => school.head.delete(withdrawn).status()) == [204, 404]
     expect school.head.get(path).json_at("follow_ups") == "[{second.body}]"
+  })
+}
+
+test "a child who has left gets no pickup but may get a follow-up, which any principal withdraws" {
+  with_class_of_thirty(school => {
+    school.mark(["Ada"], ["09-02"], "absent")
+    school.rewrite("Ada", ada => ada.enrollments = [stay_in(school.oak, "09-02", "09-30")])
+    pickup = movement_form("10-27", "pickup", "03:15")
+    refusal = school.office.post(school.path("Ada", "movements"), pickup)
+    expect refusal.status() == 409 and refusal.text_at("error") == "not_on_roll"
+
+    (made, path) = (school.follow_up("Ada", ["09-02"]), school.path("Ada", "follow-ups"))
+    deputy = add_person(school.head, "deputy", "principal").client
+    expect made.status() == 201 and deputy.delete("{path}/{made.text_at("id")}").status() == 204
+    expect school.head.get(path).json_at("follow_ups") == "[]"
   })
 }
 

@@ -1,6 +1,6 @@
 import tasks
 import server/scenarios { TestClient, day, kill, start, wait }
-import /src/forms { class_form, family_note_form, fever }
+import /src/forms { class_form, family_note_form, fever, note_form }
 import /src/scene { add_person, with_key }
 import /src/school { School, with_family, with_school }
 
@@ -43,6 +43,14 @@ test "parents write about their own children, and withdraw their own notes" {
     expect pat.post(path, `{"first":"2027-02-26","last":"2027-02-25","text":"Flu"}`).status() == 400
     expect pat.delete("{path}/{school.office.post(path, fever).text_at("id")}").status() == 403
     expect school.office.delete("{path}/{pat.post(path, fever).text_at("id")}").status() == 204
+  })
+}
+
+test "a note has at most 4,000 bytes" {
+  (size, status) = each((4_000, 201), (4_001, 400))
+  with_school(school => {
+    form = note_form("2027-02-26", "a".repeat(size))
+    expect school.parent.client.post(school.path("Ada", "notes"), form).status() == status
   })
 }
 

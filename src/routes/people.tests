@@ -20,6 +20,15 @@ test "a code works once, and for a week" {
   })
 }
 
+test "an account's name has at most 64 bytes" {
+  with_server(() => {
+    head = log_in("head")
+    expect scene.invite(head, "a".repeat(64), "parent").status() == 201
+    refusal = scene.invite(head, "a".repeat(65), "parent")
+    expect refusal.status() == 400 and refusal.text_at("error") == "bad_name"
+  })
+}
+
 test "the office manages parents, and only the principal manages staff" {
   with_server(() => {
     head = log_in("head")

@@ -39,3 +39,10 @@ test "a pupil needs real guardians and classes, and one class at a time" {
     }
   })
 }
+
+test "a pupil's name has at most 200 bytes" {
+  (size, status) = each((200, 201), (201, 400))
+  with_school(school => {
+    expect school.office.post("/pupils", pupil_form("a".repeat(size), [], [])).status() == status
+  })
+}

@@ -1,5 +1,5 @@
 import server/scenarios
-import /src/school { with_school }
+import /src/school { with_class_of_thirty, with_school }
 
 with scenarios
 
@@ -38,5 +38,13 @@ test "a range can't be backward, in the future or endless" {
     ] {
       expect school.office.get(school.path("Ada", "attendance?{query}")).status() == 400
     }
+  })
+}
+
+test "a record covers at most 4,000 days" {
+  (from, status) = each(("2015-11-15", 200), ("2015-11-14", 400))
+  with_class_of_thirty(school => {
+    path = school.path("Ada", "attendance?from={from}&to=2026-10-27")
+    expect school.office.get(path).status() == status
   })
 }

@@ -1,7 +1,9 @@
 import server/scenarios
 import /src/forms { term_form }
 import /src/samples
-import /src/school { School, dates_at, school_days, with_autumn, with_class_of_six, with_school }
+import /src/school {
+  School, dates_at, school_days, with_autumn, with_class_of_six, with_class_of_thirty, with_school,
+}
 import /src/short_days { cut_cys_days_short }
 
 with scenarios
@@ -26,6 +28,14 @@ test "the principal alone gets patterns, with the dates behind each" {
     for client in [school.office, school.teacher.client, school.parent.client] {
       expect client.get("/patterns").status() == 403
     }
+  })
+}
+
+test "a report's limit is from 1 to 1,000, and it stops at today" {
+  with_class_of_thirty(school => {
+    expect [0, 1, 1_000, 1_001].map(limit => school.report("10-27", "&limit={limit}").status())
+      == [400, 200, 200, 400]
+    expect school.report("9999-12-31").body == school.head.get("/patterns").body
   })
 }
 
@@ -76,6 +86,23 @@ test "the office's households and closures lead to their patterns" {
     report = json.decode<ReportView>(school.head.get("/patterns").body)
     expect report.patterns.map(pattern => (pattern.kind, pattern.pupils.size, pattern.dates.size))
       == [("siblings_together", 2, 3), ("stretched_holidays", 1, 2), ("stretched_holidays", 1, 2)]
+  })
+}
+
+test "siblings who miss afternoons together are a pattern, and those who leave early aren't" {
+  (time, misses_afternoon) = each(("14:00", false), ("12:30", true))
+  with_class_of_thirty(school => {
+    for name in ["Ada", "Ben"] {
+      school.rewrite(name, child => child.household = "Okafor")
+      for date in ["09-08", "09-16", "09-24"] { school.record_movement(name, date, "pickup", time) }
+    }
+
+    if misses_afternoon {
+      expect school.listed("10-27") == ["Ada siblings_together 3: 09-08 09-16 09-24"]
+      expect school.report("10-27").text_at("patterns.0.pupils.1.name") == "Ben"
+    } else {
+      expect school.listed("10-27").is_empty()
+    }
   })
 }
 
