@@ -1,6 +1,6 @@
 import ./calendar { Closure }
 import ./roster { Enrollments }
-import ./samples { at, on, stay_in, term_of }
+import ./samples { at, on, enrollment_in, term_of }
 
 // Two weeks, in which Wednesday the 6th and the afternoon of Friday the 8th are closed.
 fn fortnight(enrollments: Enrollments, reports: Reports) -> Record {
@@ -26,14 +26,14 @@ fn absent_on(dates: [Str]) -> Map<Date, Marks> {
 }
 
 test "with no registers, every open half day is unmarked" {
-  record = fortnight([stay_in("oak", "2026-09-01")], Reports {})
+  record = fortnight([enrollment_in("oak", "2026-09-01")], Reports {})
   expect record.totals == Totals { unmarked: 17 } and record.days.size == 9
 }
 
 test "marks from days when school was closed, or the child wasn't enrolled, don't count" {
   marks = absent_on(["2027-01-04", "2027-01-06", "2027-01-08", "2027-01-11", "2027-01-18"])
   record = fortnight(
-    [stay_in("oak", "2027-01-05", "2027-01-08"), stay_in("elm", "2027-01-15")],
+    [enrollment_in("oak", "2027-01-05", "2027-01-08"), enrollment_in("elm", "2027-01-15")],
     Reports { marks },
   )
 
@@ -56,7 +56,7 @@ test "each report applies to its own dates and half days" {
     ],
   }
 
-  record = fortnight([stay_in("oak", "2027-01-11")], reports)
+  record = fortnight([enrollment_in("oak", "2027-01-11")], reports)
   expect record.totals == Totals { present: 1, excused: 2, unexplained: 5, unmarked: 2 }
   expect record.days[1].afternoon?.status == :excused and record.days[3].morning?.late == true
 }
@@ -64,7 +64,7 @@ test "each report applies to its own dates and half days" {
 fn days_cut_short(kind: facts.Direction, clock: Str) -> List<Date> {
   log: List<Movement> = [Movement { kind, time: at(clock) }]
   movements = Map.of(["2027-01-06", "2027-01-07", "2027-01-08"], date => (on(date), copy log))
-  record = fortnight([stay_in("oak", "2027-01-04")], Reports { movements })
+  record = fortnight([enrollment_in("oak", "2027-01-04")], Reports { movements })
   record.days.filter(day => day.is_cut_short()).map(day => day.date)
 }
 

@@ -5,7 +5,7 @@ import ./forms {
   class_form, family_note_form, fever, follow_up_form, marks_form, movement_form, pupil_form,
   term_form,
 }
-import ./samples { stay_in }
+import ./samples { enrollment_in }
 import ./scene { log_in, with_key }
 import ./school { School, with_family, with_school }
 
@@ -91,7 +91,7 @@ fn with_absence(scene: fn(School)) {
 test "whatever fails, a guardian who was taken off a child stays off" {
   set_time_limit(5m)
   with_absence(school => {
-    form = pupil_form("Ada", [], [stay_in(school.oak, "2027-01-04")])
+    form = pupil_form("Ada", [], [enrollment_in(school.oak, "2027-01-04")])
     change = change_by(school.office, "PUT", school.path("Ada"), form)
     expect_kept(change, 200, "200 200 200 200", "404 404 404 404", () => school.parents_access())
   })
@@ -188,7 +188,7 @@ test "whatever fails, an arrival that was removed stays removed" {
 test "whatever fails, a new pupil is enrolled once" {
   set_time_limit(5m)
   with_absence(school => {
-    form = pupil_form("Cy", [school.parent.id], [stay_in(school.oak, friday)])
+    form = pupil_form("Cy", [school.parent.id], [enrollment_in(school.oak, friday)])
     expect_kept(change_by(school.office, "POST", "/pupils", form), 201, "1 of 2", "2 of 3", () => {
       own = school.parent.client.get("/pupils").int_at("pupils.size")
       "{own} of {school.office.get(school.register(friday, "morning")).int_at("pupils.size")}"
@@ -203,7 +203,7 @@ test "whatever fails, a child who changes class is in just one" {
     form = pupil_form(
       "Ada",
       [school.parent.id],
-      [stay_in(school.oak, "2027-01-04", "2027-02-25"), stay_in(elm, friday)],
+      [enrollment_in(school.oak, "2027-01-04", "2027-02-25"), enrollment_in(elm, friday)],
     )
     change = change_by(school.office, "PUT", school.path("Ada"), form)
     expect_kept(change, 200, "[2, 0] [0, 0, 2, 0]", "[1, 1] [0, 0, 2, 0]", () => {

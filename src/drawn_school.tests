@@ -49,7 +49,7 @@ pub fn School.halves(self, child: Child, day: Int) -> List<Status> {
 }
 
 // Whether the child went home in the morning, and nobody marked them for the afternoon.
-pub fn School.is_gone_unmarked(self, child: Child, day: Int) -> Bool {
+pub fn School.is_signed_out_unmarked(self, child: Child, day: Int) -> Bool {
   @halves(child, day) == [:present, :unmarked] and child.seats[day].early > 0m
 }
 
@@ -59,7 +59,7 @@ pub fn School.is_half_cut_short(self, child: Child, day: Int, i: Int) -> Bool {
   (halves.find(:present) == i and seat.late >= 30m)
     or (halves.find_last_where(status => status == :present) == i
       and seat.errand + seat.early >= 30m)
-    or (i == 1 and @is_gone_unmarked(child, day))
+    or (i == 1 and @is_signed_out_unmarked(child, day))
 }
 
 pub fn School.was_cut_short(self, child: Child, day: Int) -> Bool {
@@ -79,10 +79,15 @@ fn draw_opening(edit rng: Rng, yesterday: Opening?) -> Opening {
   }
 }
 
-// A child who is out for the day is still present for `present_percent` of its halves.
-fn draw_half(edit rng: Rng, is_out: Bool, unmarked_percent: Int, present_percent: Int) -> Status {
+// A child who is absent for the day is still present for `present_percent` of its halves.
+fn draw_half(
+  edit rng: Rng,
+  is_absent: Bool,
+  unmarked_percent: Int,
+  present_percent: Int,
+) -> Status {
   if chance(edit rng, unmarked_percent) { return :unmarked }
-  if not is_out or chance(edit rng, present_percent) { return :present }
+  if not is_absent or chance(edit rng, present_percent) { return :present }
   if chance(edit rng, 30) { :excused } else { :unexplained }
 }
 
@@ -102,16 +107,16 @@ fn draw_child(edit rng: Rng, name: Str, earlier: School) -> Child {
   time_lost_percent = 10 * rng.below(3)
   stops_coming = if chance(edit rng, 15) { size - rng.below(20) } else { size }
 
-  var seats = List<Seat>(), is_out = false
+  var seats = List<Seat>(), is_absent = false
   for day in 0..size {
     is_by_holiday = [day - 1, day + 1].any(near => earlier.openings.get(near) == :holiday)
-    is_sibling_out = sibling is some(other) and other.seats[day].halves.has(:unexplained)
-    is_out = chance(edit rng, if is_out { 30 } else { illness_percent })
+    is_sibling_absent = sibling is some(other) and other.seats[day].halves.has(:unexplained)
+    is_absent = chance(edit rng, if is_absent { 30 } else { illness_percent })
       or (day % 5 == weekday and chance(edit rng, 60))
       or (is_by_holiday and chance(edit rng, holiday_percent))
-      or (is_sibling_out and chance(edit rng, sibling_percent))
+      or (is_sibling_absent and chance(edit rng, sibling_percent))
     present_percent = if day < stops_coming { 20 } else { 3 }
-    if day >= stops_coming { is_out = true }
+    if day >= stops_coming { is_absent = true }
     seats.push(Seat {
       class: if joins <= day < leaves {
         classes[if day < moves { 0 } else { 1 }]
@@ -119,8 +124,8 @@ fn draw_child(edit rng: Rng, name: Str, earlier: School) -> Child {
         none
       },
       halves: [
-        draw_half(edit rng, is_out, unmarked_percent, present_percent),
-        draw_half(edit rng, is_out, unmarked_percent, present_percent),
+        draw_half(edit rng, is_absent, unmarked_percent, present_percent),
+        draw_half(edit rng, is_absent, unmarked_percent, present_percent),
       ],
       late: draw_time_lost(edit rng, time_lost_percent),
       errand: if chance(edit rng, time_lost_percent) { [1m, 29m, 30m][rng.below(3)] } else { 0m },
@@ -161,15 +166,15 @@ fn School.calendar(self) -> Calendar {
 }
 
 fn Child.pupil(self) -> Pupil {
-  var stays = List<Enrollment>()
+  var enrollments = List<Enrollment>()
   for day, seat in @seats {
     class = seat.class else continue
     date = weekday_number(day)
-    if @seats.get(day - 1)?.class != class { stays.push(Enrollment { class, first: date }) }
-    if @seats.get(day + 1)?.class != class { stays[stays.size - 1].last = date }
+    if @seats.get(day - 1)?.class != class { enrollments.push(Enrollment { class, first: date }) }
+    if @seats.get(day + 1)?.class != class { enrollments[enrollments.size - 1].last = date }
   }
 
-  Pupil { name: @name, household: @household, guardians: [], enrollments: stays }
+  Pupil { name: @name, household: @household, guardians: [], enrollments }
 }
 
 fn Seat.movements(self, opening: Opening) -> List<Movement> {

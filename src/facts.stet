@@ -63,7 +63,7 @@ spec fn is_signed_out(movements: [Movement], ms: Int) -> Bool {
   any left in movements {
     left.kind is :pickup
       and left.ms() <= ms
-      and every back in movements { not (back.kind is :arrival and left.ms() <= back.ms() <= ms) }
+      and every came in movements { not (came.kind is :arrival and left.ms() <= came.ms() <= ms) }
   }
 }
 
@@ -178,18 +178,18 @@ fn stayed_throughout(hours: Hours, movements: [Movement]) -> Bool {
   came.kind is :arrival and left.kind is :pickup and left.time >= hours.ends
 }
 
-// Whether the child was picked up before these hours, and didn't come back for them.
+// Whether the child was picked up before these hours, and didn't arrive again for them.
 fn had_left(hours: Hours, movements: [Movement]) -> Bool {
   movements.any(left => {
     left.kind is :pickup
       and left.time <= hours.starts
       and not movements.any(
-        back => back.kind is :arrival and left.is_before(back) and back.time < hours.ends
+        came => came.kind is :arrival and left.is_before(came) and came.time < hours.ends
       )
   })
 }
 
-// Coming back from an appointment in the same half day isn't being late.
+// Returning from an appointment in the same half day isn't being late.
 fn Movement.is_late(self, hours: Hours, movements: [Movement]) -> Bool {
   @kind is :arrival
     and hours.starts < @time < hours.ends
@@ -216,25 +216,25 @@ fn time_signed_out(hours: Hours, movements: [Movement]) -> Duration {
 
   log = movements.sorted_by(movement => movement.order())
   (starts, ends) = (hours.starts.ms_since_midnight(), hours.ends.ms_since_midnight())
-  var total = 0, since = starts, is_out = false
+  var total = 0, since = starts, signed_out = false
   for done, movement in log {
     invariant since == if done == 0 { starts } else { max(starts, min(log[done - 1].ms(), ends)) }
-    invariant is_out == (done > 0 and log[done - 1].kind is :pickup)
+    invariant signed_out == (done > 0 and log[done - 1].kind is :pickup)
     invariant total == ms_signed_out(movements, starts, since)
 
     until = movement.time.ms_since_midnight().clamp(starts, ends)
-    prove every ms in since..until { is_signed_out(movements, ms) == is_out } by {
+    prove every ms in since..until { is_signed_out(movements, ms) == signed_out } by {
       latest_decides(movements, log, done, ms)
     }
 
-    proof adds_a_stretch(movements, starts, since, until, is_out)
-    if is_out { total += until - since }
+    proof adds_a_stretch(movements, starts, since, until, signed_out)
+    if signed_out { total += until - since }
     since = until
-    is_out = movement.kind is :pickup
+    signed_out = movement.kind is :pickup
   }
 
-  proof adds_a_stretch(movements, starts, since, ends, is_out)
-  if is_out { total += ends - since }
+  proof adds_a_stretch(movements, starts, since, ends, signed_out)
+  if signed_out { total += ends - since }
   Duration.from_ms(total)
 }
 
@@ -249,12 +249,20 @@ proof fn latest_decides(movements: [Movement], log: [Movement], done: Int, ms: I
   claim is_signed_out(movements, ms) == (done > 0 and log[done - 1].kind is :pickup)
 }
 
-proof fn adds_a_stretch(movements: [Movement], from: Int, since: Int, until: Int, is_out: Bool) {
+proof fn adds_a_stretch(
+  movements: [Movement],
+  from: Int,
+  since: Int,
+  until: Int,
+  signed_out: Bool,
+) {
   require from <= since <= until
-  require every ms in since..until { is_signed_out(movements, ms) == is_out }
+  require every ms in since..until { is_signed_out(movements, ms) == signed_out }
   claim ms_signed_out(movements, from, until)
-    == ms_signed_out(movements, from, since) + if is_out { until - since } else { 0 }
+    == ms_signed_out(movements, from, since) + if signed_out { until - since } else { 0 }
   decreases until - since
 
-  if since < until { adds_a_stretch(movements, from, since, until - 1, is_out) }
+  if since < until {
+    adds_a_stretch(movements, from, since, until - 1, signed_out)
+  }
 }

@@ -41,7 +41,7 @@ test "a pickup overrules a later present mark, but leaves an unmarked register a
     == Outcome { status: :excused, late: false, conflict: true }
 }
 
-test "a child who comes back is present, and is only late if they missed the start" {
+test "a child who returns is present, and is only late if they missed the start" {
   expect settle(morning, :present, [pickup("10:00"), arrival("11:00")], false)
     == Outcome { status: :present, late: false, conflict: false, is_cut_short: true }
   expect day_with(:present, [arrival("12:30"), pickup("10:00")]) == (:present, :present)
@@ -59,7 +59,7 @@ test "times on the bell, and ties" {
     == Outcome { status: :present, late: false, conflict: false }
 }
 
-test "a child who is fetched, but signed back in at once, wasn't late" {
+test "a child who is fetched, but signed in again at once, wasn't late" {
   expect settle(morning, :present, [pickup("10:00"), arrival("10:00")], false)
     == Outcome { status: :present, late: false, conflict: false }
 }

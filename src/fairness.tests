@@ -20,7 +20,7 @@ test "leaving one half of a day unmarked adds nothing to any pattern" (seed: Int
       if school.halves(child, day).all(status => status == :unmarked) { continue }
 
       // The office's record shows that the child wasn't there, so it can't be marked as present.
-      if school.is_gone_unmarked(child, day) { continue }
+      if school.is_signed_out_unmarked(child, day) { continue }
       for edit status in child.seats[day].halves {
         if status == :unmarked { status = :present }
       }
@@ -116,9 +116,9 @@ test "a child who looks in for part of a half day stays a long absence, with eve
   ways: [Number; 5],
 ) {
   school = drawn_school.draw(seed)
-  away = school.real_patterns().filter(found => found.kind is :long_absence)
+  long_absences = school.real_patterns().filter(found => found.kind is :long_absence)
   var visited = copy school
-  for found in away {
+  for found in long_absences {
     (name, days) = found.days[0]
     edit child = visited.children.first_where(other => other.name == name) else panic("it's drawn")
     for day in days.filter(number => school.openings[number] is :full_day) {
@@ -129,5 +129,5 @@ test "a child who looks in for part of a half day stays a long absence, with eve
     }
   }
 
-  expect visited.real_patterns().filter(found => found.kind is :long_absence) == away
+  expect visited.real_patterns().filter(found => found.kind is :long_absence) == long_absences
 }

@@ -51,7 +51,7 @@ spec fn was_back_since(days: [Day], date: Date) -> Bool {
 }
 
 // The missed days on and after which the child hasn't been back, even on a set-aside day.
-pub spec fn days_gone(child: History) -> [Day] {
+pub spec fn missed_since_back(child: History) -> [Day] {
   child.days.filter(day => {
     day.has_absence()
       and not was_back_since(child.days, day.date)
@@ -63,8 +63,8 @@ pub spec fn not_set_aside(child: History, school_days: [Date]) -> [Date] {
   school_days.filter(date => every day in child.days_set_aside { day.date != date })
 }
 
-pub spec fn is_long_gone(child: History, school_days: [Date]) -> Bool {
-  lately(days_gone(child), not_set_aside(child, school_days), 10).size >= 5
+pub spec fn has_long_absence(child: History, school_days: [Date]) -> Bool {
+  lately(missed_since_back(child), not_set_aside(child, school_days), 10).size >= 5
 }
 
 pub spec fn is_absent_for_a_fifth(days: [Day]) -> Bool {
@@ -126,13 +126,13 @@ pub spec fn keep_missing_together(days: [Day], others: [Day]) -> Bool {
     and (2 * shared.size >= missed(days).size or 2 * shared.size >= missed(others).size)
 }
 
-pub spec fn is_often_out_with_one_of(family: [History], child: History) -> Bool {
+pub spec fn is_often_absent_with_one_of(family: [History], child: History) -> Bool {
   any sibling in family {
     sibling.pupil != child.pupil and keep_missing_together(child.days, sibling.days)
   }
 }
 
-pub spec fn is_often_out_with_a_sibling(
+pub spec fn is_often_absent_with_a_sibling(
   child: History,
   children: [History],
   school_days: [Date],

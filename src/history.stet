@@ -136,7 +136,8 @@ pub fn History.within(self, dates: [Date]) -> History {
 
 pub fn History.missed_count(self) -> Int { @days.count(day => day.is_missed()) }
 
-// The days missed since the child last had a whole half day, even if that one is set aside.
+// The days missed since the child was last back, which takes a whole half day. That one may be on a
+// set-aside day.
 pub fn History.missed_since_last_back(self) -> List<Day> {
   @days.filter(day => {
     day.is_missed()
@@ -178,11 +179,11 @@ spec fn is_absence_among(day: Day, missed: [Day]) -> Bool {
 }
 
 // Whether the child has been absent on one of `missed`, and hasn't been present since.
-spec fn is_still_away(days: [Day], missed: [Day]) -> Bool {
+spec fn is_still_absent(days: [Day], missed: [Day]) -> Bool {
   day = days.last() else return false
   if day.afternoon?.status == :present { return false }
   is_absence_among(day, missed)
-    or (day.morning?.status != :present and is_still_away(days[..days.size - 1], missed))
+    or (day.morning?.status != :present and is_still_absent(days[..days.size - 1], missed))
 }
 
 pub spec fn occasions_in(days: [Day], missed: [Day]) -> Int {
@@ -193,8 +194,8 @@ pub spec fn occasions_in(days: [Day], missed: [Day]) -> Int {
 
   day = days.last() else return 0
   earlier = days[..days.size - 1]
-  was_back = day.morning?.status == :present or not is_still_away(earlier, missed)
-  occasions_in(earlier, missed) + if is_absence_among(day, missed) and was_back { 1 } else { 0 }
+  is_new = day.morning?.status == :present or not is_still_absent(earlier, missed)
+  occasions_in(earlier, missed) + if is_absence_among(day, missed) and is_new { 1 } else { 0 }
 }
 
 // How many separate absences `missed` belong to. An absence goes on until the child is next
@@ -206,7 +207,7 @@ pub fn History.occasions(self, missed: [Day]) -> Int {
   var count = 0, is_counted = false
   for done, day in @days {
     invariant count == occasions_in(@days[..done], missed)
-    invariant is_counted == is_still_away(@days[..done], missed)
+    invariant is_counted == is_still_absent(@days[..done], missed)
 
     for session in Session.all {
       if day.status(session) == :present { is_counted = false }

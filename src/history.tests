@@ -22,7 +22,7 @@ test "one or two families can't set a day aside in a small class" {
   expect not is_class_wide(class)
 }
 
-test "an absence is one occasion until the child is back" {
+test "an absence is one occasion until the child is next present" {
   for (letters, count) in [
     (".....", 0),
     ("XXXXX EEE..", 1),

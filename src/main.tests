@@ -6,7 +6,7 @@ import ./forms {
   class_form, fever, follow_up_form, marks_form, movement_form, note_form, pupil_form, term_form,
 }
 import ./roster { Enrollment }
-import ./samples { stay_in }
+import ./samples { enrollment_in }
 import ./scene { add_person, log_in, with_server }
 
 fn with_calendar(run: fn()) {
@@ -25,13 +25,13 @@ fn set_up_family(name: Str) -> Customer {
   (parent, spare) =
     (add_person(head, name, "parent"), add_person(head, "{name}-spare", "principal"))
   class = head.post("/classes", class_form(name, [teacher.id])).text_at("id")
-  child = head.post("/pupils", pupil_form(name, [parent.id], [stay_in(class, "2027-01-04")]))
+  child = head.post("/pupils", pupil_form(name, [parent.id], [enrollment_in(class, "2027-01-04")]))
     .text_at("id")
-  stays: List<Enrollment> = [
-    stay_in(class, "2026-09-01", "2026-12-18"),
-    stay_in(class, "2027-01-04"),
+  enrollments: List<Enrollment> = [
+    enrollment_in(class, "2026-09-01", "2026-12-18"),
+    enrollment_in(class, "2027-01-04"),
   ]
-  expect head.put("/pupils/{child}", pupil_form(name, [parent.id], stays)).status() == 200
+  expect head.put("/pupils/{child}", pupil_form(name, [parent.id], enrollments)).status() == 200
   note = note_form("2027-02-26", "{name} has a fever")
   register = "/classes/{class}/registers/2027-02-26/afternoon"
   expect teacher.client.post(register, marks_form([child], "absent")).status() == 200

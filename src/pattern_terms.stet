@@ -35,7 +35,7 @@ spec fn has_own_habit(
   holidays: [Holiday],
 ) -> Bool {
   match kind {
-    :long_absence => habits.is_long_gone(child, school_days)
+    :long_absence => habits.has_long_absence(child, school_days)
     :frequent_absence => habits.is_often_absent(habits.lately(child.days, school_days, 40))
     :repeated_weekday(weekday) =>
       habits.keeps_missing(habits.lately(child.days, school_days, 40), Int(weekday) + 1)
@@ -53,7 +53,7 @@ spec fn has_habit(
   holidays: [Holiday],
 ) -> Bool {
   if kind is :siblings_together {
-    habits.is_often_out_with_a_sibling(child, children, school_days)
+    habits.is_often_absent_with_a_sibling(child, children, school_days)
   } else {
     has_own_habit(child, kind, school_days, holidays)
   }
@@ -90,7 +90,8 @@ spec fn Pattern.is_a_habit(
 spec fn Pattern.is_of_siblings(self, children: [History], school_days: [Date]) -> Bool {
   @kind is :siblings_together and every part in @evidence {
     any child in children {
-      child.pupil == part.pupil and habits.is_often_out_with_a_sibling(child, children, school_days)
+      child.pupil == part.pupil
+        and habits.is_often_absent_with_a_sibling(child, children, school_days)
     }
   }
 }

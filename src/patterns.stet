@@ -171,7 +171,7 @@ fn weekday_patterns(child: History, school_days: [Date]) -> List<Pattern> {
 fn household_patterns(children: [History], school_days: [Date]) -> List<Pattern> {
   claim every pattern in result { pattern.rests_on(children) }
   claim every child in children {
-    if habits.is_often_out_with_a_sibling(child, children, school_days) {
+    if habits.is_often_absent_with_a_sibling(child, children, school_days) {
       is_reported(result, child.pupil, :siblings_together)
     }
   }
@@ -188,7 +188,7 @@ fn household_patterns(children: [History], school_days: [Date]) -> List<Pattern>
     invariant every child in children {
       if child.household is some(home)
           and households[..done].has(home)
-          and habits.is_often_out_with_a_sibling(child, children, school_days) {
+          and habits.is_often_absent_with_a_sibling(child, children, school_days) {
         is_reported(patterns, child.pupil, :siblings_together)
       }
     }
@@ -204,7 +204,7 @@ fn household_pattern(children: [History], household: Text, school_days: [Date]) 
   claim if result is some(pattern) { pattern.is_of_siblings(children, school_days) }
   claim every child in children {
     if child.household == household
-        and habits.is_often_out_with_a_sibling(child, children, school_days) {
+        and habits.is_often_absent_with_a_sibling(child, children, school_days) {
       result is some(pattern) and pattern.names(child.pupil)
     }
   }
@@ -246,13 +246,13 @@ fn rank(pattern: Pattern) -> (Int, Int, Int) {
 }
 
 fn long_absence(child: History, school_days: [Date]) -> Pattern? {
-  claim (result is not none) == habits.is_long_gone(child, school_days)
+  claim (result is not none) == habits.has_long_absence(child, school_days)
   claim if result is some(pattern) {
     pattern.is_about(child) and pattern.names(child.pupil) and pattern.kind is :long_absence
   }
 
   missed = child.missed_since_last_back()
-  prove identical(missed, habits.days_gone(child))
+  prove identical(missed, habits.missed_since_back(child))
   if missed.size < min_long_absence_days { return none }
 
   not_set_aside = school_days.filter(date => child.days_set_aside.all(day => day.date != date))
@@ -370,10 +370,10 @@ fn runs_into(day: Day, holiday: Holiday) -> Bool {
     or (holiday.day_after == day.date and day.is_absent(day.first_session()))
 }
 
-// A household gets one pattern, however many of its pairs of children are often out together.
+// A household gets one pattern, however many of its pairs of children are often absent together.
 fn siblings_together(family: [History]) -> Pattern? {
   claim every child in family {
-    if habits.is_often_out_with_one_of(family, child) {
+    if habits.is_often_absent_with_one_of(family, child) {
       result is some(pattern) and pattern.names(child.pupil)
     }
   }
@@ -381,7 +381,7 @@ fn siblings_together(family: [History]) -> Pattern? {
   claim if result is some(pattern) {
     pattern.kind is :siblings_together and every part in pattern.evidence {
       any child in family {
-        child.pupil == part.pupil and habits.is_often_out_with_one_of(family, child)
+        child.pupil == part.pupil and habits.is_often_absent_with_one_of(family, child)
       }
     }
   }
@@ -391,28 +391,28 @@ fn siblings_together(family: [History]) -> Pattern? {
   var evidence = List<Evidence>(), occasions = 0
   for done, child in family {
     invariant every earlier in family[..done] {
-      if habits.is_often_out_with_one_of(family, earlier) {
+      if habits.is_often_absent_with_one_of(family, earlier) {
         any part in evidence { part.pupil == earlier.pupil }
       }
     }
 
     invariant every part in evidence {
       any named in family {
-        named.pupil == part.pupil and habits.is_often_out_with_one_of(family, named)
+        named.pupil == part.pupil and habits.is_often_absent_with_one_of(family, named)
       }
     }
 
     var dates = Set<Date>()
     for at, sibling in family {
-      invariant dates.is_empty() or habits.is_often_out_with_one_of(family, child)
-      invariant if habits.is_often_out_with_one_of(family[..at], child) {
+      invariant dates.is_empty() or habits.is_often_absent_with_one_of(family, child)
+      invariant if habits.is_often_absent_with_one_of(family[..at], child) {
         any day in child.days { day.has_absence() and dates.has(day.date) }
       }
 
       if sibling.pupil == child.pupil { continue }
       shared = child.missed_with(sibling)
 
-      // A child who is out for a month is out with their siblings on just one occasion.
+      // A child who is absent for a month is absent with their siblings on just one occasion.
       times = min(child.occasions(shared), sibling.occasions(shared))
       is_usual = 2 * shared.size >= min(child.missed_count(), sibling.missed_count())
       prove (times >= min_occasions and is_usual)

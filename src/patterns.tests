@@ -83,7 +83,7 @@ test "a school with no children or no school days has no patterns" {
   expect findings(".....", []).patterns.is_empty() and kinds_in(["-----"]).is_empty()
 }
 
-test "five days missed since the child was last in school are a long absence" {
+test "five days missed since the child was last back are a long absence" {
   found = patterns_in(["X...p XE?AP X"])
   expect found.map(pattern => (pattern.kind, pattern.occasions)) == [(:long_absence, 1)]
   expect dates_of(found[0]) == "2027-01-11 2027-01-12 2027-01-14 2027-01-15 2027-01-18"
@@ -202,7 +202,7 @@ fn family_patterns(letters: [Str]) -> List<Pattern> {
   findings(letters[0], family_of(letters)).patterns
 }
 
-test "a household has one pattern, with each child who is often out with another" {
+test "a household has one pattern, with each child who is often absent with another" {
   found = family_patterns(["X.X.. .X..X", "X.a.. .E...", "..X.. .X..X", "X.... ....."])
   expect found.map(pattern => (pattern.kind, pattern.occasions))
     == [(:frequent_absence, 4), (:siblings_together, 3)]
@@ -214,15 +214,15 @@ test "a household has one pattern, with each child who is often out with another
 test "these siblings aren't a pattern" {
   (older, younger) = each(
     ("XXXXX ..... .....", "XXXXX ..... ....."),  // one illness
-    ("XXXXX XXXXX .....", "X.X.. .X... ....."),  // one of them is out throughout
+    ("XXXXX XXXXX .....", "X.X.. .X... ....."),  // one of them is absent throughout
     ("a.a.. .a... .....", "p.p.. .p... ....."),  // different halves
     ("X.X.. .X... .....", "X.X.. .?... ....."),  // unmarked
   )
 
   expect family_patterns([older, younger]).is_empty()
 
-  mostly_out_apart = family_patterns(["X.X.X XXXX. .....", "X.X.X ..... .XXXX"])
-  expect mostly_out_apart.map(pattern => pattern.kind) == [:frequent_absence]
+  mostly_absent_apart = family_patterns(["X.X.X XXXX. .....", "X.X.X ..... .XXXX"])
+  expect mostly_absent_apart.map(pattern => pattern.kind) == [:frequent_absence]
 }
 
 test "children with different households, or none, aren't siblings" {
@@ -256,7 +256,7 @@ test "what a child did on a class-wide day changes no pattern, but to end a long
   younger: [Letter; 18],
   at: Letter,
 ) {
-  // There are holidays on two Wednesdays, and the rest of Oak is out on one of the other days.
+  // There are holidays on two Wednesdays, and the rest of Oak is absent on one of the other days.
   weeks = [older, younger].map(
     days => "{spelled(days[..2])}-{spelled(days[2..11])}-{spelled(days[11..])}"
   )
@@ -268,11 +268,11 @@ test "what a child did on a class-wide day changes no pattern, but to end a long
   })
 
   expect results[3] == results[0] and results[2] == results[1]
-  (away, back) = (results[0], results[1])
+  (absent, back) = (results[0], results[1])
   expect back.filter(found => not is_long_absence_of("sibling 0", found))
-    == away.filter(found => not is_long_absence_of("sibling 0", found))
+    == absent.filter(found => not is_long_absence_of("sibling 0", found))
   for found in back.filter(found => is_long_absence_of("sibling 0", found)) {
-    longer = away.first_where(other => is_long_absence_of("sibling 0", other))
+    longer = absent.first_where(other => is_long_absence_of("sibling 0", other))
     expect longer?.dates().filter(date => date > weekday_number(bug_day)) == found.dates()
   }
 }

@@ -128,7 +128,7 @@ fn School.stretched_holidays(self, child: Child) -> Found? {
   Found { kind: :stretched_holidays, occasions, days: [(child.name, missed)] }
 }
 
-// The occasions and the days on which these two were out together, if that's often enough.
+// The occasions and the days on which these two were absent together, if that's often enough.
 fn School.together(self, one: Child, other: Child) -> (Int, List<Int>)? {
   (ones, others) = (@counted(one, 60), @counted(other, 60))
   shared = ones.filter(day => {

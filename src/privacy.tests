@@ -3,7 +3,7 @@
 // server/two_worlds can't do this here, since its search outgrows the test runner's limits.
 import server/scenarios { Reply, TestClient }
 import ./forms { follow_up_form, marks_form, movement_form, pupil_form }
-import ./samples { stay_in }
+import ./samples { enrollment_in }
 import ./scene { Person, add_person, with_key }
 import ./school { School, with_school }
 
@@ -29,7 +29,7 @@ fn School.body_for(self, route: Str, hidden: Hidden) -> Text {
   if route.ends_with("/follow-ups") { return follow_up_form([dates[0]]) }
   if route.contains("/registers/") { return marks_form([hidden.child], "present") }
   if route.starts_with("/pupils") {
-    return pupil_form("Cy", [@parent.id], [stay_in(@oak, "2027-01-04")], "Okafor")
+    return pupil_form("Cy", [@parent.id], [enrollment_in(@oak, "2027-01-04")], "Okafor")
   }
 
   "\{}"
@@ -97,7 +97,7 @@ type Monday = Int where 0 <= it < 3
 
 type Change =
   | mark(Other, Monday, is_absent: Bool)
-  | everyone_is_out(Monday)
+  | everyone_is_absent(Monday)
   | pickup(Other, Monday)
   | note(Other)
   | withdraw_note
@@ -115,7 +115,7 @@ fn Others.make(edit self, edit school: School, change: Change, key: Str) {
       @hidden.child = school.ids[other.pupil]
       school.mark([other.pupil], [dates[monday]], if is_absent { "absent" } else { "present" })
     }
-    :everyone_is_out(monday) => school.mark(["Cy", "Ben", "Di"], [dates[monday]], "absent")
+    :everyone_is_absent(monday) => school.mark(["Cy", "Ben", "Di"], [dates[monday]], "absent")
     :pickup(other, monday) => {
       @hidden.child = school.ids[other.pupil]
       form = movement_form(dates[monday], "pickup", "11:00")
@@ -133,8 +133,9 @@ fn Others.make(edit self, edit school: School, change: Change, key: Str) {
     }
     :rewrite(other, is_sibling, has_left) => {
       @hidden.child = school.ids[other.pupil]
-      stay = stay_in(school.oak, "2027-01-04", if has_left { dates[2] } else { none })
-      form = pupil_form("Renamed", [@sam.id], [stay], if is_sibling { "Okafor" } else { "Smith" })
+      enrollment = enrollment_in(school.oak, "2027-01-04", if has_left { dates[2] } else { none })
+      form =
+        pupil_form("Renamed", [@sam.id], [enrollment], if is_sibling { "Okafor" } else { "Smith" })
       expect office.put("/pupils/{@hidden.child}", form).status() == 200
     }
     :new_sibling => {
@@ -184,7 +185,7 @@ test "a parent learns nothing of their child's sibling, who has another guardian
     :mark(:cy, 2, true),
     :pickup(:cy, 0),
     :note(:cy),
-    :everyone_is_out(1),
+    :everyone_is_absent(1),
     :withdraw_note,
     :rewrite(:cy, false, true),
     :new_sibling,

@@ -23,7 +23,7 @@ pub fn term_of(first: Str, last: Str) -> Term {
   Term { name: "Term", first: on(first), last: on(last), morning, afternoon }
 }
 
-pub fn stay_in(class: Str, first: Str, last: Str? = none) -> Enrollment {
+pub fn enrollment_in(class: Str, first: Str, last: Str? = none) -> Enrollment {
   Enrollment { class, first: on(first), last: last.map(on) }
 }
 

@@ -5,7 +5,7 @@ import time { Date }
 import server/scenarios { Reply, TestClient }
 import ./forms { PupilFields, class_form, follow_up_form, marks_form, movement_form, term_form }
 import ./roster { Enrollment }
-import ./samples { on, stay_in }
+import ./samples { on, enrollment_in }
 import ./scene { Person, add_person, log_in, with_server }
 
 // Tess is the `teacher` of every class, and Pat is the `parent`. `oak` is the first class's id.
@@ -104,7 +104,7 @@ pub fn School.enroll(
   class: Str? = none,
   first: Str? = none,
 ) {
-  enrollments: List<Enrollment> = [stay_in(class else @oak, first else @first_day)]
+  enrollments: List<Enrollment> = [enrollment_in(class else @oak, first else @first_day)]
   pupil = PupilFields { name, household, guardians, enrollments }
   @ids[name] = @office.post("/pupils", json.encode(pupil)).text_at("id")
   @as_enrolled[name] = pupil

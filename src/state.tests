@@ -1,7 +1,7 @@
 // These tests break each rule in `State.rules` on purpose. The routes never do, so nothing else
 // would notice if a rule were weakened or removed.
 import ./facts { NoteText }
-import ./samples { on, stay_in, term_of }
+import ./samples { on, enrollment_in, term_of }
 
 fn note_by(author: Str, text: NoteText) -> Private<Note> {
   date = on("2027-01-04")
@@ -17,7 +17,7 @@ fn small_school() -> State {
     name: "Ada",
     household: none,
     guardians: ["pat", "sam"],
-    enrollments: [stay_in("oak", "2027-01-04")],
+    enrollments: [enrollment_in("oak", "2027-01-04")],
   }
 
   state.pupils.put("ada", Private("ada", ada))

@@ -1,7 +1,7 @@
 import tasks
 import server/scenarios
 import /src/forms { follow_up_form, movement_form }
-import /src/samples { stay_in }
+import /src/samples { enrollment_in }
 import /src/scene { add_person, with_key }
 import /src/school { School, dates_at, with_class_of_six, with_class_of_thirty }
 
@@ -37,7 +37,7 @@ test "follow-ups are listed oldest first, outlast a correction, and can be withd
 test "a child who has left gets no pickup but may get a follow-up, which any principal withdraws" {
   with_class_of_thirty(school => {
     school.mark(["Ada"], ["09-02"], "absent")
-    school.rewrite("Ada", ada => ada.enrollments = [stay_in(school.oak, "09-02", "09-30")])
+    school.rewrite("Ada", ada => ada.enrollments = [enrollment_in(school.oak, "09-02", "09-30")])
     pickup = movement_form("10-27", "pickup", "03:15")
     refusal = school.office.post(school.path("Ada", "movements"), pickup)
     expect refusal.status() == 409 and refusal.text_at("error") == "not_on_roll"

@@ -1,6 +1,6 @@
 import server/scenarios
 import /src/forms { pupil_form }
-import /src/samples { stay_in }
+import /src/samples { enrollment_in }
 import /src/school { with_school }
 
 with scenarios
@@ -19,7 +19,7 @@ test "parents see their own children, and nobody else's" {
 test "access follows the child's guardians, who may be staff" {
   with_school(school => {
     path = school.path("Ada")
-    form = pupil_form("Ada", [school.teacher.id], [stay_in(school.oak, "2027-01-04")])
+    form = pupil_form("Ada", [school.teacher.id], [enrollment_in(school.oak, "2027-01-04")])
     expect school.teacher.client.put(path, form).status() == 403
     expect school.office.put(path, form).status() == 200
     expect school.teacher.client.get(path).status() == 200
@@ -29,11 +29,11 @@ test "access follows the child's guardians, who may be staff" {
 
 test "a pupil needs real guardians and classes, and one class at a time" {
   with_school(school => {
-    stay = stay_in(school.oak, "2027-01-04")
+    enrollment = enrollment_in(school.oak, "2027-01-04")
     for form in [
-      pupil_form("Cy", ["nobody"], [stay]),
-      pupil_form("Cy", [], [stay_in("nowhere", "2027-01-04")]),
-      pupil_form("Cy", [], [stay, stay_in(school.oak, "2027-02-01")]),
+      pupil_form("Cy", ["nobody"], [enrollment]),
+      pupil_form("Cy", [], [enrollment_in("nowhere", "2027-01-04")]),
+      pupil_form("Cy", [], [enrollment, enrollment_in(school.oak, "2027-02-01")]),
     ] {
       expect school.office.post("/pupils", form).status() == 400
     }
