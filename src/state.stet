@@ -1,4 +1,6 @@
 // The stored data, and the rules that every change to it follows.
+part state_rules
+
 import time { Date }
 import server/private_rows { Private }
 import server/saved_state { Tx }
@@ -75,150 +77,97 @@ pub fn State.overlaps_another_term(self, id: Str, term: Term) -> Bool {
 pub State is saved_state.Stored {
   keeps_members = true
 
-  // Each rule is proved for every route, and checked on every change as well.
+  // Each rule is checked on every change by its `keeps_rule`, and proved for every route by its
+  // `proved require`, which has to be in this function. state_rules.stet has what each one tests.
   fn rules(before: State, after: State, edit tx: Tx) {
-    // A new table won't compile until it's listed here.
+    // A new table won't compile until it's listed here, as a reminder to give it rules.
     State {
-      inviters,
-      classes,
-      terms,
-      closures,
-      pupils,
-      marks,
-      movements,
-      notes,
-      follow_ups,
-      note_times,
+      inviters: _,
+      classes: _,
+      terms: _,
+      closures: _,
+      pupils: _,
+      marks: _,
+      movements: _,
+      notes: _,
+      follow_ups: _,
+      note_times: _,
     } = after
 
-    is_office = Role.of_rank(tx.role).does_office_work()
-
-    invites = inviters.all_changes(before.inviters, (_, _, by) => {
-      is_office and (by is none or by == tx.user_id)
-    })
-
-    kept_invites = tx.keeps_rule("only the office invites, and in its own name", invites)
+    // Invitations, the roster and the calendar
+    invites_ok = office_invites_in_own_name(before, after, tx)
+    kept_invites = tx.keeps_rule("only the office invites, and in its own name", invites_ok)
     proved require kept_invites
 
-    roster_by_office = classes.all_changes(before.classes, (_, _, _) => is_office)
-      and pupils.all_changes(before.pupils, (_, _, _) => is_office)
-    kept_roster = tx.keeps_rule("only the office changes classes and pupils", roster_by_office)
+    roster_ok = office_changes_roster(before, after, tx)
+    kept_roster = tx.keeps_rule("only the office changes classes and pupils", roster_ok)
     proved require kept_roster
 
-    calendar_by_office = terms.all_changes(before.terms, (_, _, _) => is_office)
-      and closures.all_changes(before.closures, (_, _, _) => is_office)
-    kept_calendar = tx.keeps_rule("only the office changes the calendar", calendar_by_office)
+    calendar_ok = office_changes_calendar(before, after, tx)
+    kept_calendar = tx.keeps_rule("only the office changes the calendar", calendar_ok)
     proved require kept_calendar
 
-    terms_are_apart = terms.all_changes(before.terms, (id, _, saved) => {
-      not (saved is some(term) and after.overlaps_another_term(id, term))
-    })
-
-    kept_terms = tx.keeps_rule("terms don't overlap", terms_are_apart)
+    terms_ok = terms_are_apart(before, after)
+    kept_terms = tx.keeps_rule("terms don't overlap", terms_ok)
     proved require kept_terms
 
-    by_own_teacher = marks.all_changes(before.marks, ((id, date), _, _) => {
-      row = pupils.get(id) else return false
-      class = row.read(private_rows.read_as(id))?.class_on(date) else return false
-      is_office or after.teaches(tx.user_id, class)
-    })
-
-    kept_marks = tx.keeps_rule("only a child's teachers and the office mark them", by_own_teacher)
+    // Marks and movements
+    marks_ok = teacher_or_office_marks(before, after, tx)
+    kept_marks = tx.keeps_rule("only a child's teachers and the office mark them", marks_ok)
     proved require kept_marks
 
-    by_office = movements.all_changes(before.movements, (_, _, _) => is_office)
-    kept_movements = tx.keeps_rule("only the office records arrivals and pickups", by_office)
+    movements_ok = office_records_movements(before, after, tx)
+    kept_movements = tx.keeps_rule("only the office records arrivals and pickups", movements_ok)
     proved require kept_movements
 
-    // Those that are already saved stay, even if their term's bells change.
-    are_timely = movements.all_changes(before.movements, ((id, date, _), _, saved) => {
-      movement = saved?.read(private_rows.read_as(id)) else return true
-      not after.calendar().is_too_early(date, movement.time)
-    })
+    timing_ok = movements_are_timely(before, after)
+    kept_timing = tx.keeps_rule("no movement is saved long before its term's morning", timing_ok)
+    proved require kept_timing
 
-    kept_timely = tx.keeps_rule("no movement is saved long before its term's morning", are_timely)
-    proved require kept_timely
+    // Who may touch a note
+    guardians_ok = guardian_or_office_changes_notes(before, after, tx)
+    kept_guardians =
+      tx.keeps_rule("only a child's guardians and the office write their notes", guardians_ok)
+    proved require kept_guardians
 
-    by_own_guardian = notes.all_changes(before.notes, ((id, _), _, _) => {
-      row = pupils.get(id) else return false
-      pupil = row.read(private_rows.read_as(id)) else return false
-      is_office or pupil.guardians.has(tx.user_id)
-    })
+    names_ok = notes_are_in_own_name(before, after, tx)
+    kept_names = tx.keeps_rule("a note is saved in its writer's own name", names_ok)
+    proved require kept_names
 
-    kept_notes =
-      tx.keeps_rule("only a child's guardians and the office write their notes", by_own_guardian)
-    proved require kept_notes
+    authors_ok = author_or_office_withdraws(before, after, tx)
+    kept_authors =
+      tx.keeps_rule("only its author and the office replace or withdraw a note", authors_ok)
+    proved require kept_authors
 
-    in_own_name = notes.all_changes(before.notes, ((id, _), _, saved) => {
-      row = saved else return true
-      row.read(private_rows.read_as(id))?.author == tx.user_id
-    })
+    other_notes_ok = withdrawal_spares_other_notes(before, after)
+    kept_other_notes =
+      tx.keeps_rule("withdrawing a note leaves the others as they were", other_notes_ok)
+    proved require kept_other_notes
 
-    kept_in_own_name = tx.keeps_rule("a note is saved in its writer's own name", in_own_name)
-    proved require kept_in_own_name
+    // The daily limit on notes
+    limit_ok = saved_notes_are_counted(before, after, tx)
+    kept_limit = tx.keeps_rule("a parent's or a teacher's note counts toward their limit", limit_ok)
+    proved require kept_limit
 
-    by_author = notes.all_changes(before.notes, ((id, _), earlier, _) => {
-      row = earlier else return true
-      is_office or row.read(private_rows.read_as(id))?.author == tx.user_id
-    })
-
-    kept_by_author =
-      tx.keeps_rule("only its author and the office replace or withdraw a note", by_author)
-    proved require kept_by_author
-
-    goes_alone = notes.all_changes(before.notes, (key, earlier, _) => {
-      earlier is none or notes.all_changes(before.notes, (other, _, _) => other == key)
-    })
-
-    kept_alone = tx.keeps_rule("withdrawing a note leaves the others as they were", goes_alone)
-    proved require kept_alone
-
-    // A note that takes another's place adds no row, but still counts.
-    written = max(notes.size() - before.notes.size(), 1)
-    recent = before.recent_note_times(tx.user_id, tx.now)
-    counts_each = recent.size + written <= max_daily_notes
-      and note_times.get(tx.user_id) == recent + List.filled(written, tx.now)
-    are_counted =
-      notes.all_changes(before.notes, (_, _, saved) => is_office or saved is none or counts_each)
-
-    kept_counted =
-      tx.keeps_rule("a parent's or a teacher's note counts toward their limit", are_counted)
-    proved require kept_counted
-
-    only_grow =
-      note_times.all_changes(before.note_times, (id, _, _) => id == tx.user_id and counts_each)
-    kept_counts = tx.keeps_rule("nobody earns a note back, or uses up another's", only_grow)
+    counts_ok = only_own_count_grows(before, after, tx)
+    kept_counts = tx.keeps_rule("nobody earns a note back, or uses up another's", counts_ok)
     proved require kept_counts
 
-    by_principal = follow_ups.all_changes(before.follow_ups, (_, _, saved) => {
-      if Role.of_rank(tx.role) is not :principal { return false }
-      row = saved else return true
-      row.read(private_rows.read_as(follow_up_owner))?.author == tx.user_id
-    })
-
-    kept_follow_ups =
-      tx.keeps_rule("only the principal follows up, in private and in their own name", by_principal)
+    // Follow-ups
+    follow_ups_ok = principal_follows_up(before, after, tx)
+    kept_follow_ups = tx.keeps_rule(
+      "only the principal follows up, in private and in their own name",
+      follow_ups_ok,
+    )
     proved require kept_follow_ups
 
-    records_stand = follow_ups.all_changes(before.follow_ups, (_, _, _) => false)
-      or (terms.all_changes(before.terms, (_, _, _) => false)
-        and closures.all_changes(before.closures, (_, _, _) => false)
-        and pupils.all_changes(before.pupils, (_, _, _) => false)
-        and marks.all_changes(before.marks, (_, _, _) => false)
-        and movements.all_changes(before.movements, (_, _, _) => false)
-        and notes.all_changes(before.notes, (_, _, _) => false))
-    kept_records = tx.keeps_rule("follow-ups and records never change together", records_stand)
+    records_ok = follow_ups_spare_records(before, after)
+    kept_records = tx.keeps_rule("follow-ups and records never change together", records_ok)
     proved require kept_records
 
-    // A misfiled row would make every later read of that child panic.
-    are_filed = pupils.all_changes(before.pupils, (id, _, row) => (row?.owner else id) == id)
-      and marks.all_changes(before.marks, ((id, _), _, row) => (row?.owner else id) == id)
-      and movements.all_changes(
-        before.movements,
-        ((id, _, _), _, row) => (row?.owner else id) == id,
-      )
-      and notes.all_changes(before.notes, ((id, _), _, row) => (row?.owner else id) == id)
-    kept_filed = tx.keeps_rule("each row belongs to the child in its key", are_filed)
-    proved require kept_filed
+    // All of a child's own tables
+    filing_ok = rows_are_filed(before, after)
+    kept_filing = tx.keeps_rule("each row belongs to the child in its key", filing_ok)
+    proved require kept_filing
   }
 }
