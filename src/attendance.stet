@@ -110,8 +110,9 @@ pub fn Day.is_known(self, session: Session) -> Bool {
   @status(session) is some(status) and status is not :unmarked
 }
 
-// Whether anything is known about either half.
-pub fn Day.is_marked(self) -> Bool { Session.all.any(session => @is_known(session)) }
+// Whether either half has a status other than unmarked. The office's records can give it one, with
+// no mark.
+pub fn Day.has_known_half(self) -> Bool { Session.all.any(session => @is_known(session)) }
 
 pub data Totals { present: Int = 0, excused: Int = 0, unexplained: Int = 0, unmarked: Int = 0 }
 pub Totals is Json

@@ -3,8 +3,9 @@
 import time { Date }
 import ./attendance { Day, is_absence }
 import ./calendar { Calendar, Holiday }
+import ./counted_history { CountedHistory, missed_together, occasions_in }
 import ./facts { Outcome }
-import ./history { History, missed_together, occasions_in, was_much_of_class_out }
+import ./history { History, was_much_of_class_out }
 
 pub spec fn missed(days: [Day]) -> [Day] { days.filter(day => day.has_absence()) }
 
@@ -16,18 +17,18 @@ spec fn is_known(half: Outcome?) -> Bool {
   half?.status is some(:present | :excused | :unexplained)
 }
 
-pub spec fn with_counted_days(child: History, school: [History]) -> History {
+pub spec fn with_counted_days(child: History, school: [History]) -> CountedHistory {
   days = child.days.filter(day => {
     (is_known(day.morning) or is_known(day.afternoon))
       and not was_much_of_class_out(school, (day.class, day.date))
   })
 
   days_set_aside = child.days.filter(day => was_much_of_class_out(school, (day.class, day.date)))
-  History { ..child, days, days_set_aside }
+  CountedHistory { pupil: child.pupil, household: child.household, days, days_set_aside }
 }
 
 // The children who were enrolled on the latest school day, with the days that count.
-pub spec fn counted(school: [History], school_days: [Date]) -> [History] {
+pub spec fn counted(school: [History], school_days: [Date]) -> [CountedHistory] {
   school
     .filter(child => child.days.last()?.date == school_days.last())
     .map(child => with_counted_days(child, school))
@@ -51,7 +52,7 @@ spec fn was_back_since(days: [Day], date: Date) -> Bool {
 }
 
 // The missed days on and after which the child hasn't been back, even on a set-aside day.
-pub spec fn missed_since_back(child: History) -> [Day] {
+pub spec fn missed_since_back(child: CountedHistory) -> [Day] {
   child.days.filter(day => {
     day.has_absence()
       and not was_back_since(child.days, day.date)
@@ -59,18 +60,18 @@ pub spec fn missed_since_back(child: History) -> [Day] {
   })
 }
 
-pub spec fn not_set_aside(child: History, school_days: [Date]) -> [Date] {
+pub spec fn not_set_aside(child: CountedHistory, school_days: [Date]) -> [Date] {
   school_days.filter(date => every day in child.days_set_aside { day.date != date })
 }
 
-pub spec fn has_long_absence(child: History, school_days: [Date]) -> Bool {
+pub spec fn has_long_absence(child: CountedHistory, school_days: [Date]) -> Bool {
   lately(missed_since_back(child), not_set_aside(child, school_days), 10).size >= 5
 }
 
 pub spec fn is_absent_for_a_fifth(days: [Day]) -> Bool {
   absent = days.count(day => is_absence(day.morning)) + days.count(day => is_absence(day.afternoon))
-  marked = days.count(day => is_known(day.morning)) + days.count(day => is_known(day.afternoon))
-  5 * absent >= marked
+  known = days.count(day => is_known(day.morning)) + days.count(day => is_known(day.afternoon))
+  5 * absent >= known
 }
 
 pub spec fn is_often_absent(days: [Day]) -> Bool {
@@ -126,15 +127,15 @@ pub spec fn keep_missing_together(days: [Day], others: [Day]) -> Bool {
     and (2 * shared.size >= missed(days).size or 2 * shared.size >= missed(others).size)
 }
 
-pub spec fn is_often_absent_with_one_of(family: [History], child: History) -> Bool {
+pub spec fn is_often_absent_with_one_of(family: [CountedHistory], child: CountedHistory) -> Bool {
   any sibling in family {
     sibling.pupil != child.pupil and keep_missing_together(child.days, sibling.days)
   }
 }
 
 pub spec fn is_often_absent_with_a_sibling(
-  child: History,
-  children: [History],
+  child: CountedHistory,
+  children: [CountedHistory],
   school_days: [Date],
 ) -> Bool {
   any sibling in children {

@@ -1,10 +1,9 @@
-// A child's settled days, and which of them count toward a personal pattern.
+// All of a child's settled days, and the days on which much of a class was out.
 import time { Date }
-import ./attendance { Day, is_absence }
-import ./calendar { Session }
+import ./attendance { Day }
 
-// `days` are in order of date. `without` moves those that are set aside to `days_set_aside`.
-pub data History { pupil: Text, household: Text?, days: List<Day>, days_set_aside: List<Day> = [] }
+// `days` are all that the child was enrolled for, in order of date.
+pub data History { pupil: Text, household: Text?, days: List<Day> }
 
 // A class's id and a date.
 pub type ClassDay = (Text, Date)
@@ -121,102 +120,7 @@ pub fn class_wide_days(histories: [History]) -> Map<ClassDay, Headcount> {
   counts
 }
 
-// Keeps the days that say something about this child. The others count neither for nor against.
-pub fn History.without(self, set_aside: Map<ClassDay, Headcount>) -> History {
-  days = @days.filter(day => day.is_marked() and not set_aside.has((day.class, day.date)))
-  days_set_aside = @days.filter(day => set_aside.has((day.class, day.date)))
-  History { pupil: @pupil, household: @household, days, days_set_aside }
-}
-
-// Keeps the `days` from the first of `dates` on.
-pub fn History.within(self, dates: [Date]) -> History {
-  days = @days.filter(day => dates.first() is some(first) and first <= day.date)
-  History { pupil: @pupil, household: @household, days, days_set_aside: @days_set_aside }
-}
-
-pub fn History.missed_count(self) -> Int { @days.count(day => day.is_missed()) }
-
-// The days missed since the child was last back, which takes a whole half day. That one may be on a
-// set-aside day.
-pub fn History.missed_since_last_back(self) -> List<Day> {
-  @days.filter(day => {
-    day.is_missed()
-      and not is_back_from(day.date, @days)
-      and not is_back_from(day.date, @days_set_aside)
-  })
-}
-
-fn is_back_from(first: Date, days: [Day]) -> Bool {
-  // The latest days are the likeliest, so this starts with them.
-  days.find_last_where(day => day.has_whole_half() and first <= day.date) is not none
-}
-
-spec fn is_same_absence(day: Day, other: Day) -> Bool {
-  both_mornings = is_absence(day.morning) and is_absence(other.morning)
-  both_afternoons = is_absence(day.afternoon) and is_absence(other.afternoon)
-  day.date == other.date and (both_mornings or both_afternoons)
-}
-
-pub spec fn missed_together(days: [Day], others: [Day]) -> [Day] {
-  days.filter(day => any other in others { is_same_absence(day, other) })
-}
-
-// This child's days on which the other was absent for the same half.
-pub fn History.missed_with(self, other: History) -> List<Day> {
-  claim result == missed_together(@days, other.days)
-
-  @days.filter(day => {
-    Session.all.any(session => day.is_absent(session) and other.was_absent(day.date, session))
-  })
-}
-
-fn History.was_absent(self, date: Date, session: Session) -> Bool {
-  @days.any(day => day.date == date and day.is_absent(session))
-}
-
-spec fn is_absence_among(day: Day, missed: [Day]) -> Bool {
-  day.has_absence() and any other in missed { other.date == day.date }
-}
-
-// Whether the child has been absent on one of `missed`, and hasn't been present since.
-spec fn is_still_absent(days: [Day], missed: [Day]) -> Bool {
-  day = days.last() else return false
-  if day.afternoon?.status == :present { return false }
-  is_absence_among(day, missed)
-    or (day.morning?.status != :present and is_still_absent(days[..days.size - 1], missed))
-}
-
-pub spec fn occasions_in(days: [Day], missed: [Day]) -> Int {
-  claim result >= 0
-  claim if result > 0 {
-    any day in days { is_absence_among(day, missed) }
-  }
-
-  day = days.last() else return 0
-  earlier = days[..days.size - 1]
-  is_new = day.morning?.status == :present or not is_still_absent(earlier, missed)
-  occasions_in(earlier, missed) + if is_absence_among(day, missed) and is_new { 1 } else { 0 }
-}
-
-// How many separate absences `missed` belong to. An absence goes on until the child is next
-// present, so that one long illness isn't taken for a habit.
-pub fn History.occasions(self, missed: [Day]) -> Int {
-  claim result == occasions_in(@days, missed)
-
-  dates = Set.of(missed.map(day => day.date))
-  var count = 0, is_counted = false
-  for done, day in @days {
-    invariant count == occasions_in(@days[..done], missed)
-    invariant is_counted == is_still_absent(@days[..done], missed)
-
-    for session in Session.all {
-      if day.status(session) == :present { is_counted = false }
-      if day.is_absent(session) and not is_counted and dates.has(day.date) {
-        count += 1
-        is_counted = true
-      }
-    }
-  }
-
-  count
+// Those of `days` from the first of `dates` on.
+pub fn days_within(days: [Day], dates: [Date]) -> List<Day> {
+  days.filter(day => dates.first() is some(first) and first <= day.date)
 }

@@ -22,23 +22,6 @@ test "one or two families can't set a day aside in a small class" {
   expect not is_class_wide(class)
 }
 
-test "an absence is one occasion until the child is next present" {
-  for (letters, count) in [
-    (".....", 0),
-    ("XXXXX EEE..", 1),
-    ("X?X", 1),
-    ("pXa", 1),
-    ("X.X", 2),
-    ("aaa", 3),
-  ] {
-    history = history_of("ada", letters)
-    expect history.occasions(history.days) == count
-  }
-
-  ada = history_of("ada", "X.XX.X")
-  expect ada.occasions(ada.days[2..4]) == 1
-}
-
 type Seat = Int where 0 <= it < 10  // a class and a kind of day
 type Home = Int where 0 <= it < 4
 

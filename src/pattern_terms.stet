@@ -1,22 +1,28 @@
 // What the claims in patterns.stet say of a list of patterns. None of this runs.
 part of patterns
 
-// Each of these days is one of the child's own, and they were absent for some of it. For
+// Each of these days is one of the child's `days`, and they were absent for some of it. For
 // `short_days`, it was cut short instead.
-spec fn Evidence.comes_from(self, child: History, kind: Kind) -> Bool {
-  @pupil == child.pupil and every day in @days {
-    child.days.has(day)
-      and if kind is :short_days { day.has_short_half() } else { day.has_absence() }
+spec fn Evidence.comes_from(self, pupil: Text, days: [Day], kind: Kind) -> Bool {
+  @pupil == pupil and every day in @days {
+    days.has(day) and if kind is :short_days { day.has_short_half() } else { day.has_absence() }
   }
 }
 
-spec fn Pattern.is_about(self, child: History) -> Bool {
-  every part in @evidence { part.comes_from(child, @kind) }
+spec fn Pattern.is_about(self, child: CountedHistory) -> Bool {
+  every part in @evidence { part.comes_from(child.pupil, child.days, @kind) }
 }
 
+spec fn Pattern.is_about_some_of(self, children: [CountedHistory]) -> Bool {
+  every part in @evidence {
+    any child in children { part.comes_from(child.pupil, child.days, @kind) }
+  }
+}
+
+// The same, of the histories that `find` was given.
 spec fn Pattern.rests_on(self, histories: [History]) -> Bool {
   every part in @evidence {
-    any child in histories { part.comes_from(child, @kind) }
+    any child in histories { part.comes_from(child.pupil, child.days, @kind) }
   }
 }
 
@@ -29,7 +35,7 @@ spec fn is_reported(patterns: [Pattern], pupil: Text, kind: Kind) -> Bool {
 }
 
 spec fn has_own_habit(
-  child: History,
+  child: CountedHistory,
   kind: Kind,
   school_days: [Date],
   holidays: [Holiday],
@@ -46,9 +52,9 @@ spec fn has_own_habit(
 }
 
 spec fn has_habit(
-  child: History,
+  child: CountedHistory,
   kind: Kind,
-  children: [History],
+  children: [CountedHistory],
   school_days: [Date],
   holidays: [Holiday],
 ) -> Bool {
@@ -61,7 +67,7 @@ spec fn has_habit(
 
 spec fn misses_no_habit(
   patterns: [Pattern],
-  children: [History],
+  children: [CountedHistory],
   school_days: [Date],
   holidays: [Holiday],
 ) -> Bool {
@@ -76,7 +82,7 @@ spec fn misses_no_habit(
 
 spec fn Pattern.is_a_habit(
   self,
-  children: [History],
+  children: [CountedHistory],
   school_days: [Date],
   holidays: [Holiday],
 ) -> Bool {
@@ -87,7 +93,7 @@ spec fn Pattern.is_a_habit(
   }
 }
 
-spec fn Pattern.is_of_siblings(self, children: [History], school_days: [Date]) -> Bool {
+spec fn Pattern.is_of_siblings(self, children: [CountedHistory], school_days: [Date]) -> Bool {
   @kind is :siblings_together and every part in @evidence {
     any child in children {
       child.pupil == part.pupil

@@ -5,6 +5,7 @@ part pattern_terms
 import time { Date }
 import ./attendance { Day }
 import ./calendar { Calendar, Holiday }
+import ./counted_history { CountedHistory }
 import ./habits
 import ./history { ClassDay, Headcount, History, class_wide_days, was_much_of_class_out }
 import ./unmarked { ClassGaps }
@@ -86,7 +87,7 @@ fn current_children(
   histories: [History],
   school_days: [Date],
   set_aside: Map<ClassDay, Headcount>,
-) -> List<History> {
+) -> List<CountedHistory> {
   proved require every key: ClassDay { set_aside.has(key) == was_much_of_class_out(histories, key) }
   claim identical(result, habits.counted(histories, school_days))
   claim every child in result {
@@ -100,7 +101,7 @@ fn current_children(
   }
 
   current = histories.filter(child => child.days.last()?.date == school_days.last())
-  children = current.map(child => child.without(set_aside))
+  children = current.map(child => CountedHistory.of(child, set_aside))
   prove every i in 0..current.size {
     identical(children[i], habits.with_counted_days(current[i], histories))
   } by {
@@ -110,8 +111,8 @@ fn current_children(
   children
 }
 
-fn search(children: [History], school_days: [Date], holidays: [Holiday]) -> List<Pattern> {
-  claim every pattern in result { pattern.rests_on(children) }
+fn search(children: [CountedHistory], school_days: [Date], holidays: [Holiday]) -> List<Pattern> {
+  claim every pattern in result { pattern.is_about_some_of(children) }
   claim misses_no_habit(result, children, school_days, holidays)
   claim every pattern in result { pattern.is_a_habit(children, school_days, holidays) }
 
@@ -133,7 +134,7 @@ fn search(children: [History], school_days: [Date], holidays: [Holiday]) -> List
 }
 
 // The patterns that are about this child alone.
-fn own_patterns(child: History, school_days: [Date], holidays: [Holiday]) -> List<Pattern> {
+fn own_patterns(child: CountedHistory, school_days: [Date], holidays: [Holiday]) -> List<Pattern> {
   claim every pattern in result {
     pattern.is_about(child) and has_own_habit(child, pattern.kind, school_days, holidays)
   }
@@ -150,7 +151,7 @@ fn own_patterns(child: History, school_days: [Date], holidays: [Holiday]) -> Lis
   patterns
 }
 
-fn weekday_patterns(child: History, school_days: [Date]) -> List<Pattern> {
+fn weekday_patterns(child: CountedHistory, school_days: [Date]) -> List<Pattern> {
   claim every pattern in result { pattern.is_about(child) }
   spec days = habits.lately(child.days, school_days, 40)
   claim every weekday: Weekday {
@@ -168,8 +169,8 @@ fn weekday_patterns(child: History, school_days: [Date]) -> List<Pattern> {
   Weekday.all.filter_map(weekday => repeated_weekday(recent, weekday))
 }
 
-fn household_patterns(children: [History], school_days: [Date]) -> List<Pattern> {
-  claim every pattern in result { pattern.rests_on(children) }
+fn household_patterns(children: [CountedHistory], school_days: [Date]) -> List<Pattern> {
+  claim every pattern in result { pattern.is_about_some_of(children) }
   claim every child in children {
     if habits.is_often_absent_with_a_sibling(child, children, school_days) {
       is_reported(result, child.pupil, :siblings_together)
@@ -199,8 +200,8 @@ fn household_patterns(children: [History], school_days: [Date]) -> List<Pattern>
   patterns
 }
 
-fn household_pattern(children: [History], household: Text, school_days: [Date]) -> Pattern? {
-  claim if result is some(pattern) { pattern.rests_on(children) }
+fn household_pattern(children: [CountedHistory], household: Text, school_days: [Date]) -> Pattern? {
+  claim if result is some(pattern) { pattern.is_about_some_of(children) }
   claim if result is some(pattern) { pattern.is_of_siblings(children, school_days) }
   claim every child in children {
     if child.household == household
@@ -245,7 +246,7 @@ fn rank(pattern: Pattern) -> (Int, Int, Int) {
   (group, -size, -latest.day_number())
 }
 
-fn long_absence(child: History, school_days: [Date]) -> Pattern? {
+fn long_absence(child: CountedHistory, school_days: [Date]) -> Pattern? {
   claim (result is not none) == habits.has_long_absence(child, school_days)
   claim if result is some(pattern) {
     pattern.is_about(child) and pattern.names(child.pupil) and pattern.kind is :long_absence
@@ -265,7 +266,7 @@ fn long_absence(child: History, school_days: [Date]) -> Pattern? {
   }
 }
 
-fn frequent_absence(child: History, school_days: [Date]) -> Pattern? {
+fn frequent_absence(child: CountedHistory, school_days: [Date]) -> Pattern? {
   spec days = habits.lately(child.days, school_days, 40)
   claim (result is not none) == habits.is_often_absent(days)
   claim if result is some(pattern) {
@@ -294,7 +295,7 @@ fn misses_a_fifth(days: [Day]) -> Bool {
   5 * absent >= known
 }
 
-fn short_days(child: History, school_days: [Date]) -> Pattern? {
+fn short_days(child: CountedHistory, school_days: [Date]) -> Pattern? {
   claim (result is not none)
     == habits.has_many_short_days(habits.lately(child.days, school_days, 40))
   claim if result is some(pattern) {
@@ -312,7 +313,7 @@ fn short_days(child: History, school_days: [Date]) -> Pattern? {
   }
 }
 
-fn repeated_weekday(child: History, weekday: Weekday) -> Pattern? {
+fn repeated_weekday(child: CountedHistory, weekday: Weekday) -> Pattern? {
   claim (result is not none) == habits.keeps_missing(child.days, Int(weekday) + 1)
   claim if result is some(pattern) {
     pattern.is_about(child)
@@ -331,7 +332,7 @@ fn repeated_weekday(child: History, weekday: Weekday) -> Pattern? {
   }
 }
 
-fn stretched_holidays(child: History, holidays: [Holiday]) -> Pattern? {
+fn stretched_holidays(child: CountedHistory, holidays: [Holiday]) -> Pattern? {
   claim (result is not none) == habits.keeps_stretching(child.days, holidays)
   claim if result is some(pattern) {
     pattern.is_about(child) and pattern.names(child.pupil) and pattern.kind is :stretched_holidays
@@ -357,7 +358,7 @@ fn stretched_holidays(child: History, holidays: [Holiday]) -> Pattern? {
 }
 
 // The missed days that made one of these holidays longer.
-fn stretched_days(child: History, holidays: [Holiday]) -> List<Day> {
+fn stretched_days(child: CountedHistory, holidays: [Holiday]) -> List<Day> {
   claim result == habits.stretching(holidays, child.days)
 
   child.days.filter(day => holidays.any(holiday => runs_into(day, holiday)))
@@ -371,7 +372,7 @@ fn runs_into(day: Day, holiday: Holiday) -> Bool {
 }
 
 // A household gets one pattern, however many of its pairs of children are often absent together.
-fn siblings_together(family: [History]) -> Pattern? {
+fn siblings_together(family: [CountedHistory]) -> Pattern? {
   claim every child in family {
     if habits.is_often_absent_with_one_of(family, child) {
       result is some(pattern) and pattern.names(child.pupil)
@@ -386,7 +387,7 @@ fn siblings_together(family: [History]) -> Pattern? {
     }
   }
 
-  claim if result is some(pattern) { pattern.rests_on(family) }
+  claim if result is some(pattern) { pattern.is_about_some_of(family) }
 
   var evidence = List<Evidence>(), occasions = 0
   for done, child in family {
@@ -434,7 +435,7 @@ fn siblings_together(family: [History]) -> Pattern? {
 }
 
 // Whether the child misses these of their days at least twice as often as they miss the others.
-fn stands_out(child: History, days: [Day]) -> Bool {
+fn stands_out(child: CountedHistory, days: [Day]) -> Bool {
   claim result == habits.are_missed_twice_as_often(days, child.days)
 
   missed = days.count(day => day.is_missed())
