@@ -6,6 +6,15 @@ import ./roster { Name }
 pub type Session = morning | afternoon
 pub Session is Json
 
+// `number` is as `Date.weekday` gives it.
+pub table Weekday | number: Int {
+  monday          | 1
+  tuesday         | 2
+  wednesday       | 3
+  thursday        | 4
+  friday          | 5
+}
+
 pub data Hours { starts: TimeOfDay, ends: TimeOfDay }
   where starts < ends, "must start before it ends"
 

@@ -2,7 +2,7 @@
 // mustn't share a helper or a constant with the search, or one slip would change both.
 import time { Date }
 import ./attendance { Day, is_absence }
-import ./calendar { Calendar, Holiday }
+import ./calendar { Calendar, Holiday, Weekday }
 import ./counted_history { CountedHistory, missed_together, occasions_in }
 import ./facts { Outcome }
 import ./history { History, was_much_of_class_out }
@@ -89,9 +89,8 @@ pub spec fn are_missed_twice_as_often(chances: [Day], days: [Day]) -> Bool {
   others > 0 and missed(chances).size * others >= 2 * others_missed * chances.size
 }
 
-// Monday is 1.
-pub spec fn keeps_missing(days: [Day], weekday: Int) -> Bool {
-  chances = days.filter(day => day.date.weekday() == weekday)
+pub spec fn keeps_missing(days: [Day], weekday: Weekday) -> Bool {
+  chances = days.filter(day => day.date.weekday() == Int(weekday) + 1)  // Monday is 1.
   occasions_in(days, missed(chances)) >= 3 and are_missed_twice_as_often(chances, days)
 }
 

@@ -30,6 +30,11 @@ spec fn Pattern.names(self, pupil: Text) -> Bool {
   any part in @evidence { part.pupil == pupil }
 }
 
+// The pattern is of this kind, and is about this child and nobody else.
+spec fn Pattern.is_own(self, child: CountedHistory, kind: Kind) -> Bool {
+  @kind == kind and @names(child.pupil) and @is_about(child)
+}
+
 spec fn is_reported(patterns: [Pattern], pupil: Text, kind: Kind) -> Bool {
   any pattern in patterns { pattern.kind == kind and pattern.names(pupil) }
 }
@@ -44,7 +49,7 @@ spec fn has_own_habit(
     :long_absence => habits.has_long_absence(child, school_days)
     :frequent_absence => habits.is_often_absent(habits.lately(child.days, school_days, 40))
     :repeated_weekday(weekday) =>
-      habits.keeps_missing(habits.lately(child.days, school_days, 40), Int(weekday) + 1)
+      habits.keeps_missing(habits.lately(child.days, school_days, 40), weekday)
     :short_days => habits.has_many_short_days(habits.lately(child.days, school_days, 40))
     :stretched_holidays => habits.keeps_stretching(child.days, holidays)
     :siblings_together => false

@@ -4,7 +4,7 @@ part pattern_terms
 
 import time { Date }
 import ./attendance { Day }
-import ./calendar { Calendar, Holiday }
+import ./calendar { Calendar, Holiday, Weekday }
 import ./counted_history { CountedHistory }
 import ./habits
 import ./history { ClassDay, Headcount, History, class_wide_days, was_much_of_class_out }
@@ -30,12 +30,19 @@ pub type Kind =
   | stretched_holidays
   | siblings_together
 
-pub type Weekday = monday | tuesday | wednesday | thursday | friday
-
 // The days that put one child in a pattern. They were missed or, for `short_days`, cut short.
 pub data Evidence { pupil: Text, days: List<Day> }
 
 pub data Pattern { kind: Kind, occasions: Int, evidence: List<Evidence> }
+
+fn one_child_pattern(
+  child: CountedHistory,
+  kind: Kind,
+  occasions: Int,
+  take days: List<Day>,
+) -> Pattern {
+  Pattern { kind, occasions, evidence: [Evidence { pupil: child.pupil, days }] }
+}
 
 pub fn Pattern.dates(self) -> List<Date> {
   Set.of(@evidence.flat_map(child => child.days.map(day => day.date))).keys().sorted()
@@ -155,13 +162,13 @@ fn weekday_patterns(child: CountedHistory, school_days: [Date]) -> List<Pattern>
   claim every pattern in result { pattern.is_about(child) }
   spec days = habits.lately(child.days, school_days, 40)
   claim every weekday: Weekday {
-    if habits.keeps_missing(days, Int(weekday) + 1) {
+    if habits.keeps_missing(days, weekday) {
       is_reported(result, child.pupil, :repeated_weekday(weekday))
     }
   }
 
   claim every pattern in result {
-    pattern.kind is :repeated_weekday(weekday) and habits.keeps_missing(days, Int(weekday) + 1)
+    pattern.kind is :repeated_weekday(weekday) and habits.keeps_missing(days, weekday)
   }
 
   recent = child.within(school_days.last_items(weekday_lookback))
@@ -248,9 +255,7 @@ fn rank(pattern: Pattern) -> (Int, Int, Int) {
 
 fn long_absence(child: CountedHistory, school_days: [Date]) -> Pattern? {
   claim (result is not none) == habits.has_long_absence(child, school_days)
-  claim if result is some(pattern) {
-    pattern.is_about(child) and pattern.names(child.pupil) and pattern.kind is :long_absence
-  }
+  claim if result is some(pattern) { pattern.is_own(child, :long_absence) }
 
   missed = child.missed_since_last_back()
   prove identical(missed, habits.missed_since_back(child))
@@ -259,19 +264,13 @@ fn long_absence(child: CountedHistory, school_days: [Date]) -> Pattern? {
   not_set_aside = school_days.filter(date => child.days_set_aside.all(day => day.date != date))
   first = try not_set_aside.last_items(long_absence_lookback).first()
   if missed.count(day => first <= day.date) < min_long_absence_days { return none }
-  Pattern {
-    kind: :long_absence,
-    occasions: 1,
-    evidence: [Evidence { pupil: child.pupil, days: missed }],
-  }
+  one_child_pattern(child, :long_absence, 1, missed)
 }
 
 fn frequent_absence(child: CountedHistory, school_days: [Date]) -> Pattern? {
   spec days = habits.lately(child.days, school_days, 40)
   claim (result is not none) == habits.is_often_absent(days)
-  claim if result is some(pattern) {
-    pattern.is_about(child) and pattern.names(child.pupil) and pattern.kind is :frequent_absence
-  }
+  claim if result is some(pattern) { pattern.is_own(child, :frequent_absence) }
 
   recent = child.within(school_days.last_items(frequent_lookback))
   prove recent.days == days
@@ -279,11 +278,7 @@ fn frequent_absence(child: CountedHistory, school_days: [Date]) -> Pattern? {
   prove missed == habits.missed(days)
   occasions = recent.occasions(missed)
   if occasions < min_frequent_occasions or not misses_a_fifth(recent.days) { return none }
-  Pattern {
-    kind: :frequent_absence,
-    occasions,
-    evidence: [Evidence { pupil: child.pupil, days: missed }],
-  }
+  one_child_pattern(child, :frequent_absence, occasions, missed)
 }
 
 // Unmarked half days are left out.
@@ -298,45 +293,29 @@ fn misses_a_fifth(days: [Day]) -> Bool {
 fn short_days(child: CountedHistory, school_days: [Date]) -> Pattern? {
   claim (result is not none)
     == habits.has_many_short_days(habits.lately(child.days, school_days, 40))
-  claim if result is some(pattern) {
-    pattern.is_about(child) and pattern.names(child.pupil) and pattern.kind is :short_days
-  }
+  claim if result is some(pattern) { pattern.is_own(child, :short_days) }
 
   recent = child.within(school_days.last_items(short_days_lookback))
   days = recent.days.filter(day => day.is_cut_short())
   prove days.size == recent.days.count(day => day.has_short_half())
   if days.size < min_short_days { return none }
-  Pattern {
-    kind: :short_days,
-    occasions: days.size,
-    evidence: [Evidence { pupil: child.pupil, days }],
-  }
+  one_child_pattern(child, :short_days, days.size, days)
 }
 
 fn repeated_weekday(child: CountedHistory, weekday: Weekday) -> Pattern? {
-  claim (result is not none) == habits.keeps_missing(child.days, Int(weekday) + 1)
-  claim if result is some(pattern) {
-    pattern.is_about(child)
-      and pattern.names(child.pupil)
-      and pattern.kind == :repeated_weekday(weekday)
-  }
+  claim (result is not none) == habits.keeps_missing(child.days, weekday)
+  claim if result is some(pattern) { pattern.is_own(child, :repeated_weekday(weekday)) }
 
-  chances = child.days.filter(day => day.date.weekday() == Int(weekday) + 1)
+  chances = child.days.filter(day => day.date.weekday() == weekday.number)
   missed = chances.filter(day => day.is_missed())
   occasions = child.occasions(missed)
   if occasions < min_occasions or not stands_out(child, chances) { return none }
-  Pattern {
-    kind: :repeated_weekday(weekday),
-    occasions,
-    evidence: [Evidence { pupil: child.pupil, days: missed }],
-  }
+  one_child_pattern(child, :repeated_weekday(weekday), occasions, missed)
 }
 
 fn stretched_holidays(child: CountedHistory, holidays: [Holiday]) -> Pattern? {
   claim (result is not none) == habits.keeps_stretching(child.days, holidays)
-  claim if result is some(pattern) {
-    pattern.is_about(child) and pattern.names(child.pupil) and pattern.kind is :stretched_holidays
-  }
+  claim if result is some(pattern) { pattern.is_own(child, :stretched_holidays) }
 
   missed = stretched_days(child, holidays)
   occasions = child.occasions(missed)
@@ -350,11 +329,7 @@ fn stretched_holidays(child: CountedHistory, holidays: [Holiday]) -> Pattern? {
   })
 
   if not stands_out(child, chances) { return none }
-  Pattern {
-    kind: :stretched_holidays,
-    occasions,
-    evidence: [Evidence { pupil: child.pupil, days: missed }],
-  }
+  one_child_pattern(child, :stretched_holidays, occasions, missed)
 }
 
 // The missed days that made one of these holidays longer.

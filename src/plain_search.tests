@@ -1,8 +1,9 @@
 // README.md's rules for patterns, written out slowly on numbered days. It mustn't share a helper or
 // a constant with the real search, or one slip would change both.
+import ./calendar { Weekday }
 import ./drawn_school { Child, Found, School }
 import ./facts { Status }
-import ./patterns { Kind, Weekday }
+import ./patterns { Kind }
 
 fn is_absence(status: Status?) -> Bool { status == :excused or status == :unexplained }
 

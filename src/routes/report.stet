@@ -5,9 +5,10 @@ import server/http { Request }
 import server/verbs { Verbs }
 import /src/access { PupilFile, Viewer }
 import /src/attendance { Day }
+import /src/calendar { Weekday }
 import /src/follow_ups { FollowedDates }
 import /src/history { History }
-import /src/patterns { Pattern, Weekday }
+import /src/patterns { Pattern }
 import /src/roles { Principal }
 import /src/school_clock
 import /src/state { database, State }
