@@ -372,41 +372,55 @@ fn siblings_together(family: [CountedHistory]) -> Pattern? {
       }
     }
 
-    invariant every part in evidence {
-      any named in family {
-        named.pupil == part.pupil and habits.is_often_absent_with_one_of(family, named)
-      }
-    }
-
-    var dates = Set<Date>()
-    for at, sibling in family {
-      invariant dates.is_empty() or habits.is_often_absent_with_one_of(family, child)
-      invariant if habits.is_often_absent_with_one_of(family[..at], child) {
-        any day in child.days { day.has_absence() and dates.has(day.date) }
-      }
-
-      if sibling.pupil == child.pupil { continue }
-      shared = child.missed_with(sibling)
-
-      // A child who is absent for a month is absent with their siblings on just one occasion.
-      times = min(child.occasions(shared), sibling.occasions(shared))
-      is_usual = 2 * shared.size >= min(child.missed_count(), sibling.missed_count())
-      prove (times >= min_occasions and is_usual)
-        == habits.keep_missing_together(child.days, sibling.days)
-      if times < min_occasions or not is_usual { continue }
-      prove shared.size > 0
-      prove shared[0].has_absence() and child.days.has(shared[0])
-      dates.extend(shared.map(day => day.date))
-      prove dates.has(shared[0].date)
-      occasions = max(occasions, times)
-    }
-
-    days = child.days.filter(day => day.is_missed() and dates.has(day.date))
-    if not days.is_empty() { evidence.push(Evidence { pupil: child.pupil, days }) }
+    shared = shared_with_any(child, family) else continue
+    occasions = max(occasions, shared.occasions)
+    evidence.push(Evidence { pupil: child.pupil, days: shared.days })
   }
 
   if evidence.is_empty() { return none }
   Pattern { kind: :siblings_together, occasions, evidence }
+}
+
+// Some of a child's days, on which a sibling was absent for the same half.
+data SharedAbsences { occasions: Int, days: List<Day> }
+
+spec fn SharedAbsences.belong_to(self, child: CountedHistory) -> Bool {
+  not @days.is_empty() and every day in @days { child.days.has(day) and day.has_absence() }
+}
+
+// Gathers the days from each of this child's pairs, and the most occasions that any of them has.
+fn shared_with_any(child: CountedHistory, family: [CountedHistory]) -> SharedAbsences? {
+  claim (result is not none) == habits.is_often_absent_with_one_of(family, child)
+  claim if result is some(shared) { shared.belong_to(child) }
+
+  pairs = family.filter_map(sibling => shared_with(child, sibling))
+  occasions = try pairs.map(pair => pair.occasions).max()
+  var dates = Set<Date>()
+  for done, pair in pairs {
+    invariant done == 0 or dates.has(pairs[0].days[0].date)
+
+    dates.extend(pair.days.map(day => day.date))
+  }
+
+  days = child.days.filter(day => day.is_missed() and dates.has(day.date))
+  prove days.has(pairs[0].days[0])
+  SharedAbsences { occasions, days }
+}
+
+// Judges one pair, and returns none unless they're often absent together.
+fn shared_with(child: CountedHistory, sibling: CountedHistory) -> SharedAbsences? {
+  claim (result is not none)
+    == (sibling.pupil != child.pupil and habits.keep_missing_together(child.days, sibling.days))
+  claim if result is some(shared) { shared.belong_to(child) }
+
+  if sibling.pupil == child.pupil { return none }
+  days = child.missed_with(sibling)
+
+  // A child who is absent for a month is absent with their siblings on just one occasion.
+  occasions = min(child.occasions(days), sibling.occasions(days))
+  is_usual = 2 * days.size >= min(child.missed_count(), sibling.missed_count())
+  if occasions < min_occasions or not is_usual { return none }
+  SharedAbsences { occasions, days }
 }
 
 // Whether the child misses these of their days at least twice as often as they miss the others.
