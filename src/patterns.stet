@@ -415,11 +415,11 @@ fn shared_with(child: CountedHistory, sibling: CountedHistory) -> SharedAbsences
 
   if sibling.pupil == child.pupil { return none }
   days = child.missed_with(sibling)
+  if 2 * days.size < min(child.missed_count(), sibling.missed_count()) { return none }
 
   // A child who is absent for a month is absent with their siblings on just one occasion.
   occasions = min(child.occasions(days), sibling.occasions(days))
-  is_usual = 2 * days.size >= min(child.missed_count(), sibling.missed_count())
-  if occasions < min_occasions or not is_usual { return none }
+  if occasions < min_occasions { return none }
   SharedAbsences { occasions, days }
 }
 
